@@ -1,5 +1,6 @@
 // Helpers for the tests that run the real server on a simulated network, disk and clock.
-import server/scenarios { TestClient, anonymous, as_user }
+import json
+import server/scenarios { Reply, TestClient, anonymous, as_user }
 import ./main
 
 pub fn with_server(scene: fn()) {
@@ -12,3 +13,17 @@ pub fn log_in(name: Str) -> TestClient {
 }
 
 pub fn owner() -> TestClient { log_in("olga") }
+
+pub fn invite(name: Str) -> Reply {
+  owner().post("/administrators", json.object().put("name", name).finish())
+}
+
+pub fn join(code: Str, password: Str) -> Reply {
+  anonymous().post("/join", json.object().put("code", code).put("password", password).finish())
+}
+
+// Invites an administrator, who joins and logs in.
+pub fn administrator(name: Str) -> TestClient {
+  expect join(invite(name).text_at("code"), "{name} password").status() == 204
+  log_in(name)
+}
