@@ -17,7 +17,7 @@ fn register(caller: SignedIn<Text>, request: Request, new: FirewallJson) -> Resp
     }
 
     state.firewalls.insert(new.name, Firewall {
-      policy: Policy { default_action: new.default_action },
+      policy: Policy { rules: [], default_action: new.default_action },
     })
 
     Created(new).respond()

@@ -1,5 +1,6 @@
 // A firewall's ordered list of rules, and what it does with a connection.
 import json { Json }
+import ./traffic { Connection, everything, Traffic }
 
 const name_bytes = ascii_set_where(c => c is 'a'..='z' | 'A'..='Z' | '0'..='9' | '-' | '_')
 
@@ -11,4 +12,48 @@ pub type Name = Text
 pub type Action = allow | deny
 pub Action is Json
 
-pub data Policy { default_action: Action }
+pub data Rule { name: Name, action: Action, traffic: Traffic }
+
+// A position in a policy is the index of a rule, or `rules.size` for the default, which acts as a
+// last rule that matches everything.
+pub data Policy { rules: List<Rule>, default_action: Action }
+
+pub fn Policy.traffic_at(self, position: Size) -> Traffic {
+  require position <= @rules.size
+
+  if position < @rules.size { @rules[position].traffic } else { everything }
+}
+
+pub fn Policy.action_at(self, position: Size) -> Action {
+  require position <= @rules.size
+
+  if position < @rules.size { @rules[position].action } else { @default_action }
+}
+
+// No rule above this position matches the connection.
+pub spec fn Policy.reaches(self, position: Int, c: Connection) -> Bool {
+  0 <= position <= @rules.size and every i in 0..position { not @rules[i].traffic.has(c) }
+}
+
+// The rule at this position is the first that matches the connection.
+pub spec fn Policy.decides(self, position: Int, c: Connection) -> Bool {
+  @reaches(position, c) and (position == @rules.size or @rules[position].traffic.has(c))
+}
+
+pub fn Policy.first_match(self, connection: Connection) -> Size {
+  claim @decides(result, connection)
+
+  @rules.find_where(rule => rule.traffic.has(connection)) else @rules.size
+}
+
+// What the firewall does with one connection. The analysis never tries connections one at a time,
+// but each of its answers is claimed to agree with this.
+pub fn Policy.decide(self, connection: Connection) -> Action {
+  claim every position, rule in @rules {
+    if @decides(position, connection) { result == rule.action }
+  }
+
+  claim if @reaches(@rules.size, connection) { result == @default_action }
+
+  @action_at(@first_match(connection))
+}

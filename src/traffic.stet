@@ -1,0 +1,113 @@
+// Connections, and the sets of them that a rule can describe.
+
+pub const max_protocol = 255
+pub const max_port = 65_535
+pub const max_address = 0xffff_ffff
+
+pub const icmp = 1
+pub const tcp = 6
+pub const udp = 17
+
+// All that a firewall looks at. The protocol is an IP protocol number, and the addresses are IPv4.
+pub data Connection {
+  protocol: u32,
+  source: u32,
+  source_port: u32,
+  destination: u32,
+  destination_port: u32,
+} where protocol <= max_protocol and source_port <= max_port and destination_port <= max_port
+
+// A range of protocols, addresses or ports, including both ends.
+pub data Span { first: u32, last: u32 } where first <= last
+
+pub fn Span.has(self, value: u32) -> Bool { @first <= value <= @last }
+
+fn Span.overlaps(self, other: Span) -> Bool { @first <= other.last and other.first <= @last }
+
+fn Span.contains(self, other: Span) -> Bool { @first <= other.first and other.last <= @last }
+
+fn Span.intersection(self, other: Span) -> Span {
+  require @overlaps(other)
+
+  Span { first: max(@first, other.first), last: min(@last, other.last) }
+}
+
+// The connections that have each field in its span. There's always at least one.
+pub data Traffic {
+  protocol: Span,
+  source: Span,
+  source_port: Span,
+  destination: Span,
+  destination_port: Span,
+}
+  where protocol.last <= max_protocol
+    and source_port.last <= max_port
+    and destination_port.last <= max_port
+
+pub const all_protocols = Span { first: 0, last: max_protocol }
+pub const all_addresses = Span { first: 0, last: max_address }
+pub const all_ports = Span { first: 0, last: max_port }
+
+pub const everything = Traffic {
+  protocol: all_protocols,
+  source: all_addresses,
+  source_port: all_ports,
+  destination: all_addresses,
+  destination_port: all_ports,
+}
+
+// This is what it means for a rule to match. Every claim about traffic is stated in its terms.
+pub fn Traffic.has(self, connection: Connection) -> Bool {
+  @protocol.has(connection.protocol)
+    and @source.has(connection.source)
+    and @source_port.has(connection.source_port)
+    and @destination.has(connection.destination)
+    and @destination_port.has(connection.destination_port)
+}
+
+pub fn Traffic.overlaps(self, other: Traffic) -> Bool {
+  @destination.overlaps(other.destination)
+    and @source.overlaps(other.source)
+    and @destination_port.overlaps(other.destination_port)
+    and @protocol.overlaps(other.protocol)
+    and @source_port.overlaps(other.source_port)
+}
+
+pub fn Traffic.contains(self, other: Traffic) -> Bool {
+  @destination.contains(other.destination)
+    and @source.contains(other.source)
+    and @destination_port.contains(other.destination_port)
+    and @protocol.contains(other.protocol)
+    and @source_port.contains(other.source_port)
+}
+
+pub fn Traffic.intersection(self, other: Traffic) -> Traffic {
+  require @overlaps(other)
+  claim every c: Connection { result.has(c) == (@has(c) and other.has(c)) }
+
+  Traffic {
+    protocol: @protocol.intersection(other.protocol),
+    source: @source.intersection(other.source),
+    source_port: @source_port.intersection(other.source_port),
+    destination: @destination.intersection(other.destination),
+    destination_port: @destination_port.intersection(other.destination_port),
+  }
+}
+
+// Returns one of the connections. Where there's a choice, it's one that a person could try, such as
+// HTTPS between two hosts, and not port 0 of a network's own address.
+pub fn Traffic.example(self) -> Connection {
+  claim @has(result)
+
+  Connection {
+    protocol: @protocol.pick(tcp),
+    source: @source.pick(0x0a00_0001),  // 10.0.0.1
+    source_port: @source_port.pick(49_152),
+    destination: @destination.pick(0x0a00_0002),
+    destination_port: @destination_port.pick(443),
+  }
+}
+
+fn Span.pick(self, preferred: u32) -> u32 {
+  if @has(preferred) { preferred } else if @first < @last { @first + 1 } else { @first }
+}
