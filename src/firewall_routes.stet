@@ -1,25 +1,60 @@
 // The routes for firewalls and their current lists.
 import error
 import json { Json }
-import server/http { Created, Reply, Request, Response, SignedIn }
+import server/http { Created, Reply, Request, Response, SignedIn, Staff }
 import server/verbs { Verbs }
-import ./policy { Action, Name, Policy }
+import ./policy { Name }
 import ./state { database, Firewall }
+import ./wire { ListJson, Paging }
 
-pub fn add_routes(edit router: http.Router<Text>) { router.write("POST /firewalls", register) }
+pub fn add_routes(edit router: http.Router<Text>) {
+  router.read("GET /firewalls", list)
+  router.read("GET /firewalls/:name", show)
+  router.write("DELETE /firewalls/:name", remove)
+  router.with(http.Options { max_body: wire.max_upload_bytes }, group => {
+    group.write("POST /firewalls", register)
+  })
+}
 
-data FirewallJson is Json { name: Name, default_action: Action }
+data Summary { name: Text, rule_count: Int }
+Summary is Json { writes_null = true }
 
-fn register(caller: SignedIn<Text>, request: Request, new: FirewallJson) -> Response {
+fn Summary.new(name: Str, firewall: Firewall) -> Summary {
+  Summary { name, rule_count: firewall.policy.rules.size }
+}
+
+data Summaries { firewalls: List<Summary>, next: Text? }
+Summaries is Json { writes_null = true }
+
+fn list(_: SignedIn<Text>, request: Request, paging: Paging) -> Summaries {
+  database.read(request, state => {
+    page = state.firewalls.all().page(paging.from, paging.limit, (name, row) => Summary(name, row))
+    Summaries { firewalls: page.items, next: page.next }
+  })
+}
+
+fn show(_: SignedIn<Text>, request: Request, name: Name) -> ListJson {
+  database.read(request, state => ListJson(name, error.found(state.firewalls.get(name)).policy))
+}
+
+// Records the list that a firewall has today. From then on, only a batch can change it.
+fn register(caller: SignedIn<Text>, request: Request, new: ListJson) -> Response {
+  firewall = Firewall { policy: new.to_policy() }
   database.write(request, caller, (state, _) => {
     if state.firewalls.has(new.name) {
       fail error.conflict("A firewall has that name. Change its rules with a batch.", code: "taken")
     }
 
-    state.firewalls.insert(new.name, Firewall {
-      policy: Policy { rules: [], default_action: new.default_action },
-    })
+    state.firewalls.insert(new.name, firewall)
+    Created(Summary(new.name, firewall)).respond()
+  })
+}
 
-    Created(new).respond()
+// Only the owner may, since registering it again would change its list without a batch.
+fn remove(owner: Staff<Text>, request: Request, name: Name) -> Response {
+  database.write(request, owner, (state, _) => {
+    if not state.firewalls.has(name) { fail error.not_found() }
+    state.firewalls.remove(name)
+    http.empty(204)
   })
 }

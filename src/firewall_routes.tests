@@ -1,14 +1,44 @@
 import server/scenarios { anonymous, kill, start }
-import ./scenes { owner, with_server }
+import ./scenes { administrator, owner, register_hospital, with_server }
 
 test "a firewall is registered once, by an administrator, and survives a crash" with scenarios {
   with_server(() => {
-    (olga, body) = (owner(), `{"name":"core","default_action":"deny"}`)
-    expect anonymous().post("/firewalls", body).status() == 401
-    expect olga.post("/firewalls", body).status() == 201
+    olga = owner()
+    expect scenes.register(anonymous(), "ward", []).status() == 401
+    register_hospital(olga)
 
     kill()
     start([])
-    expect olga.post("/firewalls", body).text_at("error") == "taken"
+    expect scenes.register(olga, "ward", []).text_at("error") == "taken"
+    expect olga.get("/firewalls").int_at("firewalls.1.rule_count") == 3
+    ward = olga.get("/firewalls/ward")
+    expect ward.text_at("rules.1.name") == "telnet"
+    expect ward.text_at("rules.1.source") == "10.1.0.0/16"
+    expect ward.text_at("rules.1.source_port") == "any"
+    expect ward.text_at("rules.1.destination") == "10.9.0.0/24"
+    expect ward.text_at("rules.1.destination_port") == "23"
+  })
+}
+
+test "a list with a doubtful rule is refused" with scenarios {
+  with_server(() => {
+    olga = owner()
+    sloppy = scenes.register(olga, "a", ["r allow tcp 10.1.2.3/16 any"])
+    expect sloppy.status() == 400 and sloppy.text_at("field") == "rules[0].source"
+    expect scenes.register(olga, "a", ["r allow icmp any any 80"]).status() == 400
+    expect scenes.register(olga, "a", ["r allow any any any 80"]).contains("tcp or udp")
+    twins = scenes.register(olga, "a", ["r allow tcp any any", "r deny udp any any"])
+    expect twins.text_at("error") == "name_taken"
+    expect olga.get("/firewalls/a").status() == 404
+  })
+}
+
+test "only the owner removes a firewall" with scenarios {
+  with_server(() => {
+    ann = administrator("ann")
+    register_hospital(ann)
+    expect ann.delete("/firewalls/lab").status() == 403
+    expect owner().delete("/firewalls/lab").status() == 204
+    expect ann.get("/firewalls/lab").status() == 404
   })
 }

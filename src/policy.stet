@@ -2,6 +2,8 @@
 import json { Json }
 import ./traffic { Connection, everything, Traffic }
 
+pub const max_rules = 5_000
+
 const name_bytes = ascii_set_where(c => c is 'a'..='z' | 'A'..='Z' | '0'..='9' | '-' | '_')
 
 // The name of a firewall, a rule or a required connection.

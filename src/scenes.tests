@@ -27,3 +27,34 @@ pub fn administrator(name: Str) -> TestClient {
   expect join(invite(name).text_at("code"), "{name} password").status() == 204
   log_in(name)
 }
+
+// Writes a rule's JSON from a line such as "lab allow tcp 10.1.0.0/16 10.9.0.5 2575", which has its
+// name, action, protocol, source, destination and destination port.
+pub fn rule(line: Str) -> Text {
+  fields = ["name", "action", "protocol", "source", "destination", "destination_port"]
+  var members = List<Text>()
+  for at, word in line.words().list() {
+    members.push("{json.quote(fields[at])}:{json.quote(word)}")
+  }
+
+  "\{{members.join(",")}}"
+}
+
+pub fn register(client: TestClient, name: Str, lines: [Str]) -> Reply {
+  rules = lines.map(line => rule(line)).join(",")
+  client.post(
+    "/firewalls",
+    "\{\"name\":\"{name}\",\"default_action\":\"deny\",\"rules\":[{rules}]}",
+  )
+}
+
+// The wards, in 10.1.0.0/16, reach the laboratory at 10.9.0.5 through "ward" and then "lab".
+pub fn register_hospital(client: TestClient) {
+  ward_rules: [Str] = [
+    "results allow tcp 10.1.0.0/16 10.9.0.5 2575",
+    "telnet allow tcp 10.1.0.0/16 10.9.0.0/24 23",
+    "old-results deny tcp 10.1.7.0/24 10.9.0.5 2575",
+  ]
+  expect register(client, "ward", ward_rules).status() == 201
+  expect register(client, "lab", ["inbound allow tcp 10.0.0.0/8 10.9.0.0/24 any"]).status() == 201
+}

@@ -1,0 +1,89 @@
+// The JSON forms that several routes share.
+import error
+import format { Flat }
+import json { Json }
+import server/http
+import ./notation { Addresses, Ports, Protocols }
+import ./policy { Action, max_rules, Name, Policy, Rule }
+import ./traffic { all_ports, Span, tcp, Traffic, udp }
+
+// Ports only narrow TCP or UDP. If they could narrow a protocol that has none, the analysis would
+// report changes to connections that can't exist.
+pub data TrafficJson {
+  protocol: Protocols,
+  source: Addresses,
+  source_port: Ports = Ports { span: all_ports },
+  destination: Addresses,
+  destination_port: Ports = Ports { span: all_ports },
+}
+  where has_ports(protocol.span)
+      or (source_port.span == all_ports and destination_port.span == all_ports),
+    "can only have ports if its protocol is tcp or udp"
+
+pub TrafficJson is Json
+
+fn has_ports(protocols: Span) -> Bool {
+  protocols.first == protocols.last and (protocols.first == tcp or protocols.first == udp)
+}
+
+pub fn TrafficJson.new(given: Traffic) -> TrafficJson {
+  TrafficJson {
+    protocol: Protocols { span: given.protocol },
+    source: Addresses { span: given.source },
+    source_port: Ports { span: given.source_port },
+    destination: Addresses { span: given.destination },
+    destination_port: Ports { span: given.destination_port },
+  }
+}
+
+pub fn TrafficJson.to_traffic(self) -> Traffic {
+  Traffic {
+    protocol: @protocol.span,
+    source: @source.span,
+    source_port: @source_port.span,
+    destination: @destination.span,
+    destination_port: @destination_port.span,
+  }
+}
+
+pub data RuleJson { name: Name, action: Action, traffic: Flat<TrafficJson> }
+pub RuleJson is Json
+
+pub fn RuleJson.new(rule: Rule) -> RuleJson {
+  RuleJson { name: rule.name, action: rule.action, traffic: Flat(TrafficJson(rule.traffic)) }
+}
+
+pub fn RuleJson.to_rule(self) -> Rule {
+  Rule { name: @name, action: @action, traffic: @traffic.value.to_traffic() }
+}
+
+// A firewall's whole list, as it's registered and as it's downloaded.
+pub data ListJson { name: Name, default_action: Action, rules: List<RuleJson> }
+pub ListJson is Json
+
+pub fn ListJson.new(name: Name, list: Policy) -> ListJson {
+  ListJson {
+    name,
+    default_action: list.default_action,
+    rules: list.rules.map(rule => RuleJson(rule)),
+  }
+}
+
+pub fn ListJson.to_policy(self) -> Policy {
+  error.check(
+    @rules.size <= max_rules,
+    "A list has at most {max_rules} rules.",
+    code: "too_many_rules",
+  )
+  names = Set.of(@rules.map(rule => rule.name))
+  error.check(names.size == @rules.size, "Two rules have the same name.", code: "name_taken")
+  Policy { rules: @rules.map(rule => rule.to_rule()), default_action: @default_action }
+}
+
+// For the routes that take a whole list or a whole batch.
+pub const max_upload_bytes = 4 << 20
+
+pub type PageSize = Int where 1 <= it <= 200
+
+pub data Paging { from: Text = "", limit: PageSize = 100 }
+pub Paging is http.Query
