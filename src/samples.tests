@@ -1,4 +1,5 @@
 // Helpers that make traffic and policies for tests.
+import random
 import ./policy { Action, Policy, Rule }
 import ./traffic { Connection, everything, Span, tcp, Traffic }
 
@@ -22,5 +23,37 @@ pub fn policy_of(rules: [(Action, Traffic)], default_action: Action = :deny) -> 
       traffic: rules[i].1,
     }),
     default_action,
+  }
+}
+
+// In the small world, each field has just three bands: up to 9, 10 alone, and from 11 up. Random
+// traffic is made of whole bands, so trying the 243 connections below is as good as trying them
+// all.
+pub const small_world: List<Connection> = List.filled_by(243, n => Connection {
+  protocol: u32(9 + n % 3),
+  source: u32(9 + n / 3 % 3),
+  source_port: u32(9 + n / 9 % 3),
+  destination: u32(9 + n / 27 % 3),
+  destination_port: u32(9 + n / 81),
+})
+
+fn random_span(edit rng: random.Rng, all: Span) -> Span {
+  match rng.below(14) {
+    0 => Span { first: 0, last: 9 }
+    1 => Span { first: 10, last: 10 }
+    2 => Span { first: 11, last: all.last }
+    3 => Span { first: 0, last: 10 }
+    4 => Span { first: 10, last: all.last }
+    else => all
+  }
+}
+
+pub fn random_traffic(edit rng: random.Rng) -> Traffic {
+  Traffic {
+    protocol: random_span(edit rng, everything.protocol),
+    source: random_span(edit rng, everything.source),
+    source_port: random_span(edit rng, everything.source_port),
+    destination: random_span(edit rng, everything.destination),
+    destination_port: random_span(edit rng, everything.destination_port),
   }
 }

@@ -111,3 +111,75 @@ pub fn Traffic.example(self) -> Connection {
 fn Span.pick(self, preferred: u32) -> u32 {
   if @has(preferred) { preferred } else if @first < @last { @first + 1 } else { @first }
 }
+
+// About how many connections there are. There can be 2^104.
+pub fn Traffic.volume(self) -> F64 {
+  @protocol.width() * @source.width() * @source_port.width() * @destination.width()
+    * @destination_port.width()
+}
+
+fn Span.width(self) -> F64 { F64(@last - @first) + 1.0 }
+
+// Returns what's left of this traffic around the hole, in at most ten pieces.
+pub fn Traffic.without(self, hole: Traffic) -> List<Traffic> {
+  require @overlaps(hole)
+  claim every piece in result { @contains(piece) and not piece.overlaps(hole) }
+  claim every c: Connection {
+    if @has(c) {
+      hole.has(c) or any piece in result { piece.has(c) }
+    }
+  }
+
+  // Each field in turn has what's below and above the hole cut off, until the rest is inside it.
+  var pieces = List<Traffic>(), rest = self
+  for done, field in Field.all {
+    invariant @contains(rest) and rest.overlaps(hole)
+    invariant every f: Field {
+      if Int(f) < done { hole.span(f).contains(rest.span(f)) }
+    }
+
+    invariant every piece in pieces { @contains(piece) and not piece.overlaps(hole) }
+    invariant every c: Connection {
+      if @has(c) {
+        rest.has(c) or any piece in pieces { piece.has(c) }
+      }
+    }
+
+    (whole, gap) = (rest.span(field), hole.span(field))
+    if whole.first < gap.first {
+      pieces.push(rest.narrowed(field, Span { first: whole.first, last: gap.first - 1 }))
+    }
+
+    if gap.last < whole.last {
+      pieces.push(rest.narrowed(field, Span { first: gap.last + 1, last: whole.last }))
+    }
+
+    rest = rest.narrowed(field, whole.intersection(gap))
+  }
+
+  pieces
+}
+
+type Field = protocol | source_port | source | destination | destination_port
+
+fn Traffic.span(self, field: Field) -> Span {
+  match field {
+    :protocol => @protocol
+    :source_port => @source_port
+    :source => @source
+    :destination => @destination
+    :destination_port => @destination_port
+  }
+}
+
+fn Traffic.narrowed(self, field: Field, span: Span) -> Traffic {
+  require @span(field).contains(span)
+
+  match field {
+    :protocol => Traffic { ..self, protocol: span }
+    :source_port => Traffic { ..self, source_port: span }
+    :source => Traffic { ..self, source: span }
+    :destination => Traffic { ..self, destination: span }
+    :destination_port => Traffic { ..self, destination_port: span }
+  }
+}

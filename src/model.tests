@@ -1,0 +1,10 @@
+// A slow and obvious firewall, written from the spec's words. It calls none of the program's code.
+import ./traffic { Connection, Traffic }
+
+pub fn matches(given: Traffic, c: Connection) -> Bool {
+  given.protocol.first <= c.protocol <= given.protocol.last
+    and given.source.first <= c.source <= given.source.last
+    and given.source_port.first <= c.source_port <= given.source_port.last
+    and given.destination.first <= c.destination <= given.destination.last
+    and given.destination_port.first <= c.destination_port <= given.destination_port.last
+}
