@@ -3,13 +3,15 @@ import error
 import json { Json }
 import server/http { Created, Reply, Request, Response, SignedIn, Staff }
 import server/verbs { Verbs }
+import ./hidden
 import ./policy { Name }
 import ./state { database, Firewall }
-import ./wire { ListJson, Paging }
+import ./wire { HiddenJson, ListJson, Paging }
 
 pub fn add_routes(edit router: http.Router<Text>) {
   router.read("GET /firewalls", list)
   router.read("GET /firewalls/:name", show)
+  router.read("GET /firewalls/:name/hidden-rules", show_hidden)
   router.write("DELETE /firewalls/:name", remove)
   router.with(http.Options { max_body: wire.max_upload_bytes }, group => {
     group.write("POST /firewalls", register)
@@ -35,6 +37,15 @@ fn list(_: SignedIn<Text>, request: Request, paging: Paging) -> Summaries {
 
 fn show(_: SignedIn<Text>, request: Request, name: Name) -> ListJson {
   database.read(request, state => ListJson(name, error.found(state.firewalls.get(name)).policy))
+}
+
+data HiddenRules is Json { hidden_rules: List<HiddenJson> }
+
+fn show_hidden(_: SignedIn<Text>, request: Request, name: Name) -> HiddenRules {
+  current = error.found(database.state().firewalls.get(name)).policy
+  request.compute(() => HiddenRules {
+    hidden_rules: hidden.find(current).map(found => HiddenJson(found, current)),
+  })
 }
 
 // Records the list that a firewall has today. From then on, only a batch can change it.

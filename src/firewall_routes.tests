@@ -42,3 +42,12 @@ test "only the owner removes a firewall" with scenarios {
     expect ann.get("/firewalls/lab").status() == 404
   })
 }
+
+test "a firewall's hidden rules are shown with the rules that hide them" with scenarios {
+  with_server(() => {
+    olga = owner()
+    register_hospital(olga)
+    expect olga.get("/firewalls/ward/hidden-rules").json_at("hidden_rules")
+      == `[{"rule":"old-results","covered_by":["results"]}]`
+  })
+}

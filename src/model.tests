@@ -1,4 +1,5 @@
 // A slow and obvious firewall, written from the spec's words. It calls none of the program's code.
+import ./policy { Policy }
 import ./traffic { Connection, Traffic }
 
 pub fn matches(given: Traffic, c: Connection) -> Bool {
@@ -7,4 +8,12 @@ pub fn matches(given: Traffic, c: Connection) -> Bool {
     and given.source_port.first <= c.source_port <= given.source_port.last
     and given.destination.first <= c.destination <= given.destination.last
     and given.destination_port.first <= c.destination_port <= given.destination_port.last
+}
+
+pub fn deciding_position(list: Policy, c: Connection) -> Int {
+  for position, rule in list.rules {
+    if matches(rule.traffic, c) { return position }
+  }
+
+  list.rules.size
 }

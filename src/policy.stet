@@ -32,6 +32,9 @@ pub fn Policy.action_at(self, position: Size) -> Action {
   if position < @rules.size { @rules[position].action } else { @default_action }
 }
 
+// Each rule's traffic, in order.
+pub fn Policy.rule_traffic(self) -> List<Traffic> { @rules.map(rule => rule.traffic) }
+
 // No rule above this position matches the connection.
 pub spec fn Policy.reaches(self, position: Int, c: Connection) -> Bool {
   0 <= position <= @rules.size and every i in 0..position { not @rules[i].traffic.has(c) }

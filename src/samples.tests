@@ -57,3 +57,12 @@ pub fn random_traffic(edit rng: random.Rng) -> Traffic {
     destination_port: random_span(edit rng, everything.destination_port),
   }
 }
+
+pub fn random_action(edit rng: random.Rng) -> Action {
+  if rng.below(2) == 0 { :allow } else { :deny }
+}
+
+pub fn random_policy(edit rng: random.Rng) -> Policy {
+  rules = List.filled_by(rng.below(12), _ => (random_action(edit rng), random_traffic(edit rng)))
+  policy_of(rules, random_action(edit rng))
+}

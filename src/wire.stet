@@ -3,6 +3,7 @@ import error
 import format { Flat }
 import json { Json }
 import server/http
+import ./hidden { HiddenRule }
 import ./notation { Addresses, Ports, Protocols }
 import ./policy { Action, max_rules, Name, Policy, Rule }
 import ./traffic { all_ports, Span, tcp, Traffic, udp }
@@ -78,6 +79,16 @@ pub fn ListJson.to_policy(self) -> Policy {
   names = Set.of(@rules.map(rule => rule.name))
   error.check(names.size == @rules.size, "Two rules have the same name.", code: "name_taken")
   Policy { rules: @rules.map(rule => rule.to_rule()), default_action: @default_action }
+}
+
+pub data HiddenJson { rule: Text, covered_by: List<Text> }
+pub HiddenJson is Json
+
+pub fn HiddenJson.new(found: HiddenRule, list: Policy) -> HiddenJson {
+  HiddenJson {
+    rule: list.rules[found.position].name,
+    covered_by: found.covered_by.sorted().map(position => list.rules[position].name),
+  }
 }
 
 // For the routes that take a whole list or a whole batch.

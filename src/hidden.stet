@@ -1,0 +1,51 @@
+// Finds the rules that can never decide a connection.
+import ./coverage
+import ./policy { Policy }
+import ./traffic { Connection }
+
+// `covered_by` has the positions of earlier rules that are enough to cover it between them.
+pub data HiddenRule { position: Size, covered_by: List<Size> }
+
+spec fn HiddenRule.is_true_of(self, list: Policy) -> Bool {
+  @position < list.rules.size
+    and (every earlier in @covered_by { earlier < @position })
+    and every c: Connection {
+      if list.rules[@position].traffic.has(c) {
+        any earlier in @covered_by { list.rules[earlier].traffic.has(c) }
+      }
+    }
+}
+
+spec fn is_in_use(list: Policy, position: Int) -> Bool {
+  any c: Connection { list.decides(position, c) }
+}
+
+pub fn find(list: Policy) -> List<HiddenRule> {
+  claim every found in result { found.is_true_of(list) }
+
+  // Someone who deletes the reported rules deletes none that decides a connection.
+  claim every found in result { not is_in_use(list, found.position) }
+
+  // No hidden rule is missed.
+  claim every i in 0..list.rules.size {
+    is_in_use(list, i) or any found in result { found.position == i }
+  }
+
+  matched = list.rule_traffic()
+  var hidden = List<HiddenRule>()
+  for position in 0..matched.size {
+    invariant every found in hidden { found.is_true_of(list) }
+    invariant every i in 0..position {
+      is_in_use(list, i) or any found in hidden { found.position == i }
+    }
+
+    match coverage.search(matched[position], matched[..position]) {
+      :covered(covered_by) => hidden.push(HiddenRule { position, covered_by })
+      :gap(example) => {
+        prove list.decides(position, example)
+      }
+    }
+  }
+
+  hidden
+}
