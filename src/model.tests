@@ -17,3 +17,7 @@ pub fn deciding_position(list: Policy, c: Connection) -> Int {
 
   list.rules.size
 }
+
+pub fn allows(list: Policy, c: Connection) -> Bool {
+  (list.rules.get(deciding_position(list, c))?.action else list.default_action) == :allow
+}
