@@ -1,0 +1,50 @@
+// The connections that the hospitals can't do without, and whether a firewall lets them through.
+import ./coverage
+import ./policy { Name, Policy }
+import ./traffic { Connection, Traffic }
+
+// The firewalls that a connection passes through.
+pub type Route = List<Name> where 1 <= it.size <= 16
+
+// All of the traffic has to be allowed, by every firewall on the route.
+pub data Requirement { traffic: Traffic, route: Route }
+
+pub spec fn is_allowed(needed: Traffic, list: Policy) -> Bool {
+  every c: Connection {
+    if needed.has(c) { list.decide(c) == :allow }
+  }
+}
+
+// Returns a needed connection that the list denies, if there's any.
+pub fn find_blocked(needed: Traffic, list: Policy) -> Connection? {
+  claim if result is some(c) {
+    needed.has(c) and list.decide(c) == :deny
+  } else {
+    is_allowed(needed, list)
+  }
+
+  var earlier = List<Traffic>()
+  for position in 0..list.rules.size + 1 {
+    invariant every c: Connection {
+      if needed.has(c) {
+        (list.first_match(c) < position) == any part in earlier { part.has(c) }
+      }
+    }
+
+    invariant every c: Connection {
+      if needed.has(c) and list.first_match(c) < position { list.decide(c) == :allow }
+    }
+
+    matched = list.traffic_at(position)
+    if not matched.overlaps(needed) { continue }
+    if list.action_at(position) == :deny
+        and coverage.search(needed.intersection(matched), earlier) is :gap(blocked) {
+      return blocked
+    }
+
+    if matched.contains(needed) { break }
+    earlier.push(matched)
+  }
+
+  none
+}
