@@ -65,6 +65,10 @@ fn register(caller: SignedIn<Text>, request: Request, new: ListJson) -> Response
 fn remove(owner: Staff<Text>, request: Request, name: Name) -> Response {
   database.write(request, owner, (state, _) => {
     if not state.firewalls.has(name) { fail error.not_found() }
+    if state.requirements.all().values().any(requirement => requirement.route.has(name)) {
+      fail error.conflict("A required connection passes through it.", code: "on_route")
+    }
+
     state.firewalls.remove(name)
     http.empty(204)
   })

@@ -11,6 +11,7 @@ import server/members
 import server/saved_state
 import ./accounts
 import ./firewall_routes
+import ./required_routes
 import ./state { database }
 
 // Every member is an administrator. The owner also has this role, which `Staff` routes need.
@@ -19,6 +20,7 @@ const owner_role = 1
 fn add_routes(edit router: http.Router<Text>) {
   accounts.add_routes(edit router)
   firewall_routes.add_routes(edit router)
+  required_routes.add_routes(edit router)
   router.health("/healthz", () => true)
 }
 
@@ -30,7 +32,11 @@ fn main() {
   system.private_file_modes()  // so that this machine's other users can't read what it saves
   host = settings.host("HOST") else "127.0.0.1"
   port = settings.port("PORT") else 8080
-  http_config = http.Config { max_body: 65_536, staff_role: owner_role }
+  http_config = http.Config {
+    max_body: 65_536,
+    staff_role: owner_role,
+    logged_params: ["id", "name"],
+  }
 
   // Check the settings first, since opening the data may upgrade it, and that can't be undone.
   http_config.validate(host)

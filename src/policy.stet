@@ -32,6 +32,13 @@ pub fn Policy.action_at(self, position: Size) -> Action {
   if position < @rules.size { @rules[position].action } else { @default_action }
 }
 
+// The default has no name.
+pub fn Policy.name_at(self, position: Size) -> Text? {
+  require position <= @rules.size
+
+  @rules.get(position)?.name
+}
+
 // Each rule's traffic, in order.
 pub fn Policy.rule_traffic(self) -> List<Traffic> { @rules.map(rule => rule.traffic) }
 

@@ -48,3 +48,15 @@ pub fn find_blocked(needed: Traffic, list: Policy) -> Connection? {
 
   none
 }
+
+// Where a required connection is cut off. `rule` is none if the firewall's default denies it.
+pub data Blockage { requirement: Text, firewall: Text, rule: Text?, example: Connection }
+
+pub fn Blockage.new(
+  requirement: Str,
+  firewall: Str,
+  list: Policy,
+  example: Connection,
+) -> Blockage {
+  Blockage { requirement, firewall, rule: list.name_at(list.first_match(example)), example }
+}

@@ -58,3 +58,20 @@ pub fn register_hospital(client: TestClient) {
   expect register(client, "ward", ward_rules).status() == 201
   expect register(client, "lab", ["inbound allow tcp 10.0.0.0/8 10.9.0.0/24 any"]).status() == 201
 }
+
+// Requires TCP from the wards to this port of the laboratory.
+pub fn require_port(
+  client: TestClient,
+  name: Str,
+  port: Int,
+  route: [Str] = ["ward", "lab"],
+) -> Reply {
+  body = json.object()
+    .put("name", name)
+    .put("route", route)
+    .put("protocol", "tcp")
+    .put("source", "10.1.0.0/16")
+    .put("destination", "10.9.0.5")
+    .put("destination_port", port)
+  client.post("/required-connections", body.finish())
+}

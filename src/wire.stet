@@ -6,7 +6,8 @@ import server/http
 import ./hidden { HiddenRule }
 import ./notation { Addresses, Ports, Protocols }
 import ./policy { Action, max_rules, Name, Policy, Rule }
-import ./traffic { all_ports, Span, tcp, Traffic, udp }
+import ./required { Blockage }
+import ./traffic { all_ports, Connection, Span, tcp, Traffic, udp }
 
 // Ports only narrow TCP or UDP. If they could narrow a protocol that has none, the analysis would
 // report changes to connections that can't exist.
@@ -44,6 +45,27 @@ pub fn TrafficJson.to_traffic(self) -> Traffic {
     source_port: @source_port.span,
     destination: @destination.span,
     destination_port: @destination_port.span,
+  }
+}
+
+pub data ConnectionJson {
+  protocol: Text,
+  source: Text,
+  source_port: u32?,
+  destination: Text,
+  destination_port: u32?,
+}
+
+pub ConnectionJson is Json
+
+pub fn ConnectionJson.new(connection: Connection) -> ConnectionJson {
+  shows_ports = has_ports(Span { first: connection.protocol, last: connection.protocol })
+  ConnectionJson {
+    protocol: notation.protocol_text(connection.protocol),
+    source: notation.address_text(connection.source),
+    source_port: if shows_ports { connection.source_port } else { none },
+    destination: notation.address_text(connection.destination),
+    destination_port: if shows_ports { connection.destination_port } else { none },
   }
 }
 
@@ -89,6 +111,33 @@ pub fn HiddenJson.new(found: HiddenRule, list: Policy) -> HiddenJson {
     rule: list.rules[found.position].name,
     covered_by: found.covered_by.sorted().map(position => list.rules[position].name),
   }
+}
+
+pub data BlockageJson {
+  required_connection: Text,
+  firewall: Text,
+  rule: Text?,
+  example: ConnectionJson,
+}
+
+pub BlockageJson is Json { writes_null = true }
+
+pub fn BlockageJson.new(blockage: Blockage) -> BlockageJson {
+  BlockageJson {
+    required_connection: blockage.requirement,
+    firewall: blockage.firewall,
+    rule: blockage.rule,
+    example: ConnectionJson(blockage.example),
+  }
+}
+
+// The usual form of an error, with the evidence added.
+data BlockedError is Json { error: Text, message: Text, blocked: List<BlockageJson> }
+
+pub fn refuse_as_blocked(blockages: [Blockage]) -> http.Response {
+  blocked = blockages.map(blockage => BlockageJson(blockage))
+  message = "A required connection wouldn't get through."
+  http.json(409, json.encode(BlockedError { error: "blocked", message, blocked }))
 }
 
 // For the routes that take a whole list or a whole batch.
