@@ -1,0 +1,53 @@
+// Insertions, removals and moves. They name rules and not positions, which shift with each edit.
+import ./policy { max_rules, Name, Rule }
+
+// `before` is the rule to go just above, or none for the end of the list.
+pub type Edit =
+  | insert(rule: Rule, before: Name?)
+  | remove(name: Name)
+  | move(name: Name, before: Name?)
+
+pub type EditError = name_taken | too_many_rules | unknown_rule | unknown_place
+
+pub fn apply(edit rules: List<Rule>, step: Edit) {
+  claim if fails { rules == old rules }
+
+  // The other rules are all kept, in the same order.
+  claim others(rules, step.subject()) == others(old rules, step.subject())
+
+  match step {
+    :insert(rule, before) => {
+      if position_of(rules, rule.name) is not none { fail EditError.name_taken }
+      if rules.size >= max_rules { fail EditError.too_many_rules }
+      rules.insert(place(rules, before), rule)
+    }
+    :remove(name) => {
+      from = position_of(rules, name) else fail EditError.unknown_rule
+      _ = rules.remove(from)
+    }
+    :move(name, before) => {
+      from = position_of(rules, name) else fail EditError.unknown_rule
+      to = place(rules, before)
+      if to == from { fail EditError.unknown_place }
+      rule = rules.remove(from)
+      prove others(rules, name) == others(old rules, name)
+      rules.insert(if to > from { to - 1 } else { to }, rule)
+    }
+  }
+}
+
+spec fn Edit.subject(self) -> Text {
+  match self {
+    :insert(rule, _) => rule.name
+    :remove(name) | :move(name, _) => name
+  }
+}
+
+spec fn others(rules: [Rule], name: Str) -> [Rule] { rules.filter(rule => rule.name != name) }
+
+fn position_of(rules: [Rule], name: Str) -> Size? { rules.find_where(rule => rule.name == name) }
+
+fn place(rules: [Rule], before: Name?) -> Size {
+  name = before else return rules.size
+  position_of(rules, name) else fail EditError.unknown_place
+}
