@@ -9,7 +9,9 @@ import server/config
 import server/http
 import server/members
 import server/saved_state
+import server/saved_state_disk
 import ./accounts
+import ./batch_routes
 import ./firewall_routes
 import ./required_routes
 import ./state { database }
@@ -21,6 +23,7 @@ fn add_routes(edit router: http.Router<Text>) {
   accounts.add_routes(edit router)
   firewall_routes.add_routes(edit router)
   required_routes.add_routes(edit router)
+  batch_routes.add_routes(edit router)
   router.health("/healthz", () => true)
 }
 
@@ -40,7 +43,7 @@ fn main() {
 
   // Check the settings first, since opening the data may upgrade it, and that can't be undone.
   http_config.validate(host)
-  with saved_state.Store = database.open() {
+  with saved_state.Store = saved_state_disk.open(database) {
     members.add_admin_from_env("OWNER_NAME", "OWNER_PASSWORD", database, role: owner_role)
     cores.each(config.core_count(port), _ => {
       http.serve(

@@ -57,11 +57,7 @@ fn first_blockage(state: State, name: Str, requirement: Requirement) -> Blockage
   claim if succeeds and result is none { state.lets_through(requirement) }
 
   for at, hop in requirement.route {
-    firewall = state.firewalls.get(hop) else {
-      unknown = error.new(422, "No firewall has that name.", code: "unknown_firewall")
-      fail error.with_field(unknown, "route[{at}]")
-    }
-
+    firewall = state.firewalls.get(hop) else fail wire.unknown_firewall("route[{at}]")
     if required.find_blocked(requirement.traffic, firewall.policy) is some(example) {
       return Blockage(name, hop, firewall.policy, example)
     }

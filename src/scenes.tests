@@ -75,3 +75,19 @@ pub fn require_port(
     .put("destination_port", port)
   client.post("/required-connections", body.finish())
 }
+
+pub fn insert(line: Str, before: Str) -> Text {
+  "\{\"op\":\"insert\",\"rule\":{rule(line)},\"before\":\"{before}\"}"
+}
+
+pub fn remove(name: Str) -> Text { json.object().put("op", "remove").put("rule", name).finish() }
+
+pub fn move(name: Str, before: Str) -> Text {
+  json.object().put("op", "move").put("rule", name).put("before", before).finish()
+}
+
+// Takes each firewall's name, and the JSON of its edits with commas between them.
+pub fn upload(client: TestClient, edits: [(Str, Text)]) -> Reply {
+  lists = edits.map(((firewall, steps)) => "\"{firewall}\":[{steps}]").join(",")
+  client.post("/batches", "\{\"title\":\"Tidying by {client.name}\",\"edits\":\{{lists}}}")
+}

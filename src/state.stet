@@ -1,6 +1,7 @@
 // The stored data, and the rules that every change to it has to pass.
 import server/saved_state { Tx }
 import server/store
+import ./batch { Batch, Rehearsal }
 import ./policy { Policy }
 import ./required { Requirement }
 
@@ -9,6 +10,10 @@ pub data Firewall { policy: Policy }
 pub type State {
   pub firewalls: store.Table<Text, Firewall> = store.Table(),
   pub requirements: store.Table<Text, Requirement> = store.Table(),
+  pub batches: store.Table<Text, Batch> = store.Table(),
+
+  // The key is a batch's id and a firewall's name. These are large, and are kept for good.
+  pub rehearsals: store.Table<(Text, Text), Rehearsal, store.OnDisk> = store.Table(),
 }
 
 pub State is store.Tables
@@ -36,6 +41,9 @@ pub State is saved_state.Stored {
 
   // This runs after every change, whichever route made it. If a rule is broken, nothing is saved.
   fn rules(before: State, after: State, edit tx: Tx) {
+    is_fixed = after.rehearsals.all_old_rows(before.rehearsals, _ => false)
+    tx.guard_rule("a rehearsal is never altered", is_fixed)
+
     if not tx.skips_proof {
       proved require if before.is_connected() { after.is_connected() }
     }

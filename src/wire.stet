@@ -140,6 +140,10 @@ pub fn refuse_as_blocked(blockages: [Blockage]) -> http.Response {
   http.json(409, json.encode(BlockedError { error: "blocked", message, blocked }))
 }
 
+pub fn unknown_firewall(field: Str) -> error.Error {
+  error.with_field(error.new(422, "No firewall has that name.", code: "unknown_firewall"), field)
+}
+
 // For the routes that take a whole list or a whole batch.
 pub const max_upload_bytes = 4 << 20
 

@@ -1,0 +1,54 @@
+// The routes that take a batch from its upload to its download.
+import error
+import json { Json }
+import server/http { Created, Reply, Request, Response, SignedIn }
+import server/verbs { Verbs }
+import ./batch { Batch, Signature }
+import ./report { BatchJson }
+import ./state { database }
+import ./upload { Upload }
+import ./wire { Paging }
+
+pub fn add_routes(edit router: http.Router<Text>) {
+  router.read("GET /batches", list)
+  router.read("GET /batches/:id", show)
+  router.with(http.Options { max_body: wire.max_upload_bytes, time_limit: 60s }, group => {
+    group.write("POST /batches", create)
+  })
+}
+
+// The rehearsal comes before the write, so that it holds up nobody else. If a list changes
+// meanwhile, the batch is stale, just as if that had happened a moment later.
+fn create(caller: SignedIn<Text>, request: Request, new: Upload) -> Response {
+  rehearsals = database.read(request, state => new.rehearse(state))
+  effects = rehearsals.map(((name, rehearsal)) => rehearsal.effect(name))
+  database.write(request, caller, (state, tx) => {
+    id = tx.new_id()
+    created = Batch {
+      title: new.title,
+      uploaded: Signature { by: tx.user_id, at: tx.now },
+      effects,
+    }
+
+    state.batches.insert(id, created)
+    for (name, rehearsal) in rehearsals { state.rehearsals.insert((id, name), rehearsal) }
+    Created(BatchJson(id, created, tx.members)).respond()
+  })
+}
+
+data Batches { batches: List<BatchJson>, next: Text? }
+Batches is Json { writes_null = true }
+
+// The newest come first.
+fn list(_: SignedIn<Text>, request: Request, paging: Paging) -> Batches {
+  page = database.read(request, state => {
+    state.batches.all().reversed().page(paging.from, paging.limit, (id, row) => (id, row))
+  })
+
+  people = database.members()
+  Batches { batches: page.items.map(((id, row)) => BatchJson(id, row, people)), next: page.next }
+}
+
+fn show(_: SignedIn<Text>, id: Str) -> BatchJson {
+  BatchJson(id, error.found(database.state().batches.get(id)), database.members())
+}

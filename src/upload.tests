@@ -1,0 +1,35 @@
+import server/scenarios
+import ./scenes { administrator, insert, move, register_hospital, remove, upload, with_server }
+
+test "an upload is rehearsed and kept, and changes no list" with scenarios {
+  with_server(() => {
+    ann = administrator("ann")
+    register_hospital(ann)
+    ward = ann.get("/firewalls/ward").body
+    paging = insert("paging allow udp any 10.9.0.7 5060", before: "inbound")
+    created = upload(ann, [("ward", remove("telnet")), ("lab", paging)])
+    expect created.status() == 201 and created.text_at("uploaded.by") == "ann"
+    expect created.json_at("effects.0") == `{"firewall":"ward","opened":0,"closed":1}`
+    expect created.json_at("effects.1") == `{"firewall":"lab","opened":1,"closed":0}`
+
+    newer = upload(ann, [("ward", remove("old-results"))])
+    expect ann.get("/batches/{created.text_at("id")}").body == created.body
+    expect ann.get("/batches").json_at("batches") == "[{newer.body},{created.body}]"
+    expect ann.get("/firewalls/ward").body == ward
+  })
+}
+
+test "a batch with a bad edit is refused whole, and the edit is named" with scenarios {
+  with_server(() => {
+    ann = administrator("ann")
+    register_hospital(ann)
+    bad = upload(ann, [("ward", "{remove("telnet")},{move("results", before: "telnet")}")])
+    expect bad.status() == 422 and bad.text_at("error") == "unknown_place"
+    expect bad.text_at("field") == "edits.ward[1]"
+
+    expect upload(ann, [("typo", remove("telnet"))]).text_at("error") == "unknown_firewall"
+    expect upload(ann, [("ward", remove("telnet")), ("ward", remove("results"))]).status() == 400
+    expect upload(ann, []).status() == 400
+    expect ann.get("/batches").int_at("batches.size") == 0
+  })
+}
