@@ -4,7 +4,8 @@ import json { Json }
 import server/http { Created, Reply, Request, Response, SignedIn }
 import server/verbs { Verbs }
 import ./batch { Batch, Signature }
-import ./report { BatchJson }
+import ./policy { Name }
+import ./report { BatchJson, RehearsalJson }
 import ./state { database }
 import ./upload { Upload }
 import ./wire { Paging }
@@ -12,6 +13,7 @@ import ./wire { Paging }
 pub fn add_routes(edit router: http.Router<Text>) {
   router.read("GET /batches", list)
   router.read("GET /batches/:id", show)
+  router.read("GET /batches/:id/firewalls/:name", show_rehearsal)
   router.with(http.Options { max_body: wire.max_upload_bytes, time_limit: 60s }, group => {
     group.write("POST /batches", create)
   })
@@ -51,4 +53,18 @@ fn list(_: SignedIn<Text>, request: Request, paging: Paging) -> Batches {
 
 fn show(_: SignedIn<Text>, id: Str) -> BatchJson {
   BatchJson(id, error.found(database.state().batches.get(id)), database.members())
+}
+
+data ChangePaging is http.Query { from: Size = 0 }
+
+fn show_rehearsal(
+  _: SignedIn<Text>,
+  request: Request,
+  id: Str,
+  name: Name,
+  paging: ChangePaging,
+) -> RehearsalJson {
+  database.read(request, state => {
+    RehearsalJson(error.found(state.rehearsals.get((id, name))), paging.from)
+  })
 }

@@ -21,6 +21,14 @@ pub data Removal { rule: Name }
 pub data Move { rule: Name, before: Name? }
 pub EditJson is Json { tag = :member("op") }
 
+pub fn EditJson.new(step: Edit) -> EditJson {
+  match step {
+    :insert(rule, before) => :insert(Insertion { rule: RuleJson(rule), before })
+    :remove(rule) => :remove(Removal { rule })
+    :move(rule, before) => :move(Move { rule, before })
+  }
+}
+
 fn EditJson.to_edit(self) -> Edit {
   match self {
     :insert(insertion) => :insert(insertion.rule.to_rule(), insertion.before)
