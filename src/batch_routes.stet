@@ -4,8 +4,9 @@ import json { Json }
 import server/http { Created, Reply, Request, Response, SignedIn }
 import server/verbs { Verbs }
 import ./batch { Batch, Signature }
+import ./checks
 import ./policy { Name }
-import ./report { BatchJson, RehearsalJson }
+import ./report { BatchJson, ChecksJson, RehearsalJson }
 import ./state { database }
 import ./upload { Upload }
 import ./wire { Paging }
@@ -14,6 +15,7 @@ pub fn add_routes(edit router: http.Router<Text>) {
   router.read("GET /batches", list)
   router.read("GET /batches/:id", show)
   router.read("GET /batches/:id/firewalls/:name", show_rehearsal)
+  router.read("GET /batches/:id/checks", show_checks)
   router.with(http.Options { max_body: wire.max_upload_bytes, time_limit: 60s }, group => {
     group.write("POST /batches", create)
   })
@@ -66,5 +68,13 @@ fn show_rehearsal(
 ) -> RehearsalJson {
   database.read(request, state => {
     RehearsalJson(error.found(state.rehearsals.get((id, name))), paging.from)
+  })
+}
+
+// These aren't saved with the rehearsal, since a connection may be required after the upload.
+fn show_checks(_: SignedIn<Text>, request: Request, id: Str) -> ChecksJson {
+  database.read(request, state => {
+    if not state.batches.has(id) { fail error.not_found() }
+    ChecksJson(checks.review(state, id), state)
   })
 }

@@ -3,8 +3,11 @@ import json { Json }
 import server/members { Members }
 import ./batch { Batch, Effect, Rehearsal, Signature }
 import ./changes { Change }
+import ./checks { Review }
+import ./required { Route }
+import ./state { State }
 import ./upload { EditJson }
-import ./wire { ConnectionJson, HiddenJson, TrafficJson }
+import ./wire { BlockageJson, ConnectionJson, HiddenJson, TrafficJson }
 
 // A page of changes ends once it has this many changes and exceptions together.
 const page_size = 5_000
@@ -80,5 +83,26 @@ fn ChangeJson.new(change: Change, rehearsal: Rehearsal) -> ChangeJson {
     traffic: TrafficJson(region.traffic),
     except: region.exceptions.map(exception => TrafficJson(exception)),
     example: ConnectionJson(change.example),
+  }
+}
+
+pub data ChecksJson {
+  stale_firewalls: List<Text>,
+  required_connections: List<CheckJson>,
+  blocked: List<BlockageJson>,
+}
+
+pub ChecksJson is Json
+
+pub data CheckJson { name: Text, route: Route, passes: Bool }
+
+pub fn ChecksJson.new(review: Review, state: State) -> ChecksJson {
+  failing = Set.of(review.blockages.map(blockage => blockage.requirement))
+  ChecksJson {
+    stale_firewalls: review.stale_firewalls,
+    required_connections: state.requirements.all().to_list().map(((name, requirement)) => {
+      CheckJson { name, route: requirement.route, passes: not failing.has(name) }
+    }),
+    blocked: review.blockages.map(blockage => BlockageJson(blockage)),
   }
 }

@@ -52,11 +52,9 @@ pub fn find_blocked(needed: Traffic, list: Policy) -> Connection? {
 // Where a required connection is cut off. `rule` is none if the firewall's default denies it.
 pub data Blockage { requirement: Text, firewall: Text, rule: Text?, example: Connection }
 
-pub fn Blockage.new(
-  requirement: Str,
-  firewall: Str,
-  list: Policy,
-  example: Connection,
-) -> Blockage {
-  Blockage { requirement, firewall, rule: list.name_at(list.first_match(example)), example }
+pub fn Requirement.blockage(self, name: Str, firewall: Str, list: Policy) -> Blockage? {
+  claim (result is none) == is_allowed(@traffic, list)
+
+  example = try find_blocked(@traffic, list)
+  Blockage { requirement: name, firewall, rule: list.name_at(list.first_match(example)), example }
 }

@@ -4,6 +4,7 @@ import format { Flat }
 import json { Json }
 import server/http { Created, Reply, Request, Response, SignedIn, Staff }
 import server/verbs { Verbs }
+import ./checks
 import ./policy { Name }
 import ./required { Blockage, Requirement, Route }
 import ./state { database, State }
@@ -44,26 +45,15 @@ fn add(caller: SignedIn<Text>, request: Request, new: RequirementJson) -> Respon
       fail error.conflict("There can be {max_requirements} at most.", code: "too_many")
     }
 
-    if first_blockage(state, new.name, requirement) is some(blockage) {
-      return wire.refuse_as_blocked([blockage])
+    if requirement.route.find_where(hop => not state.firewalls.has(hop)) is some(at) {
+      fail wire.unknown_firewall("route[{at}]")
     }
 
+    blockages = checks.route_blockages(state, Map(), new.name, requirement)
+    if not blockages.is_empty() { return wire.refuse_as_blocked(blockages) }
     state.requirements.insert(new.name, requirement)
     Created(new).respond()
   })
-}
-
-fn first_blockage(state: State, name: Str, requirement: Requirement) -> Blockage? {
-  claim if succeeds and result is none { state.lets_through(requirement) }
-
-  for at, hop in requirement.route {
-    firewall = state.firewalls.get(hop) else fail wire.unknown_firewall("route[{at}]")
-    if required.find_blocked(requirement.traffic, firewall.policy) is some(example) {
-      return Blockage(name, hop, firewall.policy, example)
-    }
-  }
-
-  none
 }
 
 // Only the owner may, or a batch's author could remove whatever stood in its way.
