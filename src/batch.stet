@@ -9,7 +9,9 @@ pub type Title = Text where 1 <= it.char_count() <= 200
 // Who did something, by their member id, and when.
 pub data Signature { by: Text, at: Moment }
 
-pub data Batch { title: Title, uploaded: Signature, effects: List<Effect> }
+pub type Status = open | accepted(Signature) | rejected(Signature)
+
+pub data Batch { title: Title, uploaded: Signature, effects: List<Effect>, status: Status = :open }
 
 // How many changes open and close traffic at one of the batch's firewalls.
 pub data Effect { firewall: Name, opened: Int, closed: Int }

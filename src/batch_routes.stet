@@ -5,6 +5,7 @@ import server/http { Created, Reply, Request, Response, SignedIn }
 import server/verbs { Verbs }
 import ./batch { Batch, Signature }
 import ./checks
+import ./decision
 import ./policy { Name }
 import ./report { BatchJson, ChecksJson, RehearsalJson }
 import ./state { database }
@@ -19,6 +20,9 @@ pub fn add_routes(edit router: http.Router<Text>) {
   router.with(http.Options { max_body: wire.max_upload_bytes, time_limit: 60s }, group => {
     group.write("POST /batches", create)
   })
+
+  router.write("POST /batches/:id/accept", accept)
+  router.write("POST /batches/:id/reject", reject)
 }
 
 // The rehearsal comes before the write, so that it holds up nobody else. If a list changes
@@ -74,7 +78,20 @@ fn show_rehearsal(
 // These aren't saved with the rehearsal, since a connection may be required after the upload.
 fn show_checks(_: SignedIn<Text>, request: Request, id: Str) -> ChecksJson {
   database.read(request, state => {
-    if not state.batches.has(id) { fail error.not_found() }
+    _ = decision.open_batch(state, id)
     ChecksJson(checks.review(state, id), state)
+  })
+}
+
+fn accept(caller: SignedIn<Text>, request: Request, id: Str) -> Response {
+  database.write(request, caller, (state, tx) => match decision.accept(edit state, tx, id) {
+    :committed(accepted) => http.json_of(200, BatchJson(id, accepted, tx.members))
+    :blocked(blockages) => wire.refuse_as_blocked(blockages)
+  })
+}
+
+fn reject(caller: SignedIn<Text>, request: Request, id: Str) -> Response {
+  database.write(request, caller, (state, tx) => {
+    http.json_of(200, BatchJson(id, decision.reject(edit state, tx, id), tx.members))
   })
 }

@@ -18,11 +18,11 @@ pub fn add_routes(edit router: http.Router<Text>) {
   })
 }
 
-data Summary { name: Text, rule_count: Int }
+data Summary { name: Text, rule_count: Int, last_batch: Text? }
 Summary is Json { writes_null = true }
 
 fn Summary.new(name: Str, firewall: Firewall) -> Summary {
-  Summary { name, rule_count: firewall.policy.rules.size }
+  Summary { name, rule_count: firewall.policy.rules.size, last_batch: firewall.last_batch }
 }
 
 data Summaries { firewalls: List<Summary>, next: Text? }

@@ -12,16 +12,26 @@ import ./wire { BlockageJson, ConnectionJson, HiddenJson, TrafficJson }
 // A page of changes ends once it has this many changes and exceptions together.
 const page_size = 5_000
 
-pub data BatchJson { id: Text, title: Text, uploaded: SignatureJson, effects: List<Effect> }
-pub BatchJson is Json
+pub data BatchJson {
+  id: Text,
+  title: Text,
+  status: Text,
+  uploaded: SignatureJson,
+  decided: SignatureJson?,
+  effects: List<Effect>,
+}
+
+pub BatchJson is Json { writes_null = true }
 
 pub fn BatchJson.new(id: Str, shown: Batch, people: Members) -> BatchJson {
-  BatchJson {
-    id,
-    title: shown.title,
-    uploaded: SignatureJson(shown.uploaded, people),
-    effects: shown.effects,
+  (status, decided) = match shown.status {
+    :open => ("open", none)
+    :accepted(signature) => ("accepted", some(SignatureJson(signature, people)))
+    :rejected(signature) => ("rejected", some(SignatureJson(signature, people)))
   }
+
+  uploaded = SignatureJson(shown.uploaded, people)
+  BatchJson { id, title: shown.title, status, uploaded, decided, effects: shown.effects }
 }
 
 pub data SignatureJson { by: Text, at: Moment }

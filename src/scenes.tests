@@ -91,3 +91,18 @@ pub fn upload(client: TestClient, edits: [(Str, Text)]) -> Reply {
   lists = edits.map(((firewall, steps)) => "\"{firewall}\":[{steps}]").join(",")
   client.post("/batches", "\{\"title\":\"Tidying by {client.name}\",\"edits\":\{{lists}}}")
 }
+
+// Takes the reply to the batch's upload.
+pub fn send_accept(client: TestClient, uploaded: Reply) -> Reply {
+  client.post("/batches/{uploaded.text_at("id")}/accept", "")
+}
+
+// Starts the server with two administrators, the hospital's firewalls, and port 2575 required.
+pub fn with_hospital(scene: fn(TestClient, TestClient)) {
+  with_server(() => {
+    (ann, bo) = (administrator("ann"), administrator("bo"))
+    register_hospital(ann)
+    expect require_port(ann, "lab-results", 2575).status() == 201
+    scene(ann, bo)
+  })
+}

@@ -5,7 +5,8 @@ import ./batch { Batch, Rehearsal }
 import ./policy { Policy }
 import ./required { Requirement }
 
-pub data Firewall { policy: Policy }
+// `last_batch` is none while the list is as it was registered.
+pub data Firewall { policy: Policy, last_batch: Text? = none }
 
 pub type State {
   pub firewalls: store.Table<Text, Firewall> = store.Table(),
@@ -41,11 +42,59 @@ pub State is saved_state.Stored {
 
   // This runs after every change, whichever route made it. If a rule is broken, nothing is saved.
   fn rules(before: State, after: State, edit tx: Tx) {
-    is_fixed = after.rehearsals.all_old_rows(before.rehearsals, _ => false)
-    tx.guard_rule("a rehearsal is never altered", is_fixed)
+    // A new table won't compile until it's listed here.
+    State { firewalls, requirements: _, batches, rehearsals } = after
+
+    in_order =
+      batches.all_changes(before.batches, (_, was, now) => is_fair_step(was, now, tx.user_id))
+    kept_in_order =
+      tx.keeps_rule("a batch is decided once, and never accepted by its author", in_order)
+    proved require kept_in_order
+
+    is_fixed = rehearsals.all_changes(
+      before.rehearsals,
+      ((id, _), was, _) => was is none and not before.batches.has(id),
+    )
+    tx.guard_rule("a batch's rehearsal is never altered", is_fixed)
+
+    as_rehearsed = firewalls.all_changes(before.firewalls, (name, was, now) => match (was, now) {
+      (some(old_row), some(new_row)) => is_rehearsed_edit(before, after, name, old_row, new_row)
+      else => true
+    })
+
+    tx.guard_rule("a list changes only as the batch being accepted was rehearsed", as_rehearsed)
+
+    is_whole = batches.all_changes(before.batches, (id, _, now) => {
+      decided = now else return true
+      decided.status is not :accepted(_)
+        or decided.effects.all(effect => firewalls.get(effect.firewall)?.last_batch == id)
+    })
+
+    tx.guard_rule("an accepted batch changes all of its firewalls", is_whole)
 
     if not tx.skips_proof {
       proved require if before.is_connected() { after.is_connected() }
     }
   }
+}
+
+fn is_fair_step(was: Batch?, now: Batch?, user_id: Str) -> Bool {
+  current = now else return false
+  previous = was else return current.status is :open and current.uploaded.by == user_id
+  is_signed = match current.status {
+    :open => false
+    :accepted(signature) => signature.by == user_id and user_id != previous.uploaded.by
+    :rejected(signature) => signature.by == user_id
+  }
+
+  is_signed and previous == Batch { ..current, status: :open }
+}
+
+fn is_rehearsed_edit(before: State, after: State, name: Str, was: Firewall, now: Firewall) -> Bool {
+  id = now.last_batch else return false
+  rehearsal = before.rehearsals.get((id, name)) else return false
+  before.batches.get(id)?.status is some(:open)
+    and after.batches.get(id)?.status is some(:accepted(_))
+    and was.policy == rehearsal.before
+    and now.policy == rehearsal.after
 }
