@@ -1,0 +1,33 @@
+import server/scenarios
+import ./scenes { insert, remove, send_accept, upload, with_hospital }
+
+test "the lists can be downloaded once they're accepted, and until they're replaced"
+    with scenarios {
+  with_hospital((ann, bo) => {
+    ping = insert("ping allow icmp any any", before: "inbound")
+    tidy = upload(ann, [("lab", ping), ("ward", remove("telnet"))])
+    path = "/batches/{tidy.text_at("id")}/lists"
+    expect bo.get(path).text_at("error") == "not_accepted"
+
+    _ = send_accept(bo, tidy)
+    lists = bo.get(path)
+    expect lists.header("content-disposition").starts_with("attachment")
+    expect lists.text_at("firewalls.0.rules.0.name") == "ping"
+    expect lists.json_at("firewalls.0") == bo.get("/firewalls/lab").body
+    expect lists.json_at("firewalls.1") == bo.get("/firewalls/ward").body
+    expect lists.json_at("superseded") == "[]" and not lists.contains("telnet")
+
+    _ = send_accept(ann, upload(bo, [("lab", remove("ping"))]))
+    later = bo.get(path)
+    expect later.json_at("firewalls") == "[{lists.json_at("firewalls.1")}]"
+    expect later.json_at("superseded") == `["lab"]`
+  })
+}
+
+test "a rejected batch has nothing to download" with scenarios {
+  with_hospital((ann, bo) => {
+    id = upload(ann, [("ward", remove("results"))]).text_at("id")
+    expect bo.post("/batches/{id}/reject", "").status() == 200
+    expect bo.get("/batches/{id}/lists").text_at("error") == "not_accepted"
+  })
+}
