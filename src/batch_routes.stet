@@ -120,5 +120,5 @@ fn download(_: SignedIn<Text>, request: Request, id: Str) -> Response {
     http.json_of(200, lists)
   })
 
-  response.header("content-disposition", `attachment; filename="firewall-lists.json"`)
+  response.as_attachment("firewall-lists.json")
 }
