@@ -19,42 +19,63 @@ pub fn search(target: Traffic, covers: [Traffic]) -> Coverage {
     }
   }
 
-  var pending: List<Traffic> = [target], used = List<Size>()
+  var pending: List<Piece> = [Piece(target, List.filled_by(covers.size, i => i), covers)]
+  var used = Set<Size>()
   while pending.pop() is some(piece) {
-    invariant every part in pending { target.contains(part) }
+    invariant every part in pending { target.contains(part.traffic) and part.is_consistent(covers) }
     invariant every i in used { i < covers.size }
     invariant every c: Connection {
       if target.has(c) {
-        (any part in pending { part.has(c) }) or any i in used { covers[i].has(c) }
+        (any part in pending { part.traffic.has(c) }) or any i in used { covers[i].has(c) }
       }
     }
 
-    best = largest_overlap(piece, covers) else return :gap(piece.example())
-    used.push_unique(best)
-    pending.append(piece.without(covers[best]))
+    best = piece.best_cover(covers) else return :gap(piece.traffic.example())
+    used.add(best)
+    pending.append(piece.without(covers[best], covers))
   }
 
-  :covered(used)
+  :covered(used.keys())
 }
 
-// Any cover that overlaps would give the right answer. But narrow ones can cut the piece into a
-// vast number of fragments, all of which one broad cover would have taken at once.
-fn largest_overlap(piece: Traffic, covers: [Traffic]) -> Size? {
-  claim if result is some(i) { i < covers.size and piece.overlaps(covers[i]) }
-  claim if result is none {
-    every cover in covers { not piece.overlaps(cover) }
+// Traffic that isn't known to be covered yet, and the positions of the covers that overlap it.
+data Piece { traffic: Traffic, overlapping: List<Size> }
+
+spec fn Piece.is_consistent(self, covers: [Traffic]) -> Bool {
+  (every i in @overlapping { i < covers.size and @traffic.overlaps(covers[i]) })
+    and every i, cover in covers {
+      if @traffic.overlaps(cover) { @overlapping.has(i) }
+    }
+}
+
+fn Piece.new(part: Traffic, candidates: [Size], covers: [Traffic]) -> Piece {
+  Piece { traffic: part, overlapping: candidates.filter(i => part.overlaps(covers[i])) }
+}
+
+fn Piece.without(self, hole: Traffic, covers: [Traffic]) -> List<Piece> {
+  proved require @is_consistent(covers)
+  claim every rest in result {
+    @traffic.contains(rest.traffic) and rest.is_consistent(covers)
   }
 
-  var best: Size? = none, best_volume = 0.0
-  for i, cover in covers {
-    if not piece.overlaps(cover) { continue }
-    if cover.contains(piece) { return i }
-    volume = piece.intersection(cover).volume()
-    if best is none or volume > best_volume {
-      best = i
-      best_volume = volume
+  claim every c: Connection {
+    if @traffic.has(c) {
+      hole.has(c) or any rest in result { rest.traffic.has(c) }
     }
   }
 
-  best
+  @traffic.without(hole).map(rest => Piece(rest, @overlapping, covers))
+}
+
+// Any cover that overlaps would give the right answer, so this choice is only for speed.
+// - The largest overlap is best, since narrow covers can cut the piece into a vast number of
+//   fragments that one broad cover would have taken at once.
+// - Ties go by a hash of the position, like a quicksort's pivot. Taking a sorted list of hosts in
+//   order would leave all the others in one piece every time.
+fn Piece.best_cover(self, covers: [Traffic]) -> Size? {
+  claim if result is some(i) { @overlapping.has(i) } else { @overlapping.is_empty() }
+
+  @overlapping.first_where(i => covers[i].contains(@traffic)) else @overlapping.max_by(
+    i => (@traffic.intersection(covers[i]).volume(), u32.wrap(i) *% 0x9e37_79b9)
+  )
 }

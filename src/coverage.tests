@@ -3,7 +3,8 @@ import ./model { matches }
 import ./samples { ports, random_traffic, small_world }
 
 test "ranges that meet cover what neither does alone" {
-  expect search(ports(10, 20), [ports(0, 15), ports(50, 60), ports(16, 30)]) == :covered([0, 2])
+  expect search(ports(10, 20), [ports(0, 15), ports(50, 60), ports(16, 30)]) is :covered(used)
+    and used.sorted() == [0, 2]
 }
 
 test "a gap of one port is found, even at either end" {
