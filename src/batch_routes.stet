@@ -1,9 +1,10 @@
 // The routes that take a batch from its upload to its download.
 import error
 import json { Json }
+import tasks
 import server/http { Created, Reply, Request, Response, SignedIn }
 import server/verbs { Verbs }
-import ./batch { Batch, Signature }
+import ./batch { Batch, Rehearsal, Signature }
 import ./checks
 import ./decision
 import ./policy { Name }
@@ -18,18 +19,19 @@ pub fn add_routes(edit router: http.Router<Text>) {
   router.read("GET /batches/:id/firewalls/:name", show_rehearsal)
   router.read("GET /batches/:id/checks", show_checks)
   router.read("GET /batches/:id/lists", download)
-  router.with(http.Options { max_body: wire.max_upload_bytes, time_limit: 60s }, group => {
+  router.with(http.Options { max_body: wire.max_upload_bytes, time_limit: 5m }, group => {
     group.write("POST /batches", create)
   })
 
-  router.write("POST /batches/:id/accept", accept)
+  // Checking the largest batch against the most required connections takes a second or two.
+  router.with(http.Options { cpu: 10s }, group => group.write("POST /batches/:id/accept", accept))
   router.write("POST /batches/:id/reject", reject)
 }
 
 // The rehearsal comes before the write, so that it holds up nobody else. If a list changes
 // meanwhile, the batch is stale, just as if that had happened a moment later.
 fn create(caller: SignedIn<Text>, request: Request, new: Upload) -> Response {
-  rehearsals = database.read(request, state => new.rehearse(state))
+  rehearsals = rehearse_within_limits(request, new)
   effects = rehearsals.map(((name, rehearsal)) => rehearsal.effect(name))
   database.write(request, caller, (state, tx) => {
     id = tx.new_id()
@@ -43,6 +45,23 @@ fn create(caller: SignedIn<Text>, request: Request, new: Upload) -> Response {
     for (name, rehearsal) in rehearsals { state.rehearsals.insert((id, name), rehearsal) }
     Created(BatchJson(id, created, tx.members)).respond()
   })
+}
+
+// Thousands of rules that all cross each other can make millions of changes. Such a batch is
+// refused, and never saved with part of its findings.
+fn rehearse_within_limits(request: Request, new: Upload) -> List<(Name, Rehearsal)> {
+  limits = tasks.Limits { cpu: :total(2m), memory: 128 << 20 }
+  tasks.isolated(
+    limits,
+    () => database.read(request, state => new.rehearse(state)),
+  ) catch tasks.StopReport(stop) {
+    fail match stop.reason {
+      :cpu | :memory if not stop.out_of_shared_memory =>
+        error.new(422, "Rehearsing this takes too much time or memory.", code: "too_complex")
+      :panic => error.other("the rehearsal panicked")
+      else => error.unavailable("the rehearsal was stopped")
+    }
+  }
 }
 
 data Batches { batches: List<BatchJson>, next: Text? }

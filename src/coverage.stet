@@ -19,6 +19,11 @@ pub fn search(target: Traffic, covers: [Traffic]) -> Coverage {
     }
   }
 
+  // Broad traffic below narrow covers is mostly gap, so a guess usually saves cutting it up.
+  for guess in [target.example(), target.second_example()] {
+    if not covers.any(cover => cover.has(guess)) { return :gap(guess) }
+  }
+
   var pending: List<Piece> = [Piece(target, List.filled_by(covers.size, i => i), covers)]
   var used = Set<Size>()
   while pending.pop() is some(piece) {

@@ -108,6 +108,21 @@ pub fn Traffic.example(self) -> Connection {
   }
 }
 
+// Another of the connections, with other addresses if there's a choice.
+pub fn Traffic.second_example(self) -> Connection {
+  claim @has(result)
+
+  Connection {
+    ..@example(),
+    source: @source.pick_high(0xc000_0201),  // 192.0.2.1
+    destination: @destination.pick_high(0xc000_0202),
+  }
+}
+
+fn Span.pick_high(self, preferred: u32) -> u32 {
+  if @has(preferred) { preferred } else if @first < @last { @last - 1 } else { @last }
+}
+
 fn Span.pick(self, preferred: u32) -> u32 {
   if @has(preferred) { preferred } else if @first < @last { @first + 1 } else { @first }
 }
