@@ -14,10 +14,7 @@ import ./accounts
 import ./batch_routes
 import ./firewall_routes
 import ./required_routes
-import ./state { database }
-
-// Every member is an administrator. The owner also has this role, which `Staff` routes need.
-const owner_role = 1
+import ./state { database, owner_role }
 
 fn add_routes(edit router: http.Router<Text>) {
   accounts.add_routes(edit router)

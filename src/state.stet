@@ -5,6 +5,9 @@ import ./batch { Batch, Rehearsal }
 import ./policy { Policy }
 import ./required { Requirement }
 
+// Every member is an administrator. The owner also has this role, which `Staff` routes need.
+pub const owner_role = 1
+
 // `last_batch` is none while the list is as it was registered.
 pub data Firewall { policy: Policy, last_batch: Text? = none }
 
@@ -43,7 +46,7 @@ pub State is saved_state.Stored {
   // This runs after every change, whichever route made it. If a rule is broken, nothing is saved.
   fn rules(before: State, after: State, edit tx: Tx) {
     // A new table won't compile until it's listed here.
-    State { firewalls, requirements: _, batches, rehearsals } = after
+    State { firewalls, requirements, batches, rehearsals } = after
 
     in_order =
       batches.all_changes(before.batches, (_, was, now) => is_fair_step(was, now, tx.user_id))
@@ -71,6 +74,10 @@ pub State is saved_state.Stored {
     })
 
     tx.guard_rule("an accepted batch changes all of its firewalls", is_whole)
+
+    // Without this, a change could stay connected by dropping whatever it blocks.
+    is_kept = requirements.all_old_rows(before.requirements, _ => tx.role >= owner_role)
+    tx.guard_rule("only the owner alters or removes a required connection", is_kept)
 
     if not tx.skips_proof {
       proved require if before.is_connected() { after.is_connected() }

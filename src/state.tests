@@ -19,6 +19,8 @@ fn may(user_id: Str, make_edit: fn(edit State)) -> Bool {
   before.firewalls.put("ward", Firewall { policy: rehearsed().before })
   before.batches.put("b", anns_batch(:open))
   before.rehearsals.put(("b", "ward"), rehearsed())
+  before.firewalls.put("edge", Firewall { policy: policy_of([], :allow) })
+  before.requirements.put("paging", Requirement { traffic: ports(444, 444), route: ["edge"] })
   var after = copy before, tx = saved_state.fake_tx(user_id, Moment.epoch())
   make_edit(edit after)
   saved_state.run_rules(before, after, edit tx)
@@ -56,4 +58,8 @@ test "a list changes only as the batch being accepted was rehearsed" {
 
 test "an accepted batch changes all of its firewalls" {
   expect not may("bo", state => state.batches.put("b", anns_batch(:accepted(signed("bo")))))
+}
+
+test "an ordinary administrator can't remove a required connection" {
+  expect not may("bo", state => state.requirements.remove("paging"))
 }
