@@ -14,3 +14,21 @@
 5. The reported changes are exactly the traffic that would open or close: no more, and no less.
 6. Nobody accepts their own batch.
 7. What's committed and downloaded is just what was rehearsed, on all of the batch's firewalls or on none.
+
+## Other rules
+- Every administrator sees every firewall, required connection and batch.
+- One administrator can register a firewall. After that its rules change only by batch, and its default action doesn't change.
+- A firewall can't be removed while it's on a required connection's route.
+- A name is 1 to 64 ASCII letters, digits, hyphens or underscores, and case matters. A rule's name is unique in its list.
+- A network with host bits set, such as 10.1.2.3/16, is refused and not rounded.
+- A rule is hidden whether or not the rules that cover it have the same action. Hidden rules never stop a batch.
+- There's one change for each pair of deciding rules, before and after. `opened` and `closed` count changes, and not connections. Traffic that gets the same action from a different rule isn't a change.
+- A batch with a bad edit is refused whole. One that blocks a required connection is kept, so that it can be looked at.
+- A batch is checked against the connections that are required when it's accepted, including those added since its upload.
+- A batch is stale, and can't be accepted, while any of its firewalls has a different list from the one that it was rehearsed on.
+- Any administrator may reject an open batch, including its author. Batches are kept for good.
+- Accepting makes the lists current at once. The service doesn't know when they're installed, and doesn't check the states in between.
+- A download leaves out a list that's no longer its firewall's current one, and names it under `superseded`.
+- An invitation works once, within a week. Disabling an account is final.
+- A list has at most 5,000 rules, even between two edits. A batch has at most 32 firewalls, a route 16, and an upload 4 MiB. There can be 2,000 required connections.
+- A batch whose rehearsal needs over two minutes of CPU time or 128 MiB is refused as `too_complex`. No analysis gives a partial or approximate answer.
