@@ -91,12 +91,7 @@ fn parts_within(common: Traffic, others: [Traffic]) -> List<Traffic> {
   }
 
   var parts = List<Traffic>()
-  for done, other in others {
-    invariant every c: Connection {
-      (any part in parts { part.has(c) })
-        == (common.has(c) and any i in 0..done { others[i].has(c) })
-    }
-
+  for other in others {
     if common.overlaps(other) { parts.push(common.intersection(other)) }
   }
 

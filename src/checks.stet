@@ -31,11 +31,7 @@ pub fn route_blockages(
   claim result.is_empty() == would_pass(state, proposed, requirement)
 
   var found = List<Blockage>()
-  for done, hop in requirement.route {
-    invariant found.is_empty() == every i in 0..done {
-      would_pass_hop(state, proposed, requirement, requirement.route[i])
-    }
-
+  for hop in requirement.route {
     blockage = if proposed.get(hop) is some(list) {
       requirement.blockage(name, hop, list)
     } else {

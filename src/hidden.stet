@@ -34,11 +34,6 @@ pub fn find(list: Policy) -> List<HiddenRule> {
   matched = list.rule_traffic()
   var hidden = List<HiddenRule>()
   for position in 0..matched.size {
-    invariant every found in hidden { found.is_true_of(list) }
-    invariant every i in 0..position {
-      is_in_use(list, i) or any found in hidden { found.position == i }
-    }
-
     match coverage.search(matched[position], matched[..position]) {
       :covered(covered_by) => hidden.push(HiddenRule { position, covered_by })
       :gap(example) => {

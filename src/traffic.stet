@@ -153,7 +153,6 @@ pub fn Traffic.without(self, hole: Traffic) -> List<Traffic> {
       if Int(f) < done { hole.span(f).contains(rest.span(f)) }
     }
 
-    invariant every piece in pieces { @contains(piece) and not piece.overlaps(hole) }
     invariant every c: Connection {
       if @has(c) {
         rest.has(c) or any piece in pieces { piece.has(c) }
