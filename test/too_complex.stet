@@ -1,0 +1,24 @@
+// The built server refuses a batch that makes six million changes, and carries on serving.
+import exec
+import json
+import web
+import ./support/harness { Firewall, Named, rule_at, rule_count }
+
+fn main() {
+  server = harness.start()
+  olga = harness.client("olga")
+
+  // Each of 2,500 denied sources would be let through to 2,500 destinations, by a different rule.
+  var rules = List.filled_by(rule_count, rule_at)
+  for edit rule in rules[rule_count / 2..] { rule.action = "allow" }
+  grid = Firewall { name: "grid", default_action: "deny", rules }
+  _ = olga.post_json<Named>("/firewalls", json.encode(grid))
+
+  upload = json.encode(harness.removing(["grid"], rule_count / 2))
+  if olga.send("/batches", web.Request { method: "POST", body: :json(upload) }).status() != 422 {
+    panic("the batch should be refused")
+  }
+
+  if olga.get_json<Firewall>("/firewalls/grid") != grid { panic("the list has changed") }
+  if exec.stop(server, :term, 30s) is not :exited(0) { panic("the server didn't stop cleanly") }
+}
