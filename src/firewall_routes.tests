@@ -27,6 +27,7 @@ test "a list with a doubtful rule is refused" with scenarios {
     expect sloppy.status() == 400 and sloppy.text_at("field") == "rules[0].source"
     expect scenes.register(olga, "a", ["r allow icmp any any 80"]).status() == 400
     expect scenes.register(olga, "a", ["r allow any any any 80"]).contains("tcp or udp")
+    expect scenes.register(olga, "a", ["r allow icmp any any any 80"]).contains("tcp or udp")
     twins = scenes.register(olga, "a", ["r allow tcp any any", "r deny udp any any"])
     expect twins.text_at("error") == "name_taken"
     expect olga.get("/firewalls/a").status() == 404

@@ -63,3 +63,18 @@ test "the pages have each change once, however small they are" {
 
   expect opened_by == ["r1", "r2", "r3"]
 }
+
+test "a rule for one source port closes just that port, on a firewall that allows the rest"
+    with scenarios {
+  with_server(() => {
+    olga = owner()
+    _ = scenes.register(olga, "edge", ["ping deny icmp any any"], default_action: "allow")
+    reflected = insert("reflected deny udp any 10.9.0.5 5060 53", before: "ping")
+    id = scenes.upload(olga, [("edge", reflected)]).text_at("id")
+    shown = olga.get("/batches/{id}/firewalls/edge")
+    expect shown.int_at("changes.size") == 1 and shown.text_at("changes.0.effect") == "closes"
+    expect shown.text_at("changes.0.traffic.source_port") == "53"
+    expect shown.int_at("changes.0.example.source_port") == 53
+    expect shown.int_at("changes.0.example.destination_port") == 5060
+  })
+}

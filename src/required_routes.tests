@@ -33,3 +33,16 @@ test "only the owner drops a required connection, and its firewalls stay until t
     expect olga.delete("/firewalls/lab").status() == 204
   })
 }
+
+test "a connection needs all of its source ports allowed, and no others" with scenarios {
+  with_server(() => {
+    olga = owner()
+    _ = scenes.register(olga, "edge", ["ntp allow udp any any 123 123"])
+    fields = `{"name":"time","route":["edge"],"protocol":"udp","source":"10.1.0.0/16",`
+      + `"source_port":"123","destination":"10.9.0.5","destination_port":"123"}`
+    wider = olga.post("/required-connections", fields.replace(`"123",`, `"123-124",`))
+    expect wider.int_at("blocked.0.example.source_port") == 124
+    expect olga.post("/required-connections", fields).status() == 201
+    expect olga.get("/required-connections").json_at("required_connections.0") == fields
+  })
+}

@@ -29,9 +29,12 @@ pub fn administrator(name: Str) -> TestClient {
 }
 
 // Writes a rule's JSON from a line such as "lab allow tcp 10.1.0.0/16 10.9.0.5 2575", which has its
-// name, action, protocol, source, destination and destination port.
+// name, action, protocol, source and destination, and may go on to its destination and source
+// ports.
 pub fn rule(line: Str) -> Text {
-  fields = ["name", "action", "protocol", "source", "destination", "destination_port"]
+  fields = [
+    "name", "action", "protocol", "source", "destination", "destination_port", "source_port",
+  ]
   var members = List<Text>()
   for at, word in line.words().list() {
     members.push("{json.quote(fields[at])}:{json.quote(word)}")
@@ -40,11 +43,16 @@ pub fn rule(line: Str) -> Text {
   "\{{members.join(",")}}"
 }
 
-pub fn register(client: TestClient, name: Str, lines: [Str]) -> Reply {
+pub fn register(
+  client: TestClient,
+  name: Str,
+  lines: [Str],
+  default_action: Str = "deny",
+) -> Reply {
   rules = lines.map(line => rule(line)).join(",")
   client.post(
     "/firewalls",
-    "\{\"name\":\"{name}\",\"default_action\":\"deny\",\"rules\":[{rules}]}",
+    "\{\"name\":\"{name}\",\"default_action\":\"{default_action}\",\"rules\":[{rules}]}",
   )
 }
 
