@@ -21,7 +21,18 @@ pub data Removal { rule: Name }
 pub data Move { rule: Name, before: Name? }
 pub EditJson is Json { tag = :member("op") }
 
+pub spec fn EditJson.stands_for(self, step: Edit) -> Bool {
+  match step {
+    :insert(rule, before) =>
+      self is :insert(sent) and sent.rule.stands_for(rule) and sent.before == before
+    :remove(name) => self is :remove(sent) and sent.rule == name
+    :move(name, before) => self is :move(sent) and sent.rule == name and sent.before == before
+  }
+}
+
 pub fn EditJson.new(step: Edit) -> EditJson {
+  claim result.stands_for(step)
+
   match step {
     :insert(rule, before) => :insert(Insertion { rule: RuleJson(rule), before })
     :remove(rule) => :remove(Removal { rule })
@@ -30,6 +41,8 @@ pub fn EditJson.new(step: Edit) -> EditJson {
 }
 
 fn EditJson.to_edit(self) -> Edit {
+  claim @stands_for(result)
+
   match self {
     :insert(insertion) => :insert(insertion.rule.to_rule(), insertion.before)
     :remove(removal) => :remove(removal.rule)

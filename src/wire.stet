@@ -28,7 +28,17 @@ fn has_ports(protocols: Span) -> Bool {
   protocols.first == protocols.last and (protocols.first == tcp or protocols.first == udp)
 }
 
+pub spec fn TrafficJson.stands_for(self, given: Traffic) -> Bool {
+  @protocol.span == given.protocol
+    and @source.span == given.source
+    and @source_port.span == given.source_port
+    and @destination.span == given.destination
+    and @destination_port.span == given.destination_port
+}
+
 pub fn TrafficJson.new(given: Traffic) -> TrafficJson {
+  claim result.stands_for(given)
+
   TrafficJson {
     protocol: Protocols { span: given.protocol },
     source: Addresses { span: given.source },
@@ -39,6 +49,8 @@ pub fn TrafficJson.new(given: Traffic) -> TrafficJson {
 }
 
 pub fn TrafficJson.to_traffic(self) -> Traffic {
+  claim @stands_for(result)
+
   Traffic {
     protocol: @protocol.span,
     source: @source.span,
@@ -72,11 +84,19 @@ pub fn ConnectionJson.new(connection: Connection) -> ConnectionJson {
 pub data RuleJson { name: Name, action: Action, traffic: Flat<TrafficJson> }
 pub RuleJson is Json
 
+pub spec fn RuleJson.stands_for(self, rule: Rule) -> Bool {
+  @name == rule.name and @action == rule.action and @traffic.value.stands_for(rule.traffic)
+}
+
 pub fn RuleJson.new(rule: Rule) -> RuleJson {
+  claim result.stands_for(rule)
+
   RuleJson { name: rule.name, action: rule.action, traffic: Flat(TrafficJson(rule.traffic)) }
 }
 
 pub fn RuleJson.to_rule(self) -> Rule {
+  claim @stands_for(result)
+
   Rule { name: @name, action: @action, traffic: @traffic.value.to_traffic() }
 }
 
@@ -84,7 +104,15 @@ pub fn RuleJson.to_rule(self) -> Rule {
 pub data ListJson { name: Name, default_action: Action, rules: List<RuleJson> }
 pub ListJson is Json
 
+pub spec fn ListJson.stands_for(self, list: Policy) -> Bool {
+  @default_action == list.default_action
+    and @rules.size == list.rules.size
+    and every i in 0..@rules.size { @rules[i].stands_for(list.rules[i]) }
+}
+
 pub fn ListJson.new(name: Name, list: Policy) -> ListJson {
+  claim result.name == name and result.stands_for(list)
+
   ListJson {
     name,
     default_action: list.default_action,
@@ -93,6 +121,9 @@ pub fn ListJson.new(name: Name, list: Policy) -> ListJson {
 }
 
 pub fn ListJson.to_policy(self) -> Policy {
+  claim if succeeds { @stands_for(result) }
+  claim succeeds == (@rules.size <= max_rules and @rules.all_distinct(rule => rule.name))
+
   error.check(
     @rules.size <= max_rules,
     "A list has at most {max_rules} rules.",
