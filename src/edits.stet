@@ -1,5 +1,5 @@
 // Insertions, removals and moves. They name rules and not positions, which shift with each edit.
-import ./policy { max_rules, Name, Rule }
+import ./policy { is_well_formed, max_rules, Name, Rule }
 
 // `before` is the rule to go just above, or none for the end of the list.
 pub type Edit =
@@ -11,6 +11,11 @@ pub type EditError = name_taken | too_many_rules | unknown_rule | unknown_place
 
 pub fn apply(edit rules: List<Rule>, step: Edit) {
   claim if fails { rules == old rules }
+  claim if is_well_formed(old rules) { succeeds == step.suits(old rules) }
+  claim if is_well_formed(old rules) and succeeds { rules == step.applied_to(old rules) }
+
+  // No edit gives two rules one name, or makes the list too long.
+  claim if is_well_formed(old rules) { is_well_formed(rules) }
 
   // The other rules are all kept, in the same order.
   claim others(rules, step.subject()) == others(old rules, step.subject())
@@ -34,6 +39,39 @@ pub fn apply(edit rules: List<Rule>, step: Edit) {
       rules.insert(if to > from { to - 1 } else { to }, rule)
     }
   }
+}
+
+// Whether the edit can be followed.
+pub spec fn Edit.suits(self, rules: [Rule]) -> Bool {
+  match self {
+    :insert(rule, before) =>
+      not has_name(rules, rule.name) and rules.size < max_rules and has_place(rules, before)
+    :remove(name) => has_name(rules, name)
+    :move(name, before) => has_name(rules, name) and has_place(rules, before) and before != name
+  }
+}
+
+// The list that an edit makes of one that it suits.
+pub spec fn Edit.applied_to(self, rules: [Rule]) -> [Rule] {
+  match self {
+    :insert(rule, before) => placed(rules, [rule], before)
+    :remove(name) => others(rules, name)
+    :move(name, before) =>
+      placed(others(rules, name), rules.filter(rule => rule.name == name), before)
+  }
+}
+
+spec fn placed(rules: [Rule], added: [Rule], before: Name?) -> [Rule] {
+  at = rules.find_where(rule => rule.name == before) else rules.size
+  rules[..at] + added + rules[at..]
+}
+
+spec fn has_name(rules: [Rule], name: Str) -> Bool {
+  any rule in rules { rule.name == name }
+}
+
+spec fn has_place(rules: [Rule], before: Name?) -> Bool {
+  if before is some(name) { has_name(rules, name) } else { true }
 }
 
 spec fn Edit.subject(self) -> Text {

@@ -16,6 +16,11 @@ pub Action is Json
 
 pub data Rule { name: Name, action: Action, traffic: Traffic }
 
+// What every stored list is like. Edits and reports name rules, so no two may share a name.
+pub spec fn is_well_formed(rules: [Rule]) -> Bool {
+  rules.size <= max_rules and rules.all_distinct(rule => rule.name)
+}
+
 // A position in a policy is the index of a rule, or `rules.size` for the default, which acts as a
 // last rule that matches everything.
 pub data Policy { rules: List<Rule>, default_action: Action }

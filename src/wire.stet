@@ -121,7 +121,7 @@ pub fn ListJson.new(name: Name, list: Policy) -> ListJson {
 }
 
 pub fn ListJson.to_policy(self) -> Policy {
-  claim if succeeds { @stands_for(result) }
+  claim if succeeds { @stands_for(result) and policy.is_well_formed(result.rules) }
   claim succeeds == (@rules.size <= max_rules and @rules.all_distinct(rule => rule.name))
 
   error.check(
