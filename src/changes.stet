@@ -15,18 +15,37 @@ spec fn Change.is_real(self, before: Policy, after: Policy) -> Bool {
     and before.action_at(@position_before) != after.action_at(@position_after)
 }
 
-pub fn find(before: Policy, after: Policy) -> List<Change> {
-  // Each example is part of its change, and really is treated differently.
-  claim every change in result {
+// Each example is part of its change, and really is treated differently.
+pub spec fn have_real_examples(found: [Change], before: Policy, after: Policy) -> Bool {
+  every change in found {
     change.affects(before, after, change.example)
       and before.decide(change.example) != after.decide(change.example)
   }
+}
 
-  // A connection is part of a change if, and only if, it's treated differently.
-  claim every c: Connection {
+// A connection is part of a change if, and only if, it's treated differently.
+pub spec fn are_exact(found: [Change], before: Policy, after: Policy) -> Bool {
+  every c: Connection {
     (before.decide(c) != after.decide(c))
-      == any change in result { change.affects(before, after, c) }
+      == any change in found { change.affects(before, after, c) }
   }
+}
+
+// No connection is part of two changes.
+pub spec fn are_separate(found: [Change], before: Policy, after: Policy) -> Bool {
+  every c: Connection {
+    every j in 0..found.size {
+      every i in 0..j {
+        not (found[i].affects(before, after, c) and found[j].affects(before, after, c))
+      }
+    }
+  }
+}
+
+pub fn find(before: Policy, after: Policy) -> List<Change> {
+  claim have_real_examples(result, before, after)
+  claim are_exact(result, before, after)
+  claim are_separate(result, before, after)
 
   // Almost every pair of positions is ruled out without a search, because the other list has all of
   // one's traffic higher up, as it does for any two rules that keep their order.
@@ -36,7 +55,11 @@ pub fn find(before: Policy, after: Policy) -> List<Change> {
 
   var changes = List<Change>()
   for i in 0..before.rules.size + 1 {
-    invariant every change in changes { change.is_real(before, after) }
+    invariant every change in changes {
+      change.is_real(before, after) and change.position_before < i
+    }
+
+    invariant changes.all_distinct(change => (change.position_before, change.position_after))
     invariant every c: Connection {
       if before.first_match(c) < i and before.decide(c) != after.decide(c) {
         any change in changes { change.affects(before, after, c) }
@@ -45,7 +68,11 @@ pub fn find(before: Policy, after: Policy) -> List<Change> {
 
     (action, matched) = (before.action_at(i), before.traffic_at(i))
     for j in 0..last_reached(after, matched) + 1 {
-      invariant every change in changes { change.is_real(before, after) }
+      invariant every change in changes {
+        change.is_real(before, after) and (change.position_before, change.position_after) < (i, j)
+      }
+
+      invariant changes.all_distinct(change => (change.position_before, change.position_after))
       invariant every c: Connection {
         if (before.first_match(c), after.first_match(c)) < (i, j)
             and before.decide(c) != after.decide(c) {
