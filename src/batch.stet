@@ -2,7 +2,8 @@
 import ./changes { Change }
 import ./edits { Edit }
 import ./hidden { HiddenRule }
-import ./policy { Name, Policy }
+import ./policy { is_well_formed, Name, Policy }
+import ./traffic { Connection }
 
 pub type Title = Text where 1 <= it.char_count() <= 200
 
@@ -27,11 +28,43 @@ pub data Rehearsal {
   hidden_after: List<HiddenRule>,
 }
 
+// `after` is what the edits make of `before`, and the findings are exact for those two lists.
+pub spec fn Rehearsal.is_true(self) -> Bool {
+  edits.all_suit(@edits, @before.rules)
+    and @after.rules == edits.all_applied(@edits, @before.rules)
+    and @after.default_action == @before.default_action
+    and is_well_formed(@after.rules)
+    and changes.have_real_examples(@changes, @before, @after)
+    and changes.are_exact(@changes, @before, @after)
+    and changes.are_separate(@changes, @before, @after)
+    and hidden.are_exact(@hidden_before, @before)
+    and hidden.are_exact(@hidden_after, @after)
+}
+
 pub data BadEdit { position: Size, reason: edits.EditError }
 
 pub fn rehearse(before: Policy, steps: [Edit]) -> Rehearsal {
+  claim if succeeds { result.before == before and result.edits == steps }
+  claim if is_well_formed(before.rules) {
+    if edits.all_suit(steps, before.rules) { succeeds and result.is_true() } else { fails }
+  }
+
+  // A refusal names the first edit that can't be followed.
+  claim if is_well_formed(before.rules) and fails BadEdit(bad) {
+    bad.position < steps.size
+      and edits.all_suit(steps[..bad.position], before.rules)
+      and not edits.all_suit(steps[..bad.position + 1], before.rules)
+  }
+
   var after = copy before
   for position, step in steps {
+    invariant after.default_action == before.default_action
+    invariant if is_well_formed(before.rules) {
+      is_well_formed(after.rules)
+        and after.rules == edits.all_applied(steps[..position], before.rules)
+        and edits.all_suit(steps[..position], before.rules)
+    }
+
     edits.apply(edit after.rules, step) catch reason { fail BadEdit { position, reason } }
   }
 
@@ -46,10 +79,26 @@ pub fn rehearse(before: Policy, steps: [Edit]) -> Rehearsal {
 }
 
 pub fn Rehearsal.opens(self, change: Change) -> Bool {
+  // What opens was denied and is now allowed. Any other change is the reverse.
+  claim if @is_true() and @changes.has(change) {
+    every c: Connection {
+      if change.affects(@before, @after, c) {
+        (@before.decide(c), @after.decide(c))
+          == if result { (:deny, :allow) } else { (:allow, :deny) }
+      }
+    }
+  }
+
   @after.action_at(change.position_after) == :allow
 }
 
 pub fn Rehearsal.effect(self, firewall: Name) -> Effect {
+  claim result.firewall == firewall
+  claim if @is_true() {
+    result.opened == @changes.count(change => @before.decide(change.example) == :deny)
+      and result.closed == @changes.count(change => @before.decide(change.example) == :allow)
+  }
+
   opened = @changes.count(change => @opens(change))
   Effect { firewall, opened, closed: @changes.size - opened }
 }

@@ -61,6 +61,17 @@ pub spec fn Edit.applied_to(self, rules: [Rule]) -> [Rule] {
   }
 }
 
+// The list that the edits leave, taken in order.
+pub spec fn all_applied(steps: [Edit], rules: [Rule]) -> [Rule] {
+  last = steps.last() else return rules
+  last.applied_to(all_applied(steps[..steps.size - 1], rules))
+}
+
+// Each edit suits the list as the earlier ones leave it.
+pub spec fn all_suit(steps: [Edit], rules: [Rule]) -> Bool {
+  every i, step in steps { step.suits(all_applied(steps[..i], rules)) }
+}
+
 spec fn placed(rules: [Rule], added: [Rule], before: Name?) -> [Rule] {
   at = rules.find_where(rule => rule.name == before) else rules.size
   rules[..at] + added + rules[at..]

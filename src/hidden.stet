@@ -20,16 +20,18 @@ spec fn is_in_use(list: Policy, position: Int) -> Bool {
   any c: Connection { list.decides(position, c) }
 }
 
+// Each of these rules is covered as it says, and no hidden rule is missed.
+pub spec fn are_exact(hidden: [HiddenRule], list: Policy) -> Bool {
+  (every found in hidden { found.is_true_of(list) }) and every i in 0..list.rules.size {
+    is_in_use(list, i) or any found in hidden { found.position == i }
+  }
+}
+
 pub fn find(list: Policy) -> List<HiddenRule> {
-  claim every found in result { found.is_true_of(list) }
+  claim are_exact(result, list)
 
   // Someone who deletes the reported rules deletes none that decides a connection.
   claim every found in result { not is_in_use(list, found.position) }
-
-  // No hidden rule is missed.
-  claim every i in 0..list.rules.size {
-    is_in_use(list, i) or any found in result { found.position == i }
-  }
 
   matched = list.rule_traffic()
   var hidden = List<HiddenRule>()
