@@ -16,9 +16,50 @@ spec fn would_pass_hop(
   requirement: Requirement,
   hop: Text,
 ) -> Bool {
-  if proposed.get(hop) is some(list) { return required.is_allowed(requirement.traffic, list) }
-  state.firewalls.row(hop) is some(firewall)
-    and required.is_allowed(requirement.traffic, firewall.policy)
+  list_at(state, proposed, hop) is some(list) and required.is_allowed(requirement.traffic, list)
+}
+
+spec fn list_at(state: State, proposed: Proposed, hop: Text) -> Policy? {
+  proposed.get(hop) else state.firewalls.row(hop)?.policy
+}
+
+// The blockage is at a firewall on the route, and is true of the list that it would have.
+spec fn is_on_route(
+  blockage: Blockage,
+  state: State,
+  proposed: Proposed,
+  requirement: Requirement,
+) -> Bool {
+  (any hop in requirement.route { hop == blockage.firewall })
+    and list_at(state, proposed, blockage.firewall) is some(list)
+    and blockage.is_real(requirement.traffic, list)
+}
+
+// There's a blockage for each firewall on the route that would deny any of the traffic.
+spec fn name_every_hop(
+  blockages: [Blockage],
+  state: State,
+  proposed: Proposed,
+  name: Str,
+  requirement: Requirement,
+) -> Bool {
+  every hop in requirement.route {
+    would_pass_hop(state, proposed, requirement, hop)
+      or any blockage in blockages { blockage.requirement == name and blockage.firewall == hop }
+  }
+}
+
+// Each blockage is real, and none is missed.
+pub spec fn are_exact(blockages: [Blockage], state: State, proposed: Proposed) -> Bool {
+  (every blockage in blockages {
+    state.requirements.row(blockage.requirement) is some(requirement)
+      and is_on_route(blockage, state, proposed, requirement)
+  })
+    and every name: Text {
+      if state.requirements.row(name) is some(requirement) {
+        name_every_hop(blockages, state, proposed, name, requirement)
+      }
+    }
 }
 
 // Returns a blockage for each firewall on the route that denies any of the traffic.
@@ -29,6 +70,10 @@ pub fn route_blockages(
   requirement: Requirement,
 ) -> List<Blockage> {
   claim result.is_empty() == would_pass(state, proposed, requirement)
+  claim name_every_hop(result, state, proposed, name, requirement)
+  claim every blockage in result {
+    blockage.requirement == name and is_on_route(blockage, state, proposed, requirement)
+  }
 
   var found = List<Blockage>()
   for hop in requirement.route {
@@ -46,6 +91,7 @@ pub fn route_blockages(
 }
 
 pub fn all_blockages(state: State, proposed: Proposed) -> List<Blockage> {
+  claim are_exact(result, state, proposed)
   claim result.is_empty() == every name: Text {
     if state.requirements.row(name) is some(requirement) {
       would_pass(state, proposed, requirement)
@@ -55,6 +101,10 @@ pub fn all_blockages(state: State, proposed: Proposed) -> List<Blockage> {
   var found = List<Blockage>()
   requirements = state.requirements.all().to_list()
   for done, (name, requirement) in requirements {
+    invariant every i in 0..done {
+      name_every_hop(found, state, proposed, requirements[i].0, requirements[i].1)
+    }
+
     invariant found.is_empty()
       == every i in 0..done { would_pass(state, proposed, requirements[i].1) }
 

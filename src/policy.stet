@@ -57,6 +57,11 @@ pub spec fn Policy.decides(self, position: Int, c: Connection) -> Bool {
   @reaches(position, c) and (position == @rules.size or @rules[position].traffic.has(c))
 }
 
+// The name of the first rule that matches the connection, or none if it's left to the default.
+pub spec fn Policy.deciding_name(self, c: Connection) -> Text? {
+  @rules.first_where(rule => rule.traffic.has(c))?.name
+}
+
 pub fn Policy.first_match(self, connection: Connection) -> Size {
   claim @decides(result, connection)
 

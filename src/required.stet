@@ -52,8 +52,16 @@ pub fn find_blocked(needed: Traffic, list: Policy) -> Connection? {
 // Where a required connection is cut off. `rule` is none if the firewall's default denies it.
 pub data Blockage { requirement: Text, firewall: Text, rule: Text?, example: Connection }
 
+// The example is part of the needed traffic, and the rule that's named really does deny it.
+pub spec fn Blockage.is_real(self, needed: Traffic, list: Policy) -> Bool {
+  needed.has(@example) and list.decide(@example) == :deny and @rule == list.deciding_name(@example)
+}
+
 pub fn Requirement.blockage(self, name: Str, firewall: Str, list: Policy) -> Blockage? {
   claim (result is none) == is_allowed(@traffic, list)
+  claim if result is some(found) {
+    found.requirement == name and found.firewall == firewall and found.is_real(@traffic, list)
+  }
 
   example = try find_blocked(@traffic, list)
   Blockage { requirement: name, firewall, rule: list.name_at(list.first_match(example)), example }
