@@ -114,13 +114,45 @@ pub fn all_blockages(state: State, proposed: Proposed) -> List<Blockage> {
   found
 }
 
-// What accepting a batch would do now. A firewall is stale if its list is no longer the one that
-// the batch was rehearsed on.
+// The firewall no longer has the list that the batch was rehearsed on.
+pub spec fn is_stale(state: State, id: Str, name: Str) -> Bool {
+  state.rehearsals.row((id, name)) is some(rehearsal)
+    and state.firewalls.row(name)?.policy != rehearsal.before
+}
+
+// What accepting a batch would do now.
 pub data Review { proposed: Proposed, stale_firewalls: List<Text>, blockages: List<Blockage> }
 
 pub fn review(state: State, id: Str) -> Review {
+  claim every name: Text {
+    result.proposed.get(name) == state.rehearsals.row((id, name))?.after
+  }
+
+  claim every name: Text {
+    result.stale_firewalls.has(name) == is_stale(state, id, name)
+  }
+
+  claim are_exact(result.blockages, state, result.proposed)
+
   var proposed = Proposed(), stale_firewalls = List<Text>()
-  for ((_, name), rehearsal) in state.rehearsals.all().under(id).to_list() {
+  rows = state.rehearsals.all().under(id).to_list()
+  prove every row in rows {
+    row.0.0 == id and state.rehearsals.row((id, row.0.1)) == row.1
+  }
+
+  prove every key: Text {
+    if state.rehearsals.row((id, key)) is not none {
+      any row in rows { row.0.1 == key }
+    }
+  }
+
+  for done, ((_, name), rehearsal) in rows {
+    invariant every key, list in proposed { state.rehearsals.row((id, key))?.after == list }
+    invariant every key in stale_firewalls { is_stale(state, id, key) }
+    invariant every ((_, key), _) in rows[..done] {
+      proposed.has(key) and stale_firewalls.has(key) == is_stale(state, id, key)
+    }
+
     if state.firewalls.get(name)?.policy != rehearsal.before { stale_firewalls.push(name) }
     proposed[name] = rehearsal.after
   }

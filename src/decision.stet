@@ -3,14 +3,52 @@ import error
 import server/saved_state { Tx }
 import ./batch { Batch, Signature }
 import ./checks { Proposed }
+import ./policy { Policy }
 import ./required { Blockage }
 import ./state { Firewall, State }
 
 pub type Outcome = committed(Batch) | blocked(List<Blockage>)
 
+// The batch is open, and is by another administrator, whose account isn't disabled. None of its
+// lists has changed since the rehearsal.
+spec fn may_accept(state: State, tx: Tx, id: Str) -> Bool {
+  state.batches.row(id) is some(pending)
+    and pending.status is :open
+    and pending.uploaded.by != tx.user_id
+    and tx.members.get(pending.uploaded.by)?.disabled == false
+    and every name: Text { not checks.is_stale(state, id, name) }
+}
+
+// The list that a firewall would have with the batch installed.
+spec fn list_after(state: State, id: Str, name: Str) -> Policy? {
+  state.rehearsals.row((id, name))?.after else state.firewalls.row(name)?.policy
+}
+
+spec fn is_safe(state: State, id: Str) -> Bool {
+  every name: Text {
+    if state.requirements.row(name) is some(requirement) {
+      every hop in requirement.route {
+        list_after(state, id, hop) is some(list) and required.is_allowed(requirement.traffic, list)
+      }
+    }
+  }
+}
+
 // Everything is checked here, in the change that commits, since a list or a required connection may
 // have changed since the second administrator looked.
 pub fn accept(edit state: State, tx: Tx, id: Str) -> Outcome {
+  claim succeeds == may_accept(old state, tx, id)
+  claim if succeeds { (result is :committed(_)) == is_safe(old state, id) }
+
+  // Each of the batch's firewalls gets its rehearsed list, and no other list changes.
+  claim if succeeds and result is :committed(accepted) {
+    state.batches.row(id) == accepted and accepted.status is :accepted(_) and every name: Text {
+      state.firewalls.row(name)?.policy == list_after(old state, id, name)
+    }
+  } else {
+    identical(state, old state)
+  }
+
   pending = open_batch(state, id)
   if pending.uploaded.by == tx.user_id {
     fail error.forbidden("Another administrator has to accept your batch.", code: "own_batch")
@@ -37,6 +75,15 @@ pub fn accept(edit state: State, tx: Tx, id: Str) -> Outcome {
 }
 
 fn install(edit state: State, id: Str, proposed: Proposed) {
+  claim every name: Text {
+    state.firewalls.row(name)
+      == if proposed.get(name) is some(policy) {
+        some(Firewall { policy, last_batch: id })
+      } else {
+        (old state).firewalls.row(name)
+      }
+  }
+
   for name, policy in proposed {
     state.firewalls.put(name, Firewall { policy, last_batch: id })
   }
