@@ -69,7 +69,18 @@ pub Addresses is FromText {
   }
 }
 
+pub spec fn spells_protocol(text: Str, number: u32) -> Bool {
+  match number {
+    1 => text == "icmp"
+    6 => text == "tcp"
+    17 => text == "udp"
+    else => text.bytes == signed_decimal(number)
+  }
+}
+
 pub fn protocol_text(number: u32) -> Text {
+  claim spells_protocol(result, number)
+
   for (name, known) in protocol_names {
     if known == number { return name }
   }
@@ -77,7 +88,15 @@ pub fn protocol_text(number: u32) -> Text {
   "{number}"
 }
 
-pub fn address_text(address: u32) -> Text { "{addr.Addr.v4(address)}" }
+pub spec fn spells_address(text: Str, address: u32) -> Bool {
+  addr.parse_spec(text) == addr.Addr.v4(address)
+}
+
+pub fn address_text(address: u32) -> Text {
+  claim spells_address(result, address) by { addr.text_round_trip(:v4(address)) }
+
+  "{addr.Addr.v4(address)}"
+}
 
 fn span_text(span: Span, all: Span, value_text: fn(u32) -> Text) -> Text {
   if span == all { return "any" }

@@ -4,8 +4,11 @@ import server/members { Members }
 import ./batch { Batch, Effect, Rehearsal, Signature }
 import ./changes { Change }
 import ./checks { Review }
+import ./hidden { HiddenRule }
+import ./policy { Policy }
 import ./required { Route }
 import ./state { State }
+import ./traffic { Connection }
 import ./upload { EditJson }
 import ./wire { BlockageJson, ConnectionJson, HiddenJson, TrafficJson }
 
@@ -51,10 +54,34 @@ pub data RehearsalJson {
 
 pub RehearsalJson is Json { writes_null = true }
 
+spec fn lists_hidden(shown: [HiddenJson], hidden: [HiddenRule], list: Policy) -> Bool {
+  shown.size == hidden.size and every i, found in hidden { shown[i].stands_for(found, list) }
+}
+
 // `from` is the position of the first change to show.
 pub fn RehearsalJson.new(rehearsal: Rehearsal, from: Size, room: Int = page_size) -> RehearsalJson {
+  // The pages have each change once, in order.
+  claim if result.next is some(next) {
+    next == from + result.changes.size
+      and next < rehearsal.changes.size
+      and (room <= 0 or next > from)
+  } else {
+    result.changes.size == max(rehearsal.changes.size - from, 0)
+  }
+
+  claim if rehearsal.is_true() {
+    every i, shown in result.changes { shown.stands_for(rehearsal.changes[from + i], rehearsal) }
+  }
+
+  claim lists_hidden(result.hidden_before, rehearsal.hidden_before, rehearsal.before)
+  claim lists_hidden(result.hidden_after, rehearsal.hidden_after, rehearsal.after)
+  claim result.edits.size == rehearsal.edits.size
+    and every i, step in rehearsal.edits { result.edits[i].stands_for(step) }
+
   var changes = List<ChangeJson>(), next = from, used = 0
   while next < rehearsal.changes.size and used < room {
+    invariant next == from + changes.size
+
     change = ChangeJson(rehearsal.changes[next], rehearsal)
     used += 1 + change.except.size
     changes.push(change)
@@ -84,7 +111,32 @@ pub data ChangeJson {
 
 pub ChangeJson is Json { writes_null = true }
 
+spec fn ChangeJson.has(self, c: Connection) -> Bool {
+  @traffic.has(c) and every exception in @except { not exception.has(c) }
+}
+
+// Its label and its rules are right for this connection.
+spec fn ChangeJson.describes(self, c: Connection, before: Policy, after: Policy) -> Bool {
+  (before.decide(c), after.decide(c)) == match @effect {
+    :opens => (:deny, :allow)
+    :closes => (:allow, :deny)
+  }
+    and @rule_before == before.deciding_name(c)
+    and @rule_after == after.deciding_name(c)
+}
+
+spec fn ChangeJson.stands_for(self, change: Change, rehearsal: Rehearsal) -> Bool {
+  @example.stands_for(change.example) and every c: Connection {
+    @has(c) == change.affects(rehearsal.before, rehearsal.after, c)
+      and (not @has(c) or @describes(c, rehearsal.before, rehearsal.after))
+  }
+}
+
 fn ChangeJson.new(change: Change, rehearsal: Rehearsal) -> ChangeJson {
+  claim if rehearsal.is_true() and rehearsal.changes.has(change) {
+    result.stands_for(change, rehearsal)
+  }
+
   region = change.region(rehearsal.before, rehearsal.after)
   ChangeJson {
     effect: if rehearsal.opens(change) { :opens } else { :closes },
@@ -107,6 +159,21 @@ pub ChecksJson is Json
 pub data CheckJson { name: Text, route: Route, passes: Bool }
 
 pub fn ChecksJson.new(review: Review, state: State) -> ChecksJson {
+  claim result.stale_firewalls == review.stale_firewalls
+  claim result.blocked.size == review.blockages.size
+    and every i, blockage in review.blockages { result.blocked[i].stands_for(blockage) }
+
+  // Every required connection is listed, and is said to pass just if all of it would get through.
+  claim result.required_connections.map(shown => shown.name)
+    == state.requirements.entries().map(entry => entry.0)
+  claim if checks.are_exact(review.blockages, state, review.proposed) {
+    every shown in result.required_connections {
+      state.requirements.row(shown.name) is some(requirement)
+        and shown.route == requirement.route
+        and shown.passes == checks.would_pass(state, review.proposed, requirement)
+    }
+  }
+
   failing = Set.of(review.blockages.map(blockage => blockage.requirement))
   ChecksJson {
     stale_firewalls: review.stale_firewalls,

@@ -36,6 +36,14 @@ pub spec fn TrafficJson.stands_for(self, given: Traffic) -> Bool {
     and @destination_port.span == given.destination_port
 }
 
+pub spec fn TrafficJson.has(self, c: Connection) -> Bool {
+  @protocol.span.has(c.protocol)
+    and @source.span.has(c.source)
+    and @source_port.span.has(c.source_port)
+    and @destination.span.has(c.destination)
+    and @destination_port.span.has(c.destination_port)
+}
+
 pub fn TrafficJson.new(given: Traffic) -> TrafficJson {
   claim result.stands_for(given)
 
@@ -70,7 +78,20 @@ pub data ConnectionJson {
 
 pub ConnectionJson is Json
 
+pub spec fn ConnectionJson.stands_for(self, c: Connection) -> Bool {
+  notation.spells_protocol(@protocol, c.protocol)
+    and notation.spells_address(@source, c.source)
+    and notation.spells_address(@destination, c.destination)
+    and if c.protocol == tcp or c.protocol == udp {
+      @source_port == c.source_port and @destination_port == c.destination_port
+    } else {
+      @source_port is none and @destination_port is none
+    }
+}
+
 pub fn ConnectionJson.new(connection: Connection) -> ConnectionJson {
+  claim result.stands_for(connection)
+
   shows_ports = has_ports(Span { first: connection.protocol, last: connection.protocol })
   ConnectionJson {
     protocol: notation.protocol_text(connection.protocol),
@@ -137,7 +158,20 @@ pub fn ListJson.to_policy(self) -> Policy {
 pub data HiddenJson { rule: Text, covered_by: List<Text> }
 pub HiddenJson is Json
 
+pub spec fn HiddenJson.stands_for(self, found: HiddenRule, list: Policy) -> Bool {
+  @rule == list.rules.get(found.position)?.name
+    and @covered_by.size == found.covered_by.size
+    and (every position in found.covered_by {
+      any name in @covered_by { name == list.rules.get(position)?.name }
+    })
+    and every name in @covered_by {
+      any position in found.covered_by { name == list.rules.get(position)?.name }
+    }
+}
+
 pub fn HiddenJson.new(found: HiddenRule, list: Policy) -> HiddenJson {
+  claim result.stands_for(found, list)
+
   HiddenJson {
     rule: list.rules[found.position].name,
     covered_by: found.covered_by.sorted().map(position => list.rules[position].name),
@@ -153,7 +187,16 @@ pub data BlockageJson {
 
 pub BlockageJson is Json { writes_null = true }
 
+pub spec fn BlockageJson.stands_for(self, blockage: Blockage) -> Bool {
+  @required_connection == blockage.requirement
+    and @firewall == blockage.firewall
+    and @rule == blockage.rule
+    and @example.stands_for(blockage.example)
+}
+
 pub fn BlockageJson.new(blockage: Blockage) -> BlockageJson {
+  claim result.stands_for(blockage)
+
   BlockageJson {
     required_connection: blockage.requirement,
     firewall: blockage.firewall,
