@@ -7,18 +7,19 @@ import server/verbs { Verbs }
 import ./batch { Batch, Rehearsal, Signature }
 import ./checks
 import ./decision
+import ./download { Download }
 import ./policy { Name }
 import ./report { BatchJson, ChecksJson, RehearsalJson }
 import ./state { database }
 import ./upload { Upload }
-import ./wire { ListJson, Paging }
+import ./wire { Paging }
 
 pub fn add_routes(edit router: http.Router<Text>) {
   router.read("GET /batches", list)
   router.read("GET /batches/:id", show)
   router.read("GET /batches/:id/firewalls/:name", show_rehearsal)
   router.read("GET /batches/:id/checks", show_checks)
-  router.read("GET /batches/:id/lists", download)
+  router.read("GET /batches/:id/lists", send_lists)
   router.with(http.Options { max_body: wire.max_upload_bytes, time_limit: 5m }, group => {
     group.write("POST /batches", create)
   })
@@ -116,28 +117,7 @@ fn reject(caller: SignedIn<Text>, request: Request, id: Str) -> Response {
   })
 }
 
-data Download is Json { batch: Text, firewalls: List<ListJson>, superseded: List<Text> }
-
-// Only a firewall's current list is known to allow today's required connections. So a list that
-// has been replaced since is named in `superseded`, and isn't handed out for installation.
-fn download(_: SignedIn<Text>, request: Request, id: Str) -> Response {
-  response = database.read(request, state => {
-    if error.found(state.batches.get(id)).status is not :accepted(_) {
-      fail error.conflict("The batch hasn't been accepted.", code: "not_accepted")
-    }
-
-    var lists = Download { batch: id, firewalls: [], superseded: [] }
-    for row in state.rehearsals.all().under(id) {
-      (name, accepted) = (row.key().1, row.value().after)
-      if state.firewalls.get(name)?.policy == accepted {
-        lists.firewalls.push(ListJson(name, accepted))
-      } else {
-        lists.superseded.push(name)
-      }
-    }
-
-    http.json_of(200, lists)
-  })
-
+fn send_lists(_: SignedIn<Text>, request: Request, id: Str) -> Response {
+  response = database.read(request, state => http.json_of(200, Download(state, id)))
   response.as_attachment("firewall-lists.json")
 }
