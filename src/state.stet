@@ -58,14 +58,17 @@ pub State is saved_state.Stored {
       before.rehearsals,
       ((id, _), was, _) => was is none and not before.batches.has(id),
     )
-    tx.guard_rule("a batch's rehearsal is never altered", is_fixed)
+    kept_fixed = tx.keeps_rule("a batch's rehearsal is never altered", is_fixed)
+    proved require kept_fixed
 
     as_rehearsed = firewalls.all_changes(before.firewalls, (name, was, now) => match (was, now) {
       (some(old_row), some(new_row)) => is_rehearsed_edit(before, after, name, old_row, new_row)
       else => true
     })
 
-    tx.guard_rule("a list changes only as the batch being accepted was rehearsed", as_rehearsed)
+    kept_as_rehearsed =
+      tx.keeps_rule("a list changes only as the batch being accepted was rehearsed", as_rehearsed)
+    proved require kept_as_rehearsed
 
     is_whole = batches.all_changes(before.batches, (id, _, now) => {
       decided = now else return true
@@ -77,7 +80,16 @@ pub State is saved_state.Stored {
 
     // Without this, a change could stay connected by dropping whatever it blocks.
     is_kept = requirements.all_old_rows(before.requirements, _ => tx.role >= owner_role)
-    tx.guard_rule("only the owner alters or removes a required connection", is_kept)
+    kept_required = tx.keeps_rule("only the owner alters or removes a required connection", is_kept)
+    proved require kept_required
+
+    // Without this, anyone could replace a list by removing its firewall and registering it again.
+    is_registered = firewalls.all_changes(
+      before.firewalls,
+      (_, _, now) => now is not none or tx.role >= owner_role,
+    )
+    kept_registered = tx.keeps_rule("only the owner removes a firewall", is_registered)
+    proved require kept_registered
 
     if not tx.skips_proof {
       proved require if before.is_connected() { after.is_connected() }

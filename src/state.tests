@@ -13,15 +13,23 @@ fn anns_batch(status: Status) -> Batch {
   Batch { title: "Tidy", uploaded: signed("ann"), effects: [rehearsed().effect("ward")], status }
 }
 
-// Returns whether the rules let `user_id` make this edit, while Ann's batch "b" is open.
-fn may(user_id: Str, make_edit: fn(edit State)) -> Bool {
-  var before = State {}
-  before.firewalls.put("ward", Firewall { policy: rehearsed().before })
-  before.batches.put("b", anns_batch(:open))
-  before.rehearsals.put(("b", "ward"), rehearsed())
-  before.firewalls.put("edge", Firewall { policy: policy_of([], :allow) })
-  before.requirements.put("paging", Requirement { traffic: ports(444, 444), route: ["edge"] })
-  var after = copy before, tx = saved_state.fake_tx(user_id, Moment.epoch())
+// Ann's batch "b" is open, and would change the ward's list.
+fn hospital() -> State {
+  var state = State {}
+  state.firewalls.put("ward", Firewall { policy: rehearsed().before })
+  state.batches.put("b", anns_batch(:open))
+  state.rehearsals.put(("b", "ward"), rehearsed())
+  state.firewalls.put("edge", Firewall { policy: policy_of([], :allow) })
+  state.requirements.put("paging", Requirement { traffic: ports(444, 444), route: ["edge"] })
+  state
+}
+
+// Returns whether the rules let `user_id` make this edit. Olga is the owner.
+fn may(user_id: Str, make_edit: fn(edit State)) -> Bool { may_in(hospital(), user_id, make_edit) }
+
+fn may_in(before: State, user_id: Str, make_edit: fn(edit State)) -> Bool {
+  role = if user_id == "olga" { owner_role } else { 0 }
+  var after = copy before, tx = saved_state.fake_tx(user_id, Moment.epoch(), role)
   make_edit(edit after)
   saved_state.run_rules(before, after, edit tx)
   tx.broken_rule is none
@@ -40,6 +48,25 @@ test "only a second administrator accepts, in their own name" {
   expect not may("ann", state => state.batches.remove("b"))
 }
 
+test "a batch is uploaded open, and its only change is one decision" {
+  expect may("ann", state => state.batches.put("new", anns_batch(:open)))
+  expect not may("ann", state => state.batches.put("new", anns_batch(:rejected(signed("ann")))))
+  expect not may("ann", state => state.batches.put("b", Batch {
+    ..anns_batch(:open),
+    title: "Other",
+  }))
+
+  rejected = anns_batch(:rejected(signed("bo")))
+  expect may("bo", state => state.batches.put("b", rejected))
+  expect not may("ann", state => state.batches.put("b", rejected))
+  expect not may("bo", state => state.batches.put("b", Batch { ..rejected, effects: [] }))
+
+  var decided = hospital()
+  decided.batches.put("b", rejected)
+  expect not may_in(decided, "bo", state => state.batches.put("b", anns_batch(:open)))
+  expect not may_in(decided, "bo", state => commit(edit state, "bo", rehearsed().after))
+}
+
 test "a batch's rehearsal is never altered" {
   expect not may("ann", state => state.rehearsals.put(("b", "ward"), Rehearsal {
     ..rehearsed(),
@@ -54,6 +81,26 @@ test "a list changes only as the batch being accepted was rehearsed" {
   expect not may("bo", state => commit(edit state, "bo", policy_of([], :allow)))
   unaccepted = Firewall { policy: rehearsed().after, last_batch: "b" }
   expect not may("bo", state => state.firewalls.put("ward", unaccepted))
+  expect not may("olga", state => state.firewalls.put("ward", Firewall {
+    policy: rehearsed().after,
+  }))
+
+  expect not may("bo", state => {
+    commit(edit state, "bo", rehearsed().after)
+    state.firewalls.put("edge", Firewall { policy: rehearsed().after, last_batch: "b" })
+  })
+}
+
+test "a batch isn't installed over a list that it wasn't rehearsed on" {
+  var stale = hospital()
+  stale.firewalls.put("ward", Firewall { policy: policy_of([(:allow, ports(22, 23))]) })
+  expect not may_in(stale, "bo", state => commit(edit state, "bo", rehearsed().after))
+}
+
+test "a batch isn't installed a second time" {
+  var accepted = hospital()
+  accepted.batches.put("b", anns_batch(:accepted(signed("bo"))))
+  expect not may_in(accepted, "bo", state => commit(edit state, "bo", rehearsed().after))
 }
 
 test "an accepted batch changes all of its firewalls" {
@@ -62,4 +109,12 @@ test "an accepted batch changes all of its firewalls" {
 
 test "an ordinary administrator can't remove a required connection" {
   expect not may("bo", state => state.requirements.remove("paging"))
+  expect may("olga", state => state.requirements.remove("paging"))
+  narrowed = Requirement { traffic: ports(1, 1), route: ["edge"] }
+  expect not may("bo", state => state.requirements.put("paging", narrowed))
+}
+
+test "an ordinary administrator can't remove a firewall" {
+  expect not may("bo", state => state.firewalls.remove("ward"))
+  expect may("olga", state => state.firewalls.remove("ward"))
 }
