@@ -28,12 +28,18 @@ pub data Rehearsal {
   hidden_after: List<HiddenRule>,
 }
 
-// `after` is what the edits make of `before`, and the findings are exact for those two lists.
-pub spec fn Rehearsal.is_true(self) -> Bool {
+// `after` is what the edits make of `before`.
+spec fn Rehearsal.follows_edits(self) -> Bool {
   edits.all_suit(@edits, @before.rules)
     and @after.rules == edits.all_applied(@edits, @before.rules)
     and @after.default_action == @before.default_action
     and is_well_formed(@after.rules)
+}
+
+// The findings are exact for the two lists. Edits only have a meaning if the list is well formed,
+// as every stored one is.
+pub spec fn Rehearsal.is_true(self) -> Bool {
+  (not is_well_formed(@before.rules) or @follows_edits())
     and changes.have_real_examples(@changes, @before, @after)
     and changes.are_exact(@changes, @before, @after)
     and changes.are_separate(@changes, @before, @after)
@@ -44,10 +50,11 @@ pub spec fn Rehearsal.is_true(self) -> Bool {
 pub data BadEdit { position: Size, reason: edits.EditError }
 
 pub fn rehearse(before: Policy, steps: [Edit]) -> Rehearsal {
-  claim if succeeds { result.before == before and result.edits == steps }
-  claim if is_well_formed(before.rules) {
-    if edits.all_suit(steps, before.rules) { succeeds and result.is_true() } else { fails }
+  claim if succeeds {
+    result.before == before and result.edits == steps and result.is_true()
   }
+
+  claim if is_well_formed(before.rules) { succeeds == edits.all_suit(steps, before.rules) }
 
   // A refusal names the first edit that can't be followed.
   claim if is_well_formed(before.rules) and fails BadEdit(bad) {
@@ -92,12 +99,15 @@ pub fn Rehearsal.opens(self, change: Change) -> Bool {
   @after.action_at(change.position_after) == :allow
 }
 
+pub spec fn Effect.counts(self, rehearsal: Rehearsal) -> Bool {
+  @opened == rehearsal.changes.count(change => rehearsal.before.decide(change.example) == :deny)
+    and @closed
+      == rehearsal.changes.count(change => rehearsal.before.decide(change.example) == :allow)
+}
+
 pub fn Rehearsal.effect(self, firewall: Name) -> Effect {
   claim result.firewall == firewall
-  claim if @is_true() {
-    result.opened == @changes.count(change => @before.decide(change.example) == :deny)
-      and result.closed == @changes.count(change => @before.decide(change.example) == :allow)
-  }
+  claim if @is_true() { result.counts(self) }
 
   opened = @changes.count(change => @opens(change))
   Effect { firewall, opened, closed: @changes.size - opened }

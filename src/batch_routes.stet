@@ -4,14 +4,14 @@ import json { Json }
 import tasks
 import server/http { Created, Reply, Request, Response, SignedIn }
 import server/verbs { Verbs }
-import ./batch { Batch, Rehearsal, Signature }
+import ./batch { Signature }
 import ./checks
 import ./decision
 import ./download { Download }
 import ./policy { Name }
 import ./report { BatchJson, ChecksJson, RehearsalJson }
 import ./state { database }
-import ./upload { Upload }
+import ./upload { Rehearsed, Upload }
 import ./wire { Paging }
 
 pub fn add_routes(edit router: http.Router<Text>) {
@@ -32,25 +32,17 @@ pub fn add_routes(edit router: http.Router<Text>) {
 // The rehearsal comes before the write, so that it holds up nobody else. If a list changes
 // meanwhile, the batch is stale, just as if that had happened a moment later.
 fn create(caller: SignedIn<Text>, request: Request, new: Upload) -> Response {
-  rehearsals = rehearse_within_limits(request, new)
-  effects = rehearsals.map(((name, rehearsal)) => rehearsal.effect(name))
+  rehearsed = rehearse_within_limits(request, new)
   database.write(request, caller, (state, tx) => {
     id = tx.new_id()
-    created = Batch {
-      title: new.title,
-      uploaded: Signature { by: tx.user_id, at: tx.now },
-      effects,
-    }
-
-    state.batches.insert(id, created)
-    for (name, rehearsal) in rehearsals { state.rehearsals.insert((id, name), rehearsal) }
+    created = rehearsed.save(edit state, id, new.title, Signature { by: tx.user_id, at: tx.now })
     Created(BatchJson(id, created, tx.members)).respond()
   })
 }
 
 // Thousands of rules that all cross each other can make millions of changes. Such a batch is
 // refused, and never saved with part of its findings.
-fn rehearse_within_limits(request: Request, new: Upload) -> List<(Name, Rehearsal)> {
+fn rehearse_within_limits(request: Request, new: Upload) -> Rehearsed {
   limits = tasks.Limits { cpu: :total(2m), memory: 128 << 20 }
   tasks.isolated(
     limits,

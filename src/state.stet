@@ -2,7 +2,7 @@
 import server/saved_state { Tx }
 import server/store
 import ./batch { Batch, Rehearsal }
-import ./policy { Policy }
+import ./policy { is_well_formed, Policy }
 import ./required { Requirement }
 
 // Every member is an administrator. The owner also has this role, which `Staff` routes need.
@@ -38,7 +38,39 @@ pub spec fn State.is_connected(self) -> Bool {
   }
 }
 
-pub proof fn new_state_is_connected() { claim State {}.is_connected() }
+spec fn State.has_well_formed_lists(self) -> Bool {
+  every name: Text {
+    if @firewalls.row(name) is some(firewall) { is_well_formed(firewall.policy.rules) }
+  }
+}
+
+// Each rehearsal is true, and is among its batch's effects.
+pub spec fn State.has_true_rehearsals(self) -> Bool {
+  every key: (Text, Text) {
+    if @rehearsals.row(key) is some(rehearsal) {
+      rehearsal.is_true()
+        and @batches.row(key.0) is some(owner)
+        and any effect in owner.effects { effect.firewall == key.1 }
+    }
+  }
+}
+
+// Each of a batch's effects counts the changes in its rehearsal.
+pub spec fn State.has_true_effects(self) -> Bool {
+  every id: Text {
+    if @batches.row(id) is some(saved) {
+      every effect in saved.effects {
+        @rehearsals.row((id, effect.firewall)) is some(rehearsal) and effect.counts(rehearsal)
+      }
+    }
+  }
+}
+
+pub spec fn State.is_valid(self) -> Bool {
+  @has_well_formed_lists() and @has_true_rehearsals() and @has_true_effects()
+}
+
+pub proof fn new_state_is_sound() { claim State {}.is_connected() and State {}.is_valid() }
 
 pub State is saved_state.Stored {
   keeps_members = true
@@ -93,6 +125,10 @@ pub State is saved_state.Stored {
 
     if not tx.skips_proof {
       proved require if before.is_connected() { after.is_connected() }
+      proved require if before.is_valid() { after.has_well_formed_lists() }
+      proved require if before.is_valid() { after.has_true_rehearsals() }
+      proved require if before.is_valid() { after.has_true_effects() }
+      proved require if before.is_valid() { is_whole }
     }
   }
 }

@@ -1,7 +1,7 @@
 // A batch as it's uploaded, and how it's rehearsed against the current lists.
 import error
 import json { Json }
-import ./batch { BadEdit, Rehearsal, Title }
+import ./batch { BadEdit, Batch, Rehearsal, Signature, Title }
 import ./edits { Edit }
 import ./policy { max_rules, Name }
 import ./state { State }
@@ -50,8 +50,26 @@ fn EditJson.to_edit(self) -> Edit {
   }
 }
 
-pub fn Upload.rehearse(self, state: State) -> List<(Name, Rehearsal)> {
-  @edits.map((name, steps) => {
+// A batch's rehearsals, by firewall, on their way from the task that works them out to the store.
+pub type Rehearsed { pub readonly rehearsals: List<(Name, Rehearsal)> }
+  claim every (_, rehearsal) in @rehearsals { rehearsal.is_true() }
+
+// The rehearsal is of these edits, on the firewall's current list.
+spec fn is_rehearsal_of(rehearsal: Rehearsal, state: State, name: Str, steps: [EditJson]) -> Bool {
+  state.firewalls.row(name)?.policy == rehearsal.before
+    and steps.size == rehearsal.edits.size
+    and every i, step in steps { step.stands_for(rehearsal.edits[i]) }
+}
+
+pub fn Upload.rehearse(self, state: State) -> Rehearsed {
+  claim if succeeds {
+    result.rehearsals.size == @edits.size and every i, sent in @edits.entry_list() {
+      result.rehearsals[i].0 == sent.key
+        and is_rehearsal_of(result.rehearsals[i].1, state, sent.key, sent.value)
+    }
+  }
+
+  rehearsals = @edits.map((name, steps) => {
     firewall = state.firewalls.get(name) else fail wire.unknown_firewall("edits.{name}")
     rehearsal = batch.rehearse(firewall.policy, steps.map(step => step.to_edit())) catch bad {
       fail error.with_field(explain(bad), "edits.{name}[{bad.position}]")
@@ -59,6 +77,39 @@ pub fn Upload.rehearse(self, state: State) -> List<(Name, Rehearsal)> {
 
     (name, rehearsal)
   })
+
+  Rehearsed { rehearsals }
+}
+
+// Saves a new open batch, along with its rehearsals.
+pub fn Rehearsed.save(
+  self,
+  edit state: State,
+  id: Str,
+  title: Title,
+  uploaded: Signature,
+) -> Batch {
+  claim every (name, rehearsal) in @rehearsals { state.rehearsals.row((id, name)) == rehearsal }
+  claim if (old state).is_valid() { state.has_true_rehearsals() }
+  claim if (old state).is_valid() { state.has_true_effects() }
+
+  effects = @rehearsals.map(((name, rehearsal)) => rehearsal.effect(name))
+  created = Batch { title, uploaded, effects }
+  state.batches.insert(id, created)
+  for done, (name, rehearsal) in @rehearsals {
+    invariant every i in 0..done {
+      state.rehearsals.row((id, @rehearsals[i].0)) == @rehearsals[i].1
+    }
+
+    invariant every key: (Text, Text) {
+      state.rehearsals.row(key) == (old state).rehearsals.row(key)
+        or (key.0 == id and any i in 0..done { @rehearsals[i].0 == key.1 })
+    }
+
+    state.rehearsals.insert((id, name), rehearsal)
+  }
+
+  created
 }
 
 fn explain(bad: BadEdit) -> error.Error {
