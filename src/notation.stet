@@ -69,6 +69,41 @@ pub Addresses is FromText {
   }
 }
 
+// What's written reads back, so a downloaded list means what the stored one does.
+pub proof fn ports_read_back(span: Span) {
+  require span.last <= traffic.max_port
+  claim Ports.read(Ports { span }.text()) == Ports { span }
+}
+
+pub proof fn protocols_read_back(span: Span) {
+  require span.last <= traffic.max_protocol
+  claim Protocols.read(Protocols { span }.text()) == Protocols { span }
+}
+
+pub proof fn addresses_read_back(span: Span) {
+  claim Addresses.read(Addresses { span }.text()) == Addresses { span }
+
+  (first, last) = (address_text(span.first), address_text(span.last))
+  prove every byte in first.bytes { byte != '/' and byte != '-' and byte != 'a' }
+  prove every byte in last.bytes { byte != '/' and byte != '-' and byte != 'a' }
+  prove read_address(first) == span.first and read_address(last) == span.last
+  text = Addresses { span }.text()
+  if prefix_length(span) is some(length) {
+    prove 1 <= length < 32
+      and Int(span.last - span.first) + 1 == 1 << (32 - length)
+      and Int(span.first) % (1 << (32 - length)) == 0
+    prove text.bytes == first.bytes + ['/'] + signed_decimal(length)
+    prove addr.parsed_cidr(text) == (addr.Addr.v4(span.first), length)
+    prove addr.is_network_start(:v4(span.first), length) by { cases length }
+    prove addr.parse_net(text) is some(network) and network.last() == addr.Addr.v4(span.last) by {
+      cases length
+    }
+  } else {
+    prove not text.has('/')
+    prove read_span(text, all_addresses, read_address) == span
+  }
+}
+
 pub spec fn spells_protocol(text: Str, number: u32) -> Bool {
   match number {
     1 => text == "icmp"
