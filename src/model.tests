@@ -21,3 +21,7 @@ pub fn deciding_position(list: Policy, c: Connection) -> Int {
 pub fn allows(list: Policy, c: Connection) -> Bool {
   (list.rules.get(deciding_position(list, c))?.action else list.default_action) == :allow
 }
+
+pub fn deciding_name(list: Policy, c: Connection) -> Text? {
+  list.rules.get(deciding_position(list, c))?.name
+}

@@ -1,4 +1,7 @@
+import random
 import server/scenarios
+import ./client { connections, Example, SentEdit, SentTraffic }
+import ./model { allows, deciding_name, matches }
 import ./samples { policy_of, ports }
 import ./scenes { insert, move, owner, register_hospital, remove, with_server }
 
@@ -76,5 +79,91 @@ test "a rule for one source port closes just that port, on a firewall that allow
     expect shown.text_at("changes.0.traffic.source_port") == "53"
     expect shown.int_at("changes.0.example.source_port") == 53
     expect shown.int_at("changes.0.example.destination_port") == 5060
+  })
+}
+
+data ShownChange {
+  effect: Text,
+  rule_before: Text?,
+  rule_after: Text?,
+  traffic: SentTraffic,
+  except: List<SentTraffic>,
+  example: Example,
+}
+
+data ShownHidden is Json { rule: Text, covered_by: List<Text> }
+
+data ShownRehearsal is Json {
+  edits: List<SentEdit>,
+  changes: List<ShownChange>,
+  hidden_before: List<ShownHidden>,
+  hidden_after: List<ShownHidden>,
+}
+
+// What the model would say of one connection: whether it opens or closes, and by which rules.
+fn verdict(before: Policy, after: Policy, c: Connection) -> (Text, Text?, Text?)? {
+  if allows(before, c) == allows(after, c) { return none }
+  effect = if allows(after, c) { "opens" } else { "closes" }
+  (effect, deciding_name(before, c), deciding_name(after, c))
+}
+
+fn expect_hidden(shown: [ShownHidden], list: Policy) {
+  in_use = Set.of(connections.filter_map(c => deciding_name(list, c)))
+  expect shown.map(found => found.rule)
+    == list.rules.filter(rule => not in_use.has(rule.name)).map(rule => rule.name)
+  for found in shown {
+    at = list.rules.find_where(rule => rule.name == found.rule) else panic("it's in the list")
+    covers = list.rules[..at].filter(rule => found.covered_by.has(rule.name))
+    expect covers.size == found.covered_by.size
+    expect connections.all(
+      c => not matches(list.rules[at].traffic, c) or covers.any(rule => matches(rule.traffic, c))
+    )
+  }
+}
+
+test "what a client is shown agrees with trying every connection" (seed: u32) with scenarios {
+  set_time_limit(5m)
+  with_server(() => {
+    var rng = random.new(seed)
+    olga = owner()
+    for name in ["a", "b", "c"] {
+      var list = client.random_list(edit rng, name)
+      expect olga.post("/firewalls", json.encode(list)).status() == 201
+      before = list.meaning()
+      steps = client.random_edits(edit rng, edit list.rules)
+      after = list.meaning()
+      created = scenes.upload(olga, [(name, steps.map(step => json.encode(step)).join(","))])
+      shown = json.decode<ShownRehearsal>(
+        olga.get("/batches/{created.text_at("id")}/firewalls/{name}").body
+      )
+      expect shown.edits == steps
+      expect created.int_at("effects.0.opened")
+        == shown.changes.count(change => change.effect == "opens")
+      expect created.int_at("effects.0.closed")
+        == shown.changes.count(change => change.effect == "closes")
+
+      var reported = Map<Connection, (Text, Text?, Text?)>()
+      for change in shown.changes {
+        said = (change.effect, change.rule_before, change.rule_after)
+        expect verdict(before, after, change.example.meaning()) == said
+        (region, exceptions) = (change.traffic.meaning(), change.except.map(part => part.meaning()))
+        for c in connections.filter(
+          c => matches(region, c) and not exceptions.any(part => matches(part, c))
+        ) {
+          expect not reported.has(c)
+          reported[c] = said
+        }
+      }
+
+      for c in connections { expect reported.get(c) == verdict(before, after, c) }
+      expect_hidden(shown.hidden_before, before)
+      expect_hidden(shown.hidden_after, after)
+      expect_hidden(
+        json.decode<List<ShownHidden>>(
+          olga.get("/firewalls/{name}/hidden-rules").json_at("hidden_rules")
+        ),
+        before,
+      )
+    }
   })
 }
