@@ -1,0 +1,185 @@
+// Takes the server and a plain model of NOTES.md through the same generated history.
+import format { Flat }
+import json { Json }
+import random
+import server/scenarios { power_loss, start, TestClient }
+import ./client { connections, Example, SentList, SentTraffic }
+import ./model { allows, deciding_name, matches }
+import ./scenes { administrator, owner, with_server }
+
+type Lists = Map<Text, SentList>
+data Needed is Json { name: Text, route: List<Text>, traffic: Flat<SentTraffic> }
+data Proposal { id: Text, author: Text, before: Lists, after: Lists, status: Text = "open" }
+type Network { lists: Lists = Lists(), needed: List<Needed> = [], batches: List<Proposal> = [] }
+
+data Blocked { required_connection: Text, firewall: Text, rule: Text?, example: Example }
+Blocked is Json
+data Check { name: Text, route: List<Text>, passes: Bool }
+
+data Checks is Json {
+  stale_firewalls: List<Text>,
+  required_connections: List<Check>,
+  blocked: List<Blocked>,
+}
+
+data Download is Json { firewalls: List<SentList>, superseded: List<Text> }
+
+fn random_firewalls(edit rng: random.Rng) -> List<Text> {
+  rng.sample<Text>(["lab", "ward"], rng.between(1, 2))
+}
+
+fn Needed.blocking_hops(self, lists: Lists) -> List<Text> {
+  traffic = @traffic.value.meaning()
+  @route.filter(hop => {
+    list = lists[hop].meaning()
+    connections.any(c => matches(traffic, c) and not allows(list, c))
+  })
+}
+
+// The blockages that were shown are just the model's, and each has a real example.
+fn expect_blockages(shown: [Blocked], needed: [Needed], lists: Lists) {
+  expected = needed.flat_map(it => it.blocking_hops(lists).map(hop => (it.name, hop)))
+  expect shown.map(blocked => (blocked.required_connection, blocked.firewall)).sorted()
+    == expected.sorted()
+  for blocked in shown {
+    (list, example) = (lists[blocked.firewall].meaning(), blocked.example.meaning())
+    expect not allows(list, example) and blocked.rule == deciding_name(list, example)
+    expect needed.any(
+      it => it.name == blocked.required_connection and matches(it.traffic.value.meaning(), example)
+    )
+  }
+}
+
+fn Network.register(edit self, edit rng: random.Rng, caller: TestClient, name: Str) {
+  @lists[name] = client.random_list(edit rng, name)
+  expect caller.post("/firewalls", json.encode(@lists[name])).status() == 201
+}
+
+fn Network.replace_firewall(edit self, edit rng: random.Rng, olga: TestClient) {
+  name = random_firewalls(edit rng)[0]
+  is_on_route = @needed.any(it => it.route.has(name))
+  expect olga.delete("/firewalls/{name}").status() == if is_on_route { 409 } else { 204 }
+  if not is_on_route { @register(edit rng, olga, name) }
+}
+
+fn Network.add_needed(edit self, edit rng: random.Rng, caller: TestClient) {
+  new = Needed {
+    name: "c{rng.next()}",
+    route: random_firewalls(edit rng),
+    traffic: Flat(client.random_traffic(edit rng)),
+  }
+
+  reply = caller.post("/required-connections", json.encode(new))
+  if new.blocking_hops(@lists).is_empty() {
+    expect reply.status() == 201
+    @needed.push(new)
+  } else {
+    expect_blockages(json.decode<List<Blocked>>(reply.json_at("blocked")), [new], @lists)
+  }
+}
+
+fn Network.drop_needed(edit self, olga: TestClient) {
+  dropped = @needed.pop() else return
+  expect olga.delete("/required-connections/{dropped.name}").status() == 204
+}
+
+fn Network.upload(edit self, edit rng: random.Rng, caller: TestClient) {
+  before = Map.of(random_firewalls(edit rng), name => (name, @lists[name]))
+  var after = copy before, edits = Map<Text, List<client.SentEdit>>()
+  for name, edit list in after { edits[name] = client.random_edits(edit rng, edit list.rules) }
+  reply = caller.post("/batches", json.object().put("title", "Tidy").put("edits", edits).finish())
+  @batches.push(Proposal { id: reply.text_at("id"), author: caller.name, before, after })
+}
+
+// Mostly it's the newest, since the older ones are soon stale.
+fn Network.pick_batch(self, edit rng: random.Rng) -> Size? {
+  if @batches.is_empty() { return none }
+  if rng.below(3) > 0 { @batches.size - 1 } else { rng.below(@batches.size) }
+}
+
+fn Network.review_and_accept(edit self, edit rng: random.Rng, caller: TestClient) {
+  edit batch = @batches[@pick_batch(edit rng) else return]
+  looked = caller.get("/batches/{batch.id}/checks")
+  reply = caller.post("/batches/{batch.id}/accept", "")
+  if batch.status != "open" {
+    expect looked.text_at("error") == "not_open" and reply.text_at("error") == "not_open"
+    return
+  }
+
+  proposed = Map.of(@lists.keys(), name => (name, batch.after.get(name) else @lists[name]))
+  stale = batch.before.keys().filter(name => batch.before[name] != @lists[name]).sorted()
+  checks = json.decode<Checks>(looked.body)
+  expect checks.stale_firewalls == stale
+  expect_blockages(checks.blocked, @needed, proposed)
+  expect checks.required_connections == @needed.sorted_by(it => it.name[..]).map(it => Check {
+    name: it.name,
+    route: it.route,
+    passes: it.blocking_hops(proposed).is_empty(),
+  })
+
+  if batch.author == caller.name {
+    expect reply.text_at("error") == "own_batch"
+  } else if not stale.is_empty() {
+    expect reply.text_at("error") == "stale"
+  } else if not checks.blocked.is_empty() {
+    expect reply.status() == 409 and reply.json_at("blocked") == looked.json_at("blocked")
+  } else {
+    expect reply.text_at("decided.by") == caller.name
+    batch.status = "accepted"
+    @lists = proposed
+  }
+}
+
+fn Network.reject(edit self, edit rng: random.Rng, caller: TestClient) {
+  edit batch = @batches[@pick_batch(edit rng) else return]
+  reply = caller.post("/batches/{batch.id}/reject", "")
+  expect reply.status() == if batch.status == "open" { 200 } else { 409 }
+  if batch.status == "open" { batch.status = "rejected" }
+}
+
+fn Network.expect_downloads(self, caller: TestClient) {
+  for batch in @batches {
+    expect caller.get("/batches/{batch.id}").text_at("status") == batch.status
+    reply = caller.get("/batches/{batch.id}/lists")
+    if batch.status != "accepted" {
+      expect reply.text_at("error") == "not_accepted"
+      continue
+    }
+
+    names = batch.after.keys().sorted()
+    expect json.decode<Download>(reply.body) == Download {
+      firewalls: names.filter(name => batch.after[name] == @lists[name]).map(name => @lists[name]),
+      superseded: names.filter(name => batch.after[name] != @lists[name]),
+    }
+  }
+}
+
+test "the server agrees with the model through any history" (seed: u32) with scenarios {
+  set_time_limit(5m)
+  with_server(() => {
+    var rng = random.new(seed), network = Network {}
+    people = [owner(), administrator("ann"), administrator("bo")]
+    for name in ["lab", "ward"] { network.register(edit rng, people[1], name) }
+    for _ in 0..30 {
+      caller = people[rng.below(3)]
+      match rng.below(20) {
+        0 => network.replace_firewall(edit rng, people[0])
+        1 => network.drop_needed(people[0])
+        2 => network.reject(edit rng, caller)
+        3 => {
+          power_loss()
+          start([])
+        }
+        4..=8 => network.add_needed(edit rng, caller)
+        9..=13 => network.upload(edit rng, caller)
+        else => network.review_and_accept(edit rng, caller)
+      }
+
+      for name, list in network.lists {
+        expect json.decode<SentList>(caller.get("/firewalls/{name}").body) == list
+      }
+    }
+
+    network.expect_downloads(people[1])
+  })
+}
