@@ -32,3 +32,55 @@ test "a new password ends the old sessions" with scenarios {
     expect scenarios.as_user("ann").with_login(changed).get("/administrators").status() == 200
   })
 }
+
+test "an invitation lasts a week" with scenarios {
+  with_server(() => {
+    (prompt, late) = (scenes.invite("ann").text_at("code"), scenes.invite("bo").text_at("code"))
+    scenarios.wait(7 * 24h - 1m)
+    expect scenes.join(prompt, "ann password").status() == 204
+    scenarios.wait(2m)
+    expect scenes.join(late, "bo password").status() == 403
+  })
+}
+
+test "inviting an administrator again doesn't hand over their account" with scenarios {
+  with_server(() => {
+    ann = administrator("ann")
+    expect scenes.invite(each("ann", "Ann", "olga")).status() == 409
+    expect ann.get("/administrators").int_at("administrators.size") == 2
+  })
+}
+
+test "a disabled account doesn't come back by a login, its code or a new invitation"
+    with scenarios {
+  with_server(() => {
+    invited = scenes.invite("ann")
+    has_joined = each(true, false)
+    if has_joined {
+      expect scenes.join(invited.text_at("code"), "ann password").status() == 204
+    }
+
+    expect owner().delete("/administrators/{invited.text_at("id")}").status() == 204
+
+    expect scenes.join(invited.text_at("code"), "ann password").status() == 403
+    expect scenes.invite("ann").status() == 409
+    login = scenarios.anonymous().post("/login", `{"name":"ann","password":"ann password"}`)
+    expect login.status() == if has_joined { 403 } else { 401 }
+  })
+}
+
+test "the owner can't disable the owner" with scenarios {
+  with_server(() => {
+    olga = owner()
+    id = olga.get("/administrators").text_at("administrators.0.id")
+    expect olga.delete("/administrators/{id}").text_at("error") == "own_account"
+  })
+}
+
+test "logging out ends the session" with scenarios {
+  with_server(() => {
+    ann = administrator("ann")
+    expect ann.post("/logout", "").status() == 204
+    expect ann.get("/administrators").status() == 401
+  })
+}
