@@ -54,3 +54,20 @@ test "a download has the default and every field that was sent" with scenarios {
         + `"source_port":"1024-2047","destination":"10.9.0.5","destination_port":"123"}]`
   })
 }
+
+test "the pages of each listing have every row once" with scenarios {
+  with_hospital((ann, _) => {
+    _ = scenes.require_port(ann, "console", 23)
+    for _ in 0..2 { _ = upload(ann, [("ward", remove("telnet"))]) }
+    (path, field) = each(
+      ("/batches", "batches"),
+      ("/firewalls", "firewalls"),
+      ("/required-connections", "required_connections"),
+    )
+    first = ann.get("{path}?limit=1")
+    second = ann.get("{path}?limit=1&from={first.text_at("next").percent_encode()}")
+    expect ann.get(path).json_at(field)
+      == "[{first.json_at("{field}.0")},{second.json_at("{field}.0")}]"
+    expect first.int_at("{field}.size") == 1 and second.json_at("next") == "null"
+  })
+}

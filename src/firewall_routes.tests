@@ -52,3 +52,32 @@ test "a firewall's hidden rules are shown with the rules that hide them" with sc
       == `[{"rule":"old-results","covered_by":["results"]}]`
   })
 }
+
+test "a name is 1 to 64 letters, digits, hyphens or underscores, and case matters" with scenarios {
+  with_server(() => {
+    olga = owner()
+    for name in ["Az09-_", "az09-_", "a".repeat(64)] {
+      expect scenes.register(olga, name, ["r allow tcp any any", "R deny tcp any any"]).status()
+        == 201
+    }
+
+    for name in ["", "a".repeat(65), "a b", "a/b", "a.b", "é"] {
+      expect scenes.register(olga, name, []).text_at("field") == "name"
+    }
+  })
+}
+
+test "a list has at most 5,000 rules, even between two edits" with scenarios {
+  set_time_limit(2m)
+  with_server(() => {
+    olga = owner()
+    lines = List.filled_by(5_001, i => "r{i} allow tcp any any")
+    sent = lines.map(line => line[..])
+    expect scenes.register(olga, "full", sent).text_at("error") == "too_many_rules"
+    expect scenes.register(olga, "full", sent[..5_000]).status() == 201
+    swap = "{scenes.insert(lines[5_000], before: "r0")},{scenes.remove("r0")}"
+    refused = scenes.upload(olga, [("full", swap)])
+    expect refused.text_at("error") == "too_many_rules"
+      and refused.text_at("field") == "edits.full[0]"
+  })
+}

@@ -46,3 +46,14 @@ test "a connection needs all of its source ports allowed, and no others" with sc
     expect olga.get("/required-connections").json_at("required_connections.0") == fields
   })
 }
+
+test "a route has at most 16 firewalls" with scenarios {
+  with_server(() => {
+    olga = owner()
+    names = List.filled_by(17, i => "f{i}")
+    for name in names { _ = scenes.register(olga, name, [], default_action: "allow") }
+    route = names.map(name => name[..])
+    expect require_port(olga, "far", 443, route).text_at("field") == "route"
+    expect require_port(olga, "far", 443, route[..16]).status() == 201
+  })
+}

@@ -33,3 +33,18 @@ test "a batch with a bad edit is refused whole, and the edit is named" with scen
     expect ann.get("/batches").int_at("batches.size") == 0
   })
 }
+
+test "a batch has at most 32 firewalls, and 4 MiB" with scenarios {
+  with_server(() => {
+    ann = administrator("ann")
+    names = List.filled_by(33, i => "f{i}")
+    for name in names { _ = scenes.register(ann, name, ["r allow tcp any any"]) }
+    edits = names.map(name => (name[..], remove("r")))
+    expect upload(ann, edits).text_at("field") == "edits"
+    expect upload(ann, edits[..32]).int_at("effects.size") == 32
+
+    body = `{"title":"Padded","edits":{"f0":[]}}`
+    expect ann.post("/batches", body.pad_end(4 << 20)).status() == 201
+    expect ann.post("/batches", body.pad_end((4 << 20) + 1)).status() == 413
+  })
+}

@@ -27,6 +27,16 @@ data Page is Json { changes: List<json.RawJson>, hidden_after: List<json.RawJson
 data Checks is Json { required_connections: List<Named>, blocked: List<json.RawJson> }
 data Download is Json { firewalls: List<Firewall> }
 
+fn requirement(number: Int) -> Text {
+  json.encode(Required {
+    name: name_of(number),
+    route: List.filled_by(route_size, hop => name_of((number + hop) % firewall_count)),
+    protocol: "tcp",
+    source: "10.1.0.0/16",
+    destination: "10.9.0.5",
+  })
+}
+
 fn set_up_network(api: web.Client, rules: List<Rule>) {
   for i in 0..firewall_count {
     firewall = Firewall { name: name_of(i), default_action: "deny", rules: copy rules }
@@ -34,16 +44,12 @@ fn set_up_network(api: web.Client, rules: List<Rule>) {
   }
 
   for i in 0..requirement_count {
-    route = List.filled_by(route_size, hop => name_of((i + hop) % firewall_count))
-    required = Required {
-      name: name_of(i),
-      route,
-      protocol: "tcp",
-      source: "10.1.0.0/16",
-      destination: "10.9.0.5",
-    }
+    _ = api.post_json<Named>("/required-connections", requirement(i))
+  }
 
-    _ = api.post_json<Named>("/required-connections", json.encode(required))
+  if harness.refusal(api, "/required-connections", requirement(requirement_count))
+      != (409, "too_many") {
+    panic("one more required connection should be refused")
   }
 }
 

@@ -7,6 +7,7 @@ import web
 pub const rule_count = 5_000
 pub const password = "a long password"
 
+data Refusal is Json { error: Text }
 data Login is Json { name: Text, password: Text }
 data Session is Json { token: Text }
 pub data Named { name: Text }
@@ -44,6 +45,13 @@ pub fn client(name: Str?) -> web.Client {
   }
 
   api
+}
+
+// Posts a request that should be refused, and returns the status and the error's code.
+pub fn refusal(api: web.Client, path: Url, body: Str) -> (Int, Text) {
+  :response(response) =
+    api.send(path, web.Request { method: "POST", body: :json(body) }) else panic("no response")
+  (response.status, json.decode<Refusal>(response.body).error)
 }
 
 // Names are as long as they may be.
