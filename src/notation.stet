@@ -9,7 +9,7 @@ const protocol_names: List<(Text, u32)> = [
   ("udp", traffic.udp),
 ]
 
-pub data Protocols { span: Span }
+pub data Protocols { span: Span } where span.last <= traffic.max_protocol
 
 pub Protocols is Shown {
   fn text(self) -> Text {
@@ -33,7 +33,7 @@ pub Protocols is FromText {
   }
 }
 
-pub data Ports { span: Span }
+pub data Ports { span: Span } where span.last <= traffic.max_port
 
 pub Ports is Shown {
   fn text(self) -> Text { span_text(@span, all_ports, number => "{number}") }

@@ -61,7 +61,17 @@ spec fn is_rehearsal_of(rehearsal: Rehearsal, state: State, name: Str, steps: [E
     and every i, step in steps { step.stands_for(rehearsal.edits[i]) }
 }
 
+// The firewall is registered, and each edit suits its list.
+spec fn can_follow(state: State, name: Str, steps: [EditJson]) -> Bool {
+  state.firewalls.row(name) is some(firewall)
+    and edits.all_suit(steps.map(step => step.to_edit()), firewall.policy.rules)
+}
+
 pub fn Upload.rehearse(self, state: State) -> Rehearsed {
+  claim if state.is_valid() {
+    succeeds == every sent in @edits.entry_list() { can_follow(state, sent.key, sent.value) }
+  }
+
   claim if succeeds {
     result.rehearsals.size == @edits.size and every i, sent in @edits.entry_list() {
       result.rehearsals[i].0 == sent.key
@@ -89,6 +99,8 @@ pub fn Rehearsed.save(
   title: Title,
   uploaded: Signature,
 ) -> Batch {
+  claim state.batches.row(id) == result and result.title == title and result.uploaded == uploaded
+  claim result.effects.map(effect => effect.firewall) == @rehearsals.map(((name, _)) => name)
   claim every (name, rehearsal) in @rehearsals { state.rehearsals.row((id, name)) == rehearsal }
   claim if (old state).is_valid() { state.has_true_rehearsals() }
   claim if (old state).is_valid() { state.has_true_effects() }
