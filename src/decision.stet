@@ -34,11 +34,30 @@ spec fn is_safe(state: State, id: Str) -> Bool {
   }
 }
 
+spec fn is_signed(signature: Signature, tx: Tx) -> Bool {
+  signature.by == tx.user_id and signature.at == tx.now
+}
+
+// The example is part of a required connection, and the batch would leave it denied on its route.
+spec fn would_happen(blockage: Blockage, state: State, id: Str) -> Bool {
+  state.requirements.row(blockage.requirement) is some(requirement)
+    and (any hop in requirement.route { hop == blockage.firewall })
+    and list_after(state, id, blockage.firewall) is some(list)
+    and blockage.is_real(requirement.traffic, list)
+}
+
 // Everything is checked here, in the change that commits, since a list or a required connection may
 // have changed since the second administrator looked.
 pub fn accept(edit state: State, tx: Tx, id: Str) -> Outcome {
   claim succeeds == may_accept(old state, tx, id)
   claim if succeeds { (result is :committed(_)) == is_safe(old state, id) }
+  claim if succeeds {
+    match result {
+      :committed(accepted) => accepted.status is :accepted(signature) and is_signed(signature, tx)
+      :blocked(blockages) => not blockages.is_empty()
+        and every blockage in blockages { would_happen(blockage, old state, id) }
+    }
+  }
 
   // Each of the batch's firewalls gets its rehearsed list, and no other list changes.
   claim if succeeds and result is :committed(accepted) {
@@ -91,6 +110,14 @@ fn install(edit state: State, id: Str, proposed: Proposed) {
 
 // Any administrator may, so this is also how its author withdraws it.
 pub fn reject(edit state: State, tx: Tx, id: Str) -> Batch {
+  claim succeeds == ((old state).batches.row(id)?.status is some(:open))
+  claim if succeeds {
+    state.batches.row(id) == result and result.status is :rejected(signed) and is_signed(signed, tx)
+  }
+
+  // No list changes.
+  claim identical(state.firewalls, (old state).firewalls)
+
   signature = Signature { by: tx.user_id, at: tx.now }
   rejected = Batch { ..open_batch(state, id), status: :rejected(signature) }
   state.batches.put(id, rejected)

@@ -27,6 +27,16 @@ pub data BatchJson {
 pub BatchJson is Json { writes_null = true }
 
 pub fn BatchJson.new(id: Str, shown: Batch, people: Members) -> BatchJson {
+  claim result.id == id and result.title == shown.title and result.effects == shown.effects
+  claim result.uploaded.stands_for(shown.uploaded, people)
+  claim match shown.status {
+    :open => result.status == "open" and result.decided is none
+    :accepted(signature) =>
+      result.status == "accepted" and result.decided?.stands_for(signature, people) == true
+    :rejected(signature) =>
+      result.status == "rejected" and result.decided?.stands_for(signature, people) == true
+  }
+
   (status, decided) = match shown.status {
     :open => ("open", none)
     :accepted(signature) => ("accepted", some(SignatureJson(signature, people)))
@@ -38,6 +48,10 @@ pub fn BatchJson.new(id: Str, shown: Batch, people: Members) -> BatchJson {
 }
 
 pub data SignatureJson { by: Text, at: Moment }
+
+spec fn SignatureJson.stands_for(self, signature: Signature, people: Members) -> Bool {
+  @by == people.get(signature.by)?.name and @at == signature.at
+}
 
 fn SignatureJson.new(signature: Signature, people: Members) -> SignatureJson {
   signer = people.get(signature.by) else panic("accounts are disabled, and never removed")
