@@ -35,6 +35,67 @@ test "a connection can't be required and closed at the same time" with scenarios
   })
 }
 
+test "a batch can't be accepted and rejected at the same time" with scenarios {
+  with_hospital((ann, bo) => {
+    tidy = upload(ann, [("ward", remove("telnet"))])
+    path = "/batches/{tidy.text_at("id")}"
+    statuses = simulate(
+      only: [],
+      () => tasks.all(
+        () => send_accept(bo, tidy).status(),
+        () => ann.post("{path}/reject", "").status(),
+      ),
+    )
+    is_installed = not ann.get("/firewalls/ward").contains("telnet")
+    expect statuses == if is_installed { (200, 409) } else { (409, 200) }
+    expect ann.get(path).text_at("status") == if is_installed { "accepted" } else { "rejected" }
+  })
+}
+
+// An upload is rehearsed before its write, so the list can change in between.
+test "a batch that's uploaded as another is accepted never undoes that one" with scenarios {
+  with_hospital((ann, bo) => {
+    tidy = upload(ann, [("ward", remove("telnet"))])
+    (accepted, racing) = simulate(
+      only: [],
+      () => tasks.all(
+        () => send_accept(bo, tidy),
+        () => upload(ann, [("ward", remove("old-results"))]),
+      ),
+    )
+    expect accepted.status() == 200 and racing.status() == 201
+
+    reply = send_accept(bo, racing)
+    ward = ann.get("/firewalls/ward")
+    expect not ward.contains("telnet")
+    if ward.contains("old-results") {
+      expect reply.text_at("error") == "stale"
+    } else {
+      expect reply.status() == 200
+    }
+  })
+}
+
+test "whatever fails, an upload that's retried is saved once, with all of its rehearsals"
+    with scenarios {
+  set_time_limit(5m)
+  with_hospital((ann, bo) => {
+    ping = insert("ping allow icmp any any", before: "inbound")
+    edits: [(Str, Text)] = [("lab", ping), ("ward", remove("telnet"))]
+    retrying = ann.with_header("idempotency-key", "k")
+    reply = simulate(() => upload(retrying, edits))
+    if reply.end is :status(201) {
+      expect bo.get("/batches").json_at("batches") == "[{reply.body}]"
+    }
+
+    created = upload(retrying, edits)
+    expect bo.get("/batches").json_at("batches") == "[{created.body}]"
+    for (name, _) in edits {
+      expect bo.get("/batches/{created.text_at("id")}/firewalls/{name}").int_at("changes.size") == 1
+    }
+  })
+}
+
 test "whatever fails, a batch is committed on all of its firewalls or on none" with scenarios {
   set_time_limit(5m)
   with_hospital((ann, bo) => {
