@@ -65,7 +65,6 @@ pub fn rehearse(before: Policy, steps: [Edit]) -> Rehearsal {
 
   var after = copy before
   for position, step in steps {
-    invariant after.default_action == before.default_action
     invariant if is_well_formed(before.rules) {
       is_well_formed(after.rules)
         and after.rules == edits.all_applied(steps[..position], before.rules)

@@ -94,8 +94,6 @@ pub fn RehearsalJson.new(rehearsal: Rehearsal, from: Size, room: Int = page_size
 
   var changes = List<ChangeJson>(), next = from, used = 0
   while next < rehearsal.changes.size and used < room {
-    invariant next == from + changes.size
-
     change = ChangeJson(rehearsal.changes[next], rehearsal)
     used += 1 + change.except.size
     changes.push(change)

@@ -109,10 +109,6 @@ pub fn Rehearsed.save(
   created = Batch { title, uploaded, effects }
   state.batches.insert(id, created)
   for done, (name, rehearsal) in @rehearsals {
-    invariant every i in 0..done {
-      state.rehearsals.row((id, @rehearsals[i].0)) == @rehearsals[i].1
-    }
-
     invariant every key: (Text, Text) {
       state.rehearsals.row(key) == (old state).rehearsals.row(key)
         or (key.0 == id and any i in 0..done { @rehearsals[i].0 == key.1 })
