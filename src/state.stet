@@ -70,6 +70,18 @@ pub spec fn State.is_valid(self) -> Bool {
   @has_well_formed_lists() and @has_true_rehearsals() and @has_true_effects()
 }
 
+// Accepting a batch takes each of its firewalls from the rehearsed list to the resulting one.
+spec fn installs_whole_batches(before: State, after: State) -> Bool {
+  every key: (Text, Text) {
+    if before.rehearsals.row(key) is some(rehearsal)
+        and before.batches.row(key.0)?.status is some(:open)
+        and after.batches.row(key.0)?.status is some(:accepted(_)) {
+      before.firewalls.row(key.1)?.policy == rehearsal.before
+        and after.firewalls.row(key.1)?.policy == rehearsal.after
+    }
+  }
+}
+
 pub proof fn new_state_is_sound() { claim State {}.is_connected() and State {}.is_valid() }
 
 pub State is saved_state.Stored {
@@ -129,6 +141,7 @@ pub State is saved_state.Stored {
       proved require if before.is_valid() { after.has_true_rehearsals() }
       proved require if before.is_valid() { after.has_true_effects() }
       proved require if before.is_valid() { is_whole }
+      proved require installs_whole_batches(before, after)
     }
   }
 }
