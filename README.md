@@ -76,16 +76,43 @@ Olga is shown one change. It covers all of `traffic` apart from what's in `excep
 
 ## What's proved
 
-For all lists and all connections:
+**The analysis,** for all lists and all connections:
 - The first matching rule decides, and the default decides if none matches (src/policy.stet).
 - A rule is found to be hidden if, and only if, earlier rules cover all of it. The ones given as covering it really do (src/hidden.stet).
-- A connection is part of a change if, and only if, the two lists treat it differently. Each change's example is one of those, and its `traffic` less its `except` is exactly its connections (src/changes.stet).
-- No route can leave any part of a required connection blocked, at any firewall on its route. That includes accepting a batch (src/state.stet). The check finds a blockage only if there is one (src/checks.stet).
-- A batch is decided at most once, and is never accepted by the account that uploaded it (src/state.stet).
-- An edit keeps every other rule, in the same order (src/edits.stet).
+- A connection is part of a change if, and only if, the two lists treat it differently, and none is part of two. Each change's example is one of its connections (src/changes.stet).
+- An edit is refused if, and only if, it can't be followed. Otherwise it puts its rule just where it says, or removes it, and keeps every other rule in order. Names stay unique (src/edits.stet).
+- An upload is rehearsed if, and only if, its firewalls are registered and all of its edits can be followed. Each rehearsal applies those edits in order to the firewall's current list, keeps its default, and has the findings for those two lists (src/upload.stet, src/batch.stet).
+- A batch's checks name just the firewalls on each route that would deny part of a required connection, with the batch installed. Each example is part of that connection, and the rule that's named is the one that denies it. A firewall is called stale if, and only if, it no longer has the rehearsed list (src/checks.stet, src/required.stet).
 
-The proofs trust the library's store and sign-in. They don't show that an analysis finishes in time.
+**Deciding a batch** (src/decision.stet):
+- A batch is accepted if, and only if, it's open, isn't stale, blocks no required connection, and is by someone else whose account isn't disabled. Its firewalls then get the rehearsed lists, and no other list changes. A refusal changes nothing.
+- Any open batch can be rejected, and that changes no list.
 
-**Checked at every write:** a saved rehearsal is never altered, a registered firewall's list changes only from the rehearsed "before" to the rehearsed "after" of the batch being accepted, a batch changes all of its firewalls or none, and only the owner removes a required connection.
+**Every route,** including any that's added later (src/state.stet):
+- None leaves any part of a required connection blocked, at any firewall on its route.
+- A batch is decided at most once, is never accepted by the account that uploaded it, and is never removed.
+- A saved rehearsal's findings are true of its edits and lists, and its batch's `opened` and `closed` count them. It's never altered.
+- While a firewall is registered, its list changes only as the batch being accepted was rehearsed. An accepted batch does that to all of its firewalls.
+- No firewall's list has two rules of one name, or is over the limit on its length.
+- Only the owner removes a firewall, or alters or removes a required connection.
 
-**Only tested:** what it means for one rule to match, which the proofs take as given; reading and writing addresses, ports and JSON; what an edit does to the rule that it names; carrying the findings into replies, including the labels "opens" and "closes"; that no connection is in two changes; that a safe batch does get accepted; the download; who may use each route; and races and crashes. The analyses are also compared with a model that tries every connection, and test/largest.stet takes the largest batch through the built server.
+**What's read and shown,** as far as the records that are read from JSON or written as it:
+- Rules, lists and edits keep every field in both directions, including source ports and the default action (src/wire.stet, src/upload.stet).
+- A protocol, port or address that the service writes reads back as the same range (src/notation.stet).
+- A change's `traffic` less its `except` is exactly its connections. Its "opens" or "closes" and its two rules are right for each of them, and the pages have each change once. Examples, hidden rules, blockages and a batch's summary are shown as they were found or saved. A required connection is said to pass if, and only if, all of it would (src/report.stet, src/wire.stet).
+- A batch can be downloaded if, and only if, it was accepted. The download has each of its resulting lists that's still current, and names the rest as superseded (src/download.stet).
+
+### Where the proofs stop
+They trust the library's store, sign-in and JSON. They're about calls that return, so they don't show that a request finishes within its time and memory, or never panics. What they say of saved data holds for an empty store and is kept by every write, but rows that are already on the disk aren't checked again.
+
+**Checked at run time:** each write is also tested against the rules on deciding a batch, altering a rehearsal, changing a list and what only the owner removes, and saves nothing if it breaks one. That only `tcp` and `udp` have ports is checked whenever traffic is read or shown, and isn't proved.
+
+**Only tested:**
+- What it means for one rule to match, which the proofs take as given.
+- That a text such as `10.1.0.0/16` means the range that an administrator expects, and the JSON's own spelling.
+- That each route hands its request to the proved functions and sends their answer, and which error a refusal gets.
+- That a valid firewall or required connection is taken and saved as it was sent, and the listings.
+- The numbers in each limit, accounts and invitations, and who may use each route.
+- Races, crashes and retries.
+
+Generated lists, edits and whole histories go through the API, and are compared with a model that tries a connection from every region that their rules can tell apart (src/report.tests, src/history.tests). The scripts in test/ take the largest batch, and one that's too complex, through the built server.
