@@ -4,22 +4,12 @@ import exec
 import json { Json }
 import web
 import ./support/harness {
-  client, Firewall, name_of, Named, password, removing, Rule, rule_at, rule_count, start,
+  client, Firewall, name_of, Named, removing, Required, Rule, rule_at, rule_count, start,
 }
 
 const firewall_count = 32
 const requirement_count = 2_000
 const route_size = 16
-
-data Invited is Json { code: Text }
-
-data Required is Json {
-  name: Text,
-  route: List<Text>,
-  protocol: Text,
-  source: Text,
-  destination: Text,
-}
 
 data Effect { opened: Int, closed: Int }
 data Batch is Json { id: Text, effects: List<Effect> }
@@ -56,10 +46,7 @@ fn set_up_network(api: web.Client, rules: List<Rule>) {
 fn main() {
   var server = start()
   olga = client("olga")
-  code = olga.post_json<Invited>("/administrators", `{"name":"ann"}`).code
-  joining = json.object().put("code", code).put("password", password).finish()
-  _ = client(none).request("/join", web.Request { method: "POST", body: :json(joining) })
-  ann = client("ann")
+  ann = harness.invite(olga, "ann")
   rules = List.filled_by(rule_count, rule_at)
   set_up_network(ann, rules)
 

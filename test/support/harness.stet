@@ -5,16 +5,19 @@ import settings
 import web
 
 pub const rule_count = 5_000
-pub const password = "a long password"
+const password = "a long password"
 
 data Refusal is Json { error: Text }
 data Login is Json { name: Text, password: Text }
+data Invited is Json { code: Text }
 data Session is Json { token: Text }
 pub data Named { name: Text }
 pub Named is Json
 pub data Rule { name: Text, action: Text, protocol: Text, source: Text, destination: Text }
 pub data Firewall { name: Text, default_action: Text, rules: List<Rule> }
 pub Firewall is Json
+pub data Required { name: Text, route: List<Text>, protocol: Text, source: Text, destination: Text }
+pub Required is Json
 pub data Removal { op: Text, rule: Text }
 pub data Upload { title: Text, edits: Map<Text, List<Removal>> }
 pub Upload is Json
@@ -45,6 +48,14 @@ pub fn client(name: Str?) -> web.Client {
   }
 
   api
+}
+
+// Invites an administrator, who joins and logs in.
+pub fn invite(owner: web.Client, name: Str) -> web.Client {
+  code = owner.post_json<Invited>("/administrators", json.object().put("name", name).finish()).code
+  joining = json.object().put("code", code).put("password", password).finish()
+  _ = client(none).request("/join", web.Request { method: "POST", body: :json(joining) })
+  client(name)
 }
 
 // Posts a request that should be refused, and returns the status and the error's code.
