@@ -134,6 +134,11 @@ pub fn review(state: State, id: Str) -> Review {
 
   claim are_exact(result.blockages, state, result.proposed)
 
+  // The work depends on the batch's own firewalls, so a slow list elsewhere can't hold it up.
+  claim before Requirement.blockage(_, _, firewall, _) {
+    state.rehearsals.row((id, firewall)) is not none
+  }
+
   var proposed = Proposed(), stale_firewalls = List<Text>()
   rows = state.rehearsals.all().under(id).to_list()
   prove every row in rows {
