@@ -49,66 +49,82 @@ spec fn name_every_hop(
   }
 }
 
-// Each blockage is real, and none is missed.
-pub spec fn are_exact(blockages: [Blockage], state: State, proposed: Proposed) -> Bool {
-  (every blockage in blockages {
+spec fn are_real(blockages: [Blockage], state: State, proposed: Proposed) -> Bool {
+  every blockage in blockages {
     state.requirements.row(blockage.requirement) is some(requirement)
       and is_on_route(blockage, state, proposed, requirement)
-  })
-    and every name: Text {
-      if state.requirements.row(name) is some(requirement) {
-        name_every_hop(blockages, state, proposed, name, requirement)
-      }
-    }
+  }
 }
 
-// Returns a blockage for each firewall on the route that denies any of the traffic.
-pub fn route_blockages(
-  state: State,
-  proposed: Proposed,
-  name: Str,
-  requirement: Requirement,
-) -> List<Blockage> {
-  claim result.is_empty() == would_pass(state, proposed, requirement)
-  claim name_every_hop(result, state, proposed, name, requirement)
+// Each blockage is real, and none is missed.
+pub spec fn are_exact(blockages: [Blockage], state: State, proposed: Proposed) -> Bool {
+  are_real(blockages, state, proposed) and every name: Text {
+    if state.requirements.row(name) is some(requirement) {
+      name_every_hop(blockages, state, proposed, name, requirement)
+    }
+  }
+}
+
+// Returns a blockage for each firewall on the route that denies any of the traffic now.
+pub fn route_blockages(state: State, name: Str, requirement: Requirement) -> List<Blockage> {
+  claim result.is_empty() == state.lets_through(requirement)
+  claim name_every_hop(result, state, Proposed(), name, requirement)
   claim every blockage in result {
-    blockage.requirement == name and is_on_route(blockage, state, proposed, requirement)
+    blockage.requirement == name and is_on_route(blockage, state, Proposed(), requirement)
   }
 
   var found = List<Blockage>()
   for hop in requirement.route {
-    blockage = if proposed.get(hop) is some(list) {
-      requirement.blockage(name, hop, list)
-    } else {
-      state.firewalls.read(hop, firewall => requirement.blockage(name, hop, firewall.policy))
-        else panic("every firewall on a route is registered")
-    }
-
+    blockage = state.firewalls.read(
+      hop,
+      firewall => requirement.blockage(name, hop, firewall.policy),
+    ) else panic("every firewall on a route is registered")
     if blockage is some(blocked) { found.push(blocked) }
   }
 
   found
 }
 
-pub fn all_blockages(state: State, proposed: Proposed) -> List<Blockage> {
-  claim are_exact(result, state, proposed)
-  claim result.is_empty() == every name: Text {
-    if state.requirements.row(name) is some(requirement) {
-      would_pass(state, proposed, requirement)
+// Returns a blockage for each proposed list on the route that denies any of the traffic.
+fn proposed_blockages(proposed: Proposed, name: Str, requirement: Requirement) -> List<Blockage> {
+  claim every hop in requirement.route {
+    if proposed.get(hop) is some(list) and not required.is_allowed(requirement.traffic, list) {
+      any blockage in result { blockage.requirement == name and blockage.firewall == hop }
     }
   }
+
+  claim every blockage in result {
+    blockage.requirement == name
+      and (any hop in requirement.route { hop == blockage.firewall })
+      and proposed.get(blockage.firewall) is some(list)
+      and blockage.is_real(requirement.traffic, list)
+  }
+
+  var found = List<Blockage>()
+  for hop in requirement.route {
+    list = proposed.get(hop) else continue
+    if requirement.blockage(name, hop, list) is some(blocked) { found.push(blocked) }
+  }
+
+  found
+}
+
+// Only the proposed lists are searched, since state.stet proves that the current ones block
+// nothing.
+fn all_blockages(state: State, proposed: Proposed) -> List<Blockage> {
+  claim are_real(result, state, proposed)
+  claim if state.is_connected() { are_exact(result, state, proposed) }
 
   var found = List<Blockage>()
   requirements = state.requirements.all().to_list()
   for done, (name, requirement) in requirements {
-    invariant every i in 0..done {
-      name_every_hop(found, state, proposed, requirements[i].0, requirements[i].1)
+    invariant if state.is_connected() {
+      every i in 0..done {
+        name_every_hop(found, state, proposed, requirements[i].0, requirements[i].1)
+      }
     }
 
-    invariant found.is_empty()
-      == every i in 0..done { would_pass(state, proposed, requirements[i].1) }
-
-    found.append(route_blockages(state, proposed, name, requirement))
+    found.append(proposed_blockages(proposed, name, requirement))
   }
 
   found
@@ -132,7 +148,8 @@ pub fn review(state: State, id: Str) -> Review {
     result.stale_firewalls.has(name) == is_stale(state, id, name)
   }
 
-  claim are_exact(result.blockages, state, result.proposed)
+  claim are_real(result.blockages, state, result.proposed)
+  claim if state.is_connected() { are_exact(result.blockages, state, result.proposed) }
 
   // The work depends on the batch's own firewalls, so a slow list elsewhere can't hold it up.
   claim before Requirement.blockage(_, _, firewall, _) {

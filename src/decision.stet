@@ -50,7 +50,10 @@ spec fn would_happen(blockage: Blockage, state: State, id: Str) -> Bool {
 // have changed since the second administrator looked.
 pub fn accept(edit state: State, tx: Tx, id: Str) -> Outcome {
   claim succeeds == may_accept(old state, tx, id)
-  claim if succeeds { (result is :committed(_)) == is_safe(old state, id) }
+  claim if succeeds and (old state).is_connected() {
+    (result is :committed(_)) == is_safe(old state, id)
+  }
+
   claim if succeeds {
     match result {
       :committed(accepted) => accepted.status is :accepted(signature) and is_signed(signature, tx)

@@ -49,7 +49,7 @@ fn add(caller: SignedIn<Text>, request: Request, new: RequirementJson) -> Respon
       fail wire.unknown_firewall("route[{at}]")
     }
 
-    blockages = checks.route_blockages(state, Map(), new.name, requirement)
+    blockages = checks.route_blockages(state, new.name, requirement)
     if not blockages.is_empty() { return wire.refuse_as_blocked(blockages) }
     state.requirements.insert(new.name, requirement)
     Created(new).respond()
