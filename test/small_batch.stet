@@ -1,7 +1,7 @@
 // A small batch is accepted in a network whose other firewalls are slow to check.
 import exec
 import json { Json }
-import ./support/harness { Firewall, name_of, Named, Required, Rule }
+import ./support/harness { Firewall, host, name_of, Named, Required }
 
 const host_count = 4_096
 const route_size = 16
@@ -9,22 +9,13 @@ const max_requirements = 2_000
 
 data Batch is Json { id: Text, status: Text }
 
-fn host(network: Str, number: Int) -> Text { "{network}.{number / 256}.{number % 256}" }
-
 fn main() {
   server = harness.start()
   olga = harness.client("olga")
   ann = harness.invite(olga, "ann")
 
   // The wards' hosts are allowed one by one, so a required connection depends on every rule.
-  rules = List.filled_by(host_count, i => Rule {
-    name: name_of(i),
-    action: "allow",
-    protocol: "tcp",
-    source: host("10.1", i),
-    destination: "any",
-  })
-
+  rules = List.filled_by(host_count, harness.host_rule)
   route = List.filled_by(route_size, name_of)
   for name in route + ["annex"] {
     firewall = Firewall { name, default_action: "deny", rules: copy rules }

@@ -71,14 +71,22 @@ pub fn name_of(number: Int) -> Text { number.zero_pad(64) }
 // Half of the rules deny a source, and half a destination, so each crosses 2,500 others. The last
 // allows the rest.
 pub fn rule_at(position: Int) -> Rule {
-  (name, host) = (name_of(position), "10.0.{position / 256}.{position % 256}")
+  (name, address) = (name_of(position), host("10.0", position))
   base = Rule { name, action: "deny", protocol: "tcp", source: "any", destination: "any" }
   if position == rule_count - 1 { return Rule { ..base, action: "allow" } }
   if position < rule_count / 2 {
-    Rule { ..base, source: host }
+    Rule { ..base, source: address }
   } else {
-    Rule { ..base, destination: host }
+    Rule { ..base, destination: address }
   }
+}
+
+pub fn host(network: Str, number: Int) -> Text { "{network}.{number / 256}.{number % 256}" }
+
+// Allows one host in 10.1.0.0/16.
+pub fn host_rule(number: Int) -> Rule {
+  source = host("10.1", number)
+  Rule { name: name_of(number), action: "allow", protocol: "tcp", source, destination: "any" }
 }
 
 // A batch that removes the first `count` rules from each of the firewalls.
