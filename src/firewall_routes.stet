@@ -3,10 +3,10 @@ import error
 import json { Json }
 import server/http { Created, Reply, Request, Response, SignedIn, Staff }
 import server/verbs { Verbs }
-import ./hidden
 import ./policy { Name }
+import ./report { HiddenRulesJson }
 import ./state { database, Firewall }
-import ./wire { HiddenJson, ListJson, Paging }
+import ./wire { ListJson, Paging }
 
 pub fn add_routes(edit router: http.Router<Text>) {
   router.read("GET /firewalls", list)
@@ -39,13 +39,9 @@ fn show(_: SignedIn<Text>, request: Request, name: Name) -> ListJson {
   database.read(request, state => ListJson(name, error.found(state.firewalls.get(name)).policy))
 }
 
-data HiddenRules is Json { hidden_rules: List<HiddenJson> }
-
-fn show_hidden(_: SignedIn<Text>, request: Request, name: Name) -> HiddenRules {
+fn show_hidden(_: SignedIn<Text>, request: Request, name: Name) -> HiddenRulesJson {
   current = error.found(database.state().firewalls.get(name)).policy
-  request.compute(() => HiddenRules {
-    hidden_rules: hidden.find(current).map(found => HiddenJson(found, current)),
-  })
+  request.compute(() => HiddenRulesJson(current))
 }
 
 // Records the list that a firewall has today. From then on, only a batch can change it.

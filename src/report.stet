@@ -1,4 +1,4 @@
-// What administrators are shown about a batch.
+// What administrators are shown about a batch, or a list's hidden rules.
 import json { Json }
 import server/members { Members }
 import ./batch { Batch, Effect, Rehearsal, Signature }
@@ -72,13 +72,22 @@ spec fn lists_hidden(shown: [HiddenJson], hidden: [HiddenRule], list: Policy) ->
   shown.size == hidden.size and every i, found in hidden { shown[i].stands_for(found, list) }
 }
 
+// Each hidden rule can name thousands of others, so only a page's last may take it past its room.
+spec fn fit_in(shown: [HiddenJson], room: Size) -> Bool {
+  shown.is_empty() or shown[..shown.size - 1].sum(found => found.covered_by.size) <= room
+}
+
 // `from` is the position of the first change to show.
-pub fn RehearsalJson.new(rehearsal: Rehearsal, from: Size, room: Int = page_size) -> RehearsalJson {
+pub fn RehearsalJson.new(
+  rehearsal: Rehearsal,
+  from: Size,
+  room: Size = page_size,
+) -> RehearsalJson {
   // The pages have each change once, in order.
   claim if result.next is some(next) {
     next == from + result.changes.size
       and next < rehearsal.changes.size
-      and (room <= 0 or next > from)
+      and (room == 0 or next > from)
   } else {
     result.changes.size == max(rehearsal.changes.size - from, 0)
   }
@@ -89,6 +98,7 @@ pub fn RehearsalJson.new(rehearsal: Rehearsal, from: Size, room: Int = page_size
 
   claim lists_hidden(result.hidden_before, rehearsal.hidden_before, rehearsal.before)
   claim lists_hidden(result.hidden_after, rehearsal.hidden_after, rehearsal.after)
+  claim fit_in(result.hidden_before, room) and fit_in(result.hidden_after, room)
   claim result.edits.size == rehearsal.edits.size
     and every i, step in rehearsal.edits { result.edits[i].stands_for(step) }
 
@@ -107,6 +117,15 @@ pub fn RehearsalJson.new(rehearsal: Rehearsal, from: Size, room: Int = page_size
     changes,
     next: if next < rehearsal.changes.size { next } else { none },
   }
+}
+
+pub data HiddenRulesJson { hidden_rules: List<HiddenJson> }
+pub HiddenRulesJson is Json
+
+pub fn HiddenRulesJson.new(list: Policy, room: Size = page_size) -> HiddenRulesJson {
+  claim fit_in(result.hidden_rules, room)
+
+  HiddenRulesJson { hidden_rules: hidden.find(list).map(found => HiddenJson(found, list)) }
 }
 
 pub type Direction = opens | closes
