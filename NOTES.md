@@ -23,6 +23,8 @@
 - A network with host bits set, such as 10.1.2.3/16, is refused and not rounded.
 - A rule is hidden whether or not the rules that cover it have the same action. Hidden rules never stop a batch.
 - There's one change for each pair of deciding rules, before and after. `opened` and `closed` count changes, and not connections. Traffic that gets the same action from a different rule isn't a change.
+- A page of a batch's report has some of the changes and some of each list of hidden rules. If the first page has none of one kind, there are none.
+- A firewall's hidden rules are paged by their position in its current list, so start again if a batch is accepted meanwhile.
 - A batch with a bad edit is refused whole. One that blocks a required connection is kept, so that it can be looked at.
 - A batch is checked against the connections that are required when it's accepted, including those added since its upload.
 - A batch is stale, and can't be accepted, while any of its firewalls has a different list from the one that it was rehearsed on.

@@ -71,7 +71,7 @@ Olga is shown one change. It covers all of `traffic` apart from what's in `excep
 - A `source` or `destination` is `any`, `10.9.0.5`, `10.1.0.0/16` or `10.0.0.9-10.0.1.2`.
 - A `source_port` or `destination_port` is `any`, which is the default, `2575` or `"8000-8080"`. Only `tcp` and `udp` take ports.
 - Edits apply in order. A move is `{"op": "move", "rule": "a", "before": "b"}`. With no `before`, an insertion or a move goes to the end.
-- If a reply's `next` isn't null, pass it as `?from=` to get the rest.
+- If a reply's `next` isn't null, pass it as `?from=` to get the rest. That goes for hidden rules as well as changes.
 - An error is `{"error": code, "message": text}`, with the `field` at fault if there is one.
 
 ## What's proved
@@ -99,7 +99,7 @@ Olga is shown one change. It covers all of `traffic` apart from what's in `excep
 **What's read and shown,** as far as the records that are read from JSON or written as it:
 - Rules, lists and edits keep every field in both directions, including source ports and the default action (src/wire.stet, src/upload.stet).
 - A protocol, port or address that the service writes reads back as the same range (src/notation.stet).
-- A change's `traffic` less its `except` is exactly its connections. Its "opens" or "closes" and its two rules are right for each of them, and the pages have each change once. Examples, hidden rules, blockages and a batch's summary are shown as they were found or saved. A required connection is said to pass if, and only if, all of it would (src/report.stet, src/wire.stet).
+- A change's `traffic` less its `except` is exactly its connections. Its "opens" or "closes" and its two rules are right for each of them, and the pages have each change and each hidden rule once. A page's hidden rules stay within its size, apart from the last in each list. Examples, hidden rules, blockages and a batch's summary are shown as they were found or saved. A required connection is said to pass if, and only if, all of it would (src/report.stet, src/wire.stet).
 - A batch can be downloaded if, and only if, it was accepted. The download has each of its resulting lists that's still current, and names the rest as superseded (src/download.stet).
 
 ### Where the proofs stop
@@ -115,4 +115,4 @@ They trust the library's store, sign-in and JSON. They're about calls that retur
 - The numbers in each limit, accounts and invitations, and who may use each route.
 - Races, crashes and retries.
 
-Generated lists, edits and whole histories go through the API, and are compared with a model that tries a connection from every region that their rules can tell apart (src/report.tests, src/history.tests). The scripts in test/ take the largest batch, and one that's too complex, through the built server.
+Generated lists, edits and whole histories go through the API, and are compared with a model that tries a connection from every region that their rules can tell apart (src/report.tests, src/history.tests). The scripts in test/ take the largest batch, one that's too complex, a small one in a slow network, and the longest lists of hidden rules through the built server.

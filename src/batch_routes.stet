@@ -12,7 +12,7 @@ import ./policy { Name }
 import ./report { BatchJson, ChecksJson, RehearsalJson }
 import ./state { database }
 import ./upload { Rehearsed, Upload }
-import ./wire { Paging }
+import ./wire { Paging, ReportPaging }
 
 pub fn add_routes(edit router: http.Router<Text>) {
   router.read("GET /batches", list)
@@ -74,14 +74,12 @@ fn show(_: SignedIn<Text>, id: Str) -> BatchJson {
   BatchJson(id, error.found(database.state().batches.get(id)), database.members())
 }
 
-data ChangePaging is http.Query { from: Size = 0 }
-
 fn show_rehearsal(
   _: SignedIn<Text>,
   request: Request,
   id: Str,
   name: Name,
-  paging: ChangePaging,
+  paging: ReportPaging,
 ) -> RehearsalJson {
   database.read(request, state => {
     RehearsalJson(error.found(state.rehearsals.get((id, name))), paging.from)

@@ -6,7 +6,7 @@ import server/verbs { Verbs }
 import ./policy { Name }
 import ./report { HiddenRulesJson }
 import ./state { database, Firewall }
-import ./wire { ListJson, Paging }
+import ./wire { ListJson, Paging, ReportPaging }
 
 pub fn add_routes(edit router: http.Router<Text>) {
   router.read("GET /firewalls", list)
@@ -39,9 +39,14 @@ fn show(_: SignedIn<Text>, request: Request, name: Name) -> ListJson {
   database.read(request, state => ListJson(name, error.found(state.firewalls.get(name)).policy))
 }
 
-fn show_hidden(_: SignedIn<Text>, request: Request, name: Name) -> HiddenRulesJson {
+fn show_hidden(
+  _: SignedIn<Text>,
+  request: Request,
+  name: Name,
+  paging: ReportPaging,
+) -> HiddenRulesJson {
   current = error.found(database.state().firewalls.get(name)).policy
-  request.compute(() => HiddenRulesJson(current))
+  request.compute(() => HiddenRulesJson(current, paging.from))
 }
 
 // Records the list that a firewall has today. From then on, only a batch can change it.

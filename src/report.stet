@@ -12,7 +12,7 @@ import ./traffic { Connection }
 import ./upload { EditJson }
 import ./wire { BlockageJson, ConnectionJson, HiddenJson, TrafficJson }
 
-// A page of changes ends once it has this many changes and exceptions together.
+// A page ends once it has this many changes, exceptions and covering rules together.
 const page_size = 5_000
 
 pub data BatchJson {
@@ -68,64 +68,131 @@ pub data RehearsalJson {
 
 pub RehearsalJson is Json { writes_null = true }
 
-spec fn lists_hidden(shown: [HiddenJson], hidden: [HiddenRule], list: Policy) -> Bool {
-  shown.size == hidden.size and every i, found in hidden { shown[i].stands_for(found, list) }
+// How many of a list's items are at the page's positions. The last page has all the rest.
+spec fn count_on_page(size: Int, from: Int, next: Int?) -> Int {
+  max(min(next else size, size) - from, 0)
 }
+
+spec fn lists_hidden(
+  shown: [HiddenJson],
+  hidden: [HiddenRule],
+  list: Policy,
+  from: Int,
+  next: Int?,
+) -> Bool {
+  shown.size == count_on_page(hidden.size, from, next)
+    and every i, entry in shown { entry.stands_for(hidden[from + i], list) }
+}
+
+spec fn name_count(shown: [HiddenJson]) -> Int { shown.sum(found => found.covered_by.size) }
 
 // Each hidden rule can name thousands of others, so only a page's last may take it past its room.
-spec fn fit_in(shown: [HiddenJson], room: Size) -> Bool {
-  shown.is_empty() or shown[..shown.size - 1].sum(found => found.covered_by.size) <= room
+spec fn fit_in(shown: [HiddenJson], room: Int) -> Bool {
+  shown.is_empty() or name_count(shown[..shown.size - 1]) <= room
 }
 
-// `from` is the position of the first change to show.
+// A page has the same positions of the changes and of each list of hidden rules, starting at
+// `from`. So if the first page has none of one of those, there are none.
 pub fn RehearsalJson.new(
   rehearsal: Rehearsal,
   from: Size,
   room: Size = page_size,
 ) -> RehearsalJson {
-  // The pages have each change once, in order.
+  // The pages have each change and each hidden rule once, in order.
   claim if result.next is some(next) {
-    next == from + result.changes.size
-      and next < rehearsal.changes.size
-      and (room == 0 or next > from)
-  } else {
-    result.changes.size == max(rehearsal.changes.size - from, 0)
+    (room == 0 or next > from)
+      and (next < rehearsal.changes.size
+        or next < rehearsal.hidden_before.size
+        or next < rehearsal.hidden_after.size)
   }
 
+  claim result.changes.size == count_on_page(rehearsal.changes.size, from, result.next)
   claim if rehearsal.is_true() {
     every i, shown in result.changes { shown.stands_for(rehearsal.changes[from + i], rehearsal) }
   }
 
-  claim lists_hidden(result.hidden_before, rehearsal.hidden_before, rehearsal.before)
-  claim lists_hidden(result.hidden_after, rehearsal.hidden_after, rehearsal.after)
+  claim lists_hidden(
+    result.hidden_before, rehearsal.hidden_before, rehearsal.before, from, result.next,
+  )
+  claim lists_hidden(
+    result.hidden_after, rehearsal.hidden_after, rehearsal.after, from, result.next,
+  )
   claim fit_in(result.hidden_before, room) and fit_in(result.hidden_after, room)
   claim result.edits.size == rehearsal.edits.size
     and every i, step in rehearsal.edits { result.edits[i].stands_for(step) }
 
+  end = max(rehearsal.changes.size, max(rehearsal.hidden_before.size, rehearsal.hidden_after.size))
+  var hidden_before = List<HiddenJson>(), hidden_after = List<HiddenJson>()
   var changes = List<ChangeJson>(), next = from, used = 0
-  while next < rehearsal.changes.size and used < room {
-    change = ChangeJson(rehearsal.changes[next], rehearsal)
-    used += 1 + change.except.size
-    changes.push(change)
+  while next < end and used < room {
+    invariant name_count(hidden_before) <= used and fit_in(hidden_before, room)
+    invariant name_count(hidden_after) <= used and fit_in(hidden_after, room)
+
+    if next < rehearsal.changes.size {
+      change = ChangeJson(rehearsal.changes[next], rehearsal)
+      used += 1 + change.except.size
+      changes.push(change)
+    }
+
+    if rehearsal.hidden_before.get(next) is some(found) {
+      used += found.covered_by.size
+      hidden_before.push(HiddenJson(found, rehearsal.before))
+    }
+
+    if rehearsal.hidden_after.get(next) is some(found) {
+      used += found.covered_by.size
+      hidden_after.push(HiddenJson(found, rehearsal.after))
+    }
+
     next += 1
   }
 
   RehearsalJson {
     edits: rehearsal.edits.map(step => EditJson(step)),
-    hidden_before: rehearsal.hidden_before.map(found => HiddenJson(found, rehearsal.before)),
-    hidden_after: rehearsal.hidden_after.map(found => HiddenJson(found, rehearsal.after)),
+    hidden_before,
+    hidden_after,
     changes,
-    next: if next < rehearsal.changes.size { next } else { none },
+    next: if next < end { next } else { none },
   }
 }
 
-pub data HiddenRulesJson { hidden_rules: List<HiddenJson> }
-pub HiddenRulesJson is Json
+pub data HiddenRulesJson { hidden_rules: List<HiddenJson>, next: Int? }
+pub HiddenRulesJson is Json { writes_null = true }
 
-pub fn HiddenRulesJson.new(list: Policy, room: Size = page_size) -> HiddenRulesJson {
+// Nothing is saved about a current list, so a page searches just its own rules. They're the ones at
+// the positions from `from` up to `next`.
+pub fn HiddenRulesJson.new(list: Policy, from: Size, room: Size = page_size) -> HiddenRulesJson {
+  claim if result.next is some(next) { next < list.rules.size and (room == 0 or next > from) }
   claim fit_in(result.hidden_rules, room)
 
-  HiddenRulesJson { hidden_rules: hidden.find(list).map(found => HiddenJson(found, list)) }
+  // It shows each of those rules that's hidden, and no other rule.
+  claim every i in from..(result.next else list.rules.size) {
+    hidden.is_in_use(list, i)
+      or any shown in result.hidden_rules { shown.rule == list.rules[i].name }
+  }
+
+  claim every shown in result.hidden_rules {
+    any found: HiddenRule {
+      from <= found.position < (result.next else list.rules.size)
+        and found.is_true_of(list)
+        and shown.stands_for(found, list)
+    }
+  }
+
+  matched = list.rule_traffic()
+  var hidden_rules = List<HiddenJson>(), next = from, used = 0
+  while next < list.rules.size and used < room {
+    invariant name_count(hidden_rules) <= used and fit_in(hidden_rules, room)
+
+    if hidden.find_at(list, matched, next) is some(found) {
+      used += found.covered_by.size
+      hidden_rules.push(HiddenJson(found, list))
+    }
+
+    next += 1
+  }
+
+  HiddenRulesJson { hidden_rules, next: if next < list.rules.size { next } else { none } }
 }
 
 pub type Direction = opens | closes

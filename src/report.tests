@@ -67,6 +67,51 @@ test "the pages have each change once, however small they are" {
   expect opened_by == ["r1", "r2", "r3"]
 }
 
+test "small pages have just what one large page does" (seed: u32) {
+  var rng = random.new(seed)
+  list = client.random_list(edit rng, "ward").meaning()
+  removed = list.rules.filter(_ => rng.below(4) == 0)
+  rehearsal = batch.rehearse(list, removed.map(rule => :remove(rule.name)))
+  (whole, room) = (RehearsalJson(rehearsal, 0), rng.between(1, 4))
+  var joined = RehearsalJson(rehearsal, 0, room)
+  while joined.next is some(from) {
+    page = RehearsalJson(rehearsal, from, room)
+    joined.changes.extend(page.changes)
+    joined.hidden_before.extend(page.hidden_before)
+    joined.hidden_after.extend(page.hidden_after)
+    joined.next = page.next
+  }
+
+  expect joined == whole
+
+  var current = HiddenRulesJson(list, 0, room)
+  while current.next is some(from) {
+    page = HiddenRulesJson(list, from, room)
+    current.hidden_rules.extend(page.hidden_rules)
+    current.next = page.next
+  }
+
+  expect current.hidden_rules == whole.hidden_before
+}
+
+test "both reports go on from `next`, with the hidden rules that didn't fit" with scenarios {
+  with_server(() => {
+    olga = owner()
+    singles = List.filled_by(100, i => "port{i} allow tcp any any {i}")
+    ranges = List.filled_by(51, i => "range{i} allow tcp any 10.9.0.{i} 0-99")
+    _ = scenes.register(olga, "edge", (singles + ranges).map(line => line[..]))
+    id = scenes.upload(olga, [("edge", remove("port0"))]).text_at("id")
+    report = "/batches/{id}/firewalls/edge"
+    (path, field) =
+      each(("/firewalls/edge/hidden-rules", "hidden_rules"), (report[..], "hidden_before"))
+    first = olga.get(path)
+    second = olga.get("{path}?from={first.int_at("next")}")
+    expect first.int_at("{field}.size") + second.int_at("{field}.size") == 51
+    expect second.text_at("{field}.0.rule") == "range{first.int_at("{field}.size")}"
+    expect second.json_at("next") == "null"
+  })
+}
+
 test "a rule for one source port closes just that port, on a firewall that allows the rest"
     with scenarios {
   with_server(() => {

@@ -225,3 +225,7 @@ pub type PageSize = Int where 1 <= it <= 200
 
 pub data Paging { from: Text = "", limit: PageSize = 100 }
 pub Paging is http.Query
+
+// For the reports, whose pages start at a position in a list.
+pub data ReportPaging { from: Size = 0 }
+pub ReportPaging is http.Query
