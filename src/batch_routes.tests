@@ -71,3 +71,12 @@ test "the pages of each listing have every row once" with scenarios {
     expect first.int_at("{field}.size") == 1 and second.json_at("next") == "null"
   })
 }
+
+test "an upload that's retried after it was accepted gets its first reply" with scenarios {
+  with_hospital((ann, bo) => {
+    retrying = ann.with_header("idempotency-key", "k")
+    tidy = upload(retrying, [("ward", remove("telnet"))])
+    expect send_accept(bo, tidy).status() == 200
+    expect upload(retrying, [("ward", remove("telnet"))]).body == tidy.body
+  })
+}
