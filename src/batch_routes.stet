@@ -32,7 +32,12 @@ pub fn add_routes(edit router: http.Router<Text>) {
 // The rehearsal comes before the write, so that it holds up nobody else. If a list changes
 // meanwhile, the batch is stale, just as if that had happened a moment later.
 fn create(caller: SignedIn<Text>, request: Request, new: Upload) -> Response {
-  rehearsed = rehearse_within_limits(request, new)
+  rehearsed = rehearse_within_limits(request, new) catch refusal {
+    // This may be a retry of an upload that suited the lists then. The write gives that its first
+    // reply.
+    return database.write(request, caller, (_, _) => fail refusal)
+  }
+
   database.write(request, caller, (state, tx) => {
     id = tx.new_id()
     created = rehearsed.save(edit state, id, new.title, Signature { by: tx.user_id, at: tx.now })
