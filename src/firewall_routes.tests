@@ -81,3 +81,21 @@ test "a list has at most 5,000 rules, even between two edits" with scenarios {
       and refused.text_at("field") == "edits.full[0]"
   })
 }
+
+test "a protocol or a port may be a JSON number" with scenarios {
+  with_server(() => {
+    olga = owner()
+    sent = `{"name":"edge","default_action":"deny","rules":[`
+      + `{"name":"gre","action":"allow","protocol":47,"source":"any","destination":"any"},`
+      + `{"name":"hl7","action":"allow","protocol":6,"source":"any","destination":"any",`
+      + `"destination_port":2575}]}`
+    expect olga.post("/firewalls", sent).status() == 201
+    edge = olga.get("/firewalls/edge")
+    expect edge.json_at("rules.0.protocol") == `"47"`
+    expect edge.text_at("rules.1.protocol") == "tcp"
+    expect edge.json_at("rules.1.destination_port") == `"2575"`
+
+    wrong = sent.replace("47", each("256", "-1", "4.7"))
+    expect olga.post("/firewalls", wrong).text_at("field") == "rules[0].protocol"
+  })
+}
