@@ -19,6 +19,7 @@ pub Protocols is Shown {
 }
 
 pub Protocols is FromText {
+  is_number = true
   misfit = "must be any, tcp, udp, icmp, a number up to 255, or a range such as 50-51"
 
   fn read(text: Str) -> Protocols? {
