@@ -4,7 +4,12 @@
 - **Is IPv4 enough?** The spec says only "address and port ranges". IPv6 is refused, not ignored.
 - **Does any firewall translate addresses, or filter replies?** We assume not. A required connection has the same addresses and ports at every firewall on its route, and only its opening direction is checked.
 - **May a connection be required while it's blocked?** We say no: open it with a batch first. So a blocked connection in a rehearsal is never an old fault that people have learned to ignore.
-- **Who appoints administrators?** One owner account does, and is trusted. An owner who invites a made-up colleague can be both people on a batch.
+- **Who appoints administrators?** One owner account does, and is trusted. An owner who invites a made-up colleague can be both people on a batch. The owner alone can also drop a required connection, or remove a firewall and register it with other rules, and only the log shows that. Those could need a second administrator.
+- **How does an owner hand over?** They can't. Starting with another `OWNER_NAME` adds a second owner, and neither can disable the other, so an owner who leaves keeps their access. The new name could replace the old one instead.
+- **What if someone forgets their password?** There's no reset, since the owner could then act as them. They're disabled and invited under another name, and their open batches have to be uploaded again.
+- **Should a download be refused once any of its lists is superseded?** We hand out the rest, and name the missing ones. A script that ignores `superseded` would install only part of the batch.
+- **Does the order of installation matter?** We assume not. Each list is safe for the required connections whatever the other firewalls have, but other traffic can be open halfway that's closed both before and after.
+- **Is ten seconds enough to accept a batch?** Other writes wait while it's checked. That's too short if, say, it edits 16 firewalls that each allow 2,048 hosts one by one, and 2,000 required connections need all of those rules. It then has to be split by firewall. Checking before the write would lift that, but would have to start again if a connection were required meanwhile.
 
 ## Rules that must always hold
 1. The first rule that matches a connection decides it.
@@ -13,13 +18,13 @@
 4. Every reported change has an example connection that really is treated differently.
 5. The reported changes are exactly the traffic that would open or close: no more, and no less.
 6. Nobody accepts their own batch.
-7. What's committed and downloaded is just what was rehearsed, on all of the batch's firewalls or on none.
+7. What's committed and downloaded is just what was rehearsed. It's committed on all of the batch's firewalls or on none.
 
 ## Other rules
 - Every administrator sees every firewall, required connection and batch.
 - One administrator can register a firewall. After that its rules change only by batch, and its default action doesn't change.
 - A firewall can't be removed while it's on a required connection's route.
-- A name is 1 to 64 ASCII letters, digits, hyphens or underscores, and case matters. A rule's name is unique in its list.
+- The name of a firewall, a rule or a required connection is 1 to 64 ASCII letters, digits, hyphens or underscores, and case matters. A rule's name is unique in its list.
 - A network with host bits set, such as 10.1.2.3/16, is refused and not rounded.
 - A rule is hidden whether or not the rules that cover it have the same action. Hidden rules never stop a batch.
 - There's one change for each pair of deciding rules, before and after. `opened` and `closed` count changes, and not connections. Traffic that gets the same action from a different rule isn't a change.
@@ -33,4 +38,5 @@
 - A download leaves out a list that's no longer its firewall's current one, and names it under `superseded`.
 - An invitation works once, within a week. Disabling an account is final.
 - A list has at most 5,000 rules, even between two edits. A batch has at most 32 firewalls, a route 16, and an upload 4 MiB. There can be 2,000 required connections.
-- A batch whose rehearsal needs over two minutes of CPU time or 128 MiB is refused as `too_complex`. No analysis gives a partial or approximate answer.
+- A batch whose rehearsal needs over two minutes of CPU time or 128 MiB is refused as `too_complex`. One whose findings are too large to save gets 413 `over_memory`. That takes about 1.6 million changes, or 700,000 on 32 of the longest lists.
+- Accepting a batch gets 10 s of CPU time, and requiring a connection 1 s, or else 422 `over_cpu`. A batch's checks or a page of hidden rules get 30 s, or else 504. No analysis gives a partial or approximate answer.

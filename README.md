@@ -7,7 +7,7 @@ An HTTP service for tidying firewall rules without cutting off a laboratory or a
     stet build
     OWNER_NAME=olga OWNER_PASSWORD='a long password' tmp/main
 
-It listens on `HOST` and `PORT` (127.0.0.1:8080), and keeps its data in the folder `DATA` (data/). The owner is the first administrator, and invites the rest. The largest batches need about 400 MB of memory.
+It listens on `HOST` and `PORT` (127.0.0.1:8080), and keeps its data in the folder `DATA` (data/). The owner is the first administrator, and invites the rest. The largest batches need about 450 MB of memory.
 
 ## A first batch
 
@@ -72,13 +72,14 @@ Olga is shown one change. It covers all of `traffic` apart from what's in `excep
 - A `source_port` or `destination_port` is `any`, which is the default, `2575` or `"8000-8080"`. Only `tcp` and `udp` take ports.
 - Edits apply in order. A move is `{"op": "move", "rule": "a", "before": "b"}`. With no `before`, an insertion or a move goes to the end.
 - If a reply's `next` isn't null, pass it as `?from=` to get the rest. That goes for hidden rules as well as changes.
+- A write to a firewall, a required connection or a batch that's repeated within a day, with the same `Idempotency-Key` header, gets its first reply and isn't done again.
 - An error is `{"error": code, "message": text}`, with the `field` at fault if there is one.
 
 ## What's proved
 
 **The analysis,** for all lists and all connections:
 - The first matching rule decides, and the default decides if none matches (src/policy.stet).
-- A rule is found to be hidden if, and only if, earlier rules cover all of it. The ones given as covering it really do (src/hidden.stet).
+- A rule is found to be hidden if, and only if, earlier rules cover all of it. The ones given as covering it do so between them, though not all may be needed (src/hidden.stet).
 - A connection is part of a change if, and only if, the two lists treat it differently, and none is part of two. Each change's example is one of its connections (src/changes.stet).
 - An edit is refused if, and only if, it can't be followed. Otherwise it puts its rule just where it says, or removes it, and keeps every other rule in order. Names stay unique (src/edits.stet).
 - An upload is rehearsed if, and only if, its firewalls are registered and all of its edits can be followed. Each rehearsal applies those edits in order to the firewall's current list, keeps its default, and has the findings for those two lists (src/upload.stet, src/batch.stet).
@@ -99,7 +100,7 @@ Olga is shown one change. It covers all of `traffic` apart from what's in `excep
 **What's read and shown,** as far as the records that are read from JSON or written as it:
 - Rules, lists and edits keep every field in both directions, including source ports and the default action (src/wire.stet, src/upload.stet).
 - A protocol, port or address that the service writes reads back as the same range (src/notation.stet).
-- A change's `traffic` less its `except` is exactly its connections. Its "opens" or "closes" and its two rules are right for each of them, and the pages have each change and each hidden rule once. A page's hidden rules stay within its size, apart from the last in each list. Examples, hidden rules, blockages and a batch's summary are shown as they were found or saved. A required connection is said to pass if, and only if, all of it would (src/report.stet, src/wire.stet).
+- A change's `traffic` less its `except` is exactly its connections. Its "opens" or "closes" and its two rules are right for each of them, and the pages have each change once and leave out no hidden rule. A page's hidden rules stay within its size, apart from the last in each list. Examples, hidden rules, blockages and a batch's summary are shown as they were found or saved. A required connection is said to pass if, and only if, all of it would (src/report.stet, src/wire.stet).
 - A batch can be downloaded if, and only if, it was accepted. The download has each of its resulting lists that's still current, and names the rest as superseded (src/download.stet).
 
 ### Where the proofs stop
