@@ -88,6 +88,8 @@ pub fn insert(line: Str, before: Str) -> Text {
   "\{\"op\":\"insert\",\"rule\":{rule(line)},\"before\":\"{before}\"}"
 }
 
+pub fn append(line: Str) -> Text { "\{\"op\":\"insert\",\"rule\":{rule(line)}}" }
+
 pub fn remove(name: Str) -> Text { json.object().put("op", "remove").put("rule", name).finish() }
 
 pub fn move(name: Str, before: Str) -> Text {
@@ -113,4 +115,19 @@ pub fn with_hospital(scene: fn(TestClient, TestClient)) {
     expect require_port(ann, "lab-results", 2575).status() == 201
     scene(ann, bo)
   })
+}
+
+// Starts the server with olga, ann and bo logged in. "ward" and "core" have no rules, and deny.
+pub fn with_empty_firewalls(scene: fn(TestClient, TestClient, TestClient)) {
+  with_server(() => {
+    (ann, bo) = (administrator("ann"), administrator("bo"))
+    for name in ["ward", "core"] { expect register(ann, name, []).status() == 201 }
+    scene(owner(), ann, bo)
+  })
+}
+
+// Uploads a batch that lets the wards reach the laboratory through "ward" and "core".
+pub fn upload_hl7(client: TestClient) -> Reply {
+  hl7 = append("hl7 allow tcp 10.1.0.0/16 10.9.0.5 2575")
+  upload(client, [("ward", hl7), ("core", hl7)])
 }
