@@ -1,15 +1,18 @@
 import json { Json }
+import random
 import server/scenarios { anonymous, Reply, start, TestClient }
 import ./scenes { log_in, send_accept, upload_hl7, with_empty_firewalls }
 
-data Listed is Json { id: Text, name: Text, is_owner: Bool }
+data Listed is Json { id: Text, name: Text }
+data Standing is Json { name: Text, is_owner: Bool }
 
 fn listed(caller: TestClient) -> List<Listed> {
   json.decode<List<Listed>>(caller.get("/administrators").json_at("administrators"))
 }
 
 fn owners(caller: TestClient) -> List<Text> {
-  listed(caller).filter(it => it.is_owner).map(it => it.name)
+  everyone = json.decode<List<Standing>>(caller.get("/administrators").json_at("administrators"))
+  everyone.filter(it => it.is_owner).map(it => it.name)
 }
 
 fn disable(caller: TestClient, name: Str) -> Reply {
@@ -46,5 +49,95 @@ test "a replaced owner is an ordinary administrator, who can be disabled" with s
     expect disable(log_in("pia"), "olga").status() == 204
     expect olga.get("/firewalls").status() == 401
     expect login_status("olga", "olga password") == 403
+  })
+}
+
+// A plain model of who has an account, and which of them is the owner.
+type Account = invited(code: Text) | active(TestClient) | disabled(TestClient)
+type Team { owner: Text, accounts: Map<Text, Account> }
+
+fn Team.owners_client(self) -> TestClient {
+  :active(client) = @accounts[@owner] else panic("the owner can't sign in")
+  client
+}
+
+fn Team.restart(edit self, edit rng: random.Rng, name: Str) {
+  if rng.below(2) == 0 { scenarios.power_loss() }
+  match rng.below(6) {
+    0 => start(["OWNER_NAME=", "OWNER_PASSWORD={name} password"])
+    1 => start(["OWNER_NAME={name}", "OWNER_PASSWORD={["", "short", "password"][rng.below(3)]}"])
+    else => if @accounts.has(name) {
+      restart_with(if rng.below(2) == 0 { name } else { name.upper_ascii() })
+    } else {
+      restart_with(name)
+      @accounts[name] = :active(log_in(name))
+      @owner = name
+    }
+  }
+}
+
+// Invites someone, or has them join, or disables them, whichever comes next.
+fn Team.advance(edit self, name: Str) {
+  @accounts[name] = match @accounts.get(name) {
+    none => :invited(invite(@owners_client(), name).text_at("code"))
+    some(:invited(code)) => {
+      expect scenes.join(code, "{name} password").status() == 204
+      :active(log_in(name))
+    }
+    some(:active(client)) if name != @owner => {
+      expect login_status(name, "{name} password") == 200
+      expect disable(@owners_client(), name).status() == 204
+      :disabled(client)
+    }
+    else => return
+  }
+}
+
+// These calls change nothing, since the name is taken, and there's nothing to remove.
+fn Team.expect_rights(self) {
+  for name, account in @accounts {
+    (client, refusal): (TestClient, Int?) = match account {
+      :invited(_) => continue
+      :active(signed_in) => (signed_in, if name == @owner { none } else { 403 })
+      :disabled(shut_out) => (shut_out, 401)
+    }
+
+    expect invite(client, @owner).status() == (refusal else 409)
+    for path in ["/administrators", "/firewalls", "/required-connections"] {
+      expect client.delete("{path}/missing").status() == (refusal else 404)
+    }
+  }
+}
+
+test "through any history of starts, only the latest owner has the owner's rights" (seed: u32)
+    with scenarios {
+  set_time_limit(5m)
+  scenes.with_server(() => {
+    var rng = random.new(seed), team = Team { owner: "olga", accounts: Map() }
+    team.accounts["olga"] = :active(log_in("olga"))
+    for _ in 0..16 {
+      name = ["olga", "pia", "quinn", "ann", "zed@example.com"][rng.below(5)]
+      match rng.below(8) {
+        0 => scenarios.move_clock(-1h)
+        1..=4 => team.restart(edit rng, name)
+        else => team.advance(name)
+      }
+
+      team.expect_rights()
+    }
+
+    expect listed(team.owners_client()).map(it => it.name).sorted() == team.accounts.keys().sorted()
+  })
+}
+
+test "whatever fails during a handover, the next start has exactly one owner" with scenarios {
+  set_time_limit(5m)
+  scenes.with_server(() => {
+    olga = log_in("olga")
+    simulate(() => restart_with("pia"))
+
+    expect invite(olga, "ann").status() == 403
+    expect invite(log_in("pia"), "ann").status() == 201
+    expect owners(olga) == ["pia"]
   })
 }
