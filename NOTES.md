@@ -5,7 +5,6 @@
 - **Does any firewall translate addresses, or filter replies?** We assume not. A required connection has the same addresses and ports at every firewall on its route, and only its opening direction is checked.
 - **May a connection be required while it's blocked?** We say no: open it with a batch first. So a blocked connection in a rehearsal is never an old fault that people have learned to ignore.
 - **Who appoints administrators?** One owner account does, and is trusted. An owner who invites a made-up colleague can be both people on a batch. The owner alone can also drop a required connection, or remove a firewall and register it with other rules, and only the log shows that. Those could need a second administrator.
-- **How does an owner hand over?** They can't. Starting with another `OWNER_NAME` adds a second owner, and neither can disable the other, so an owner who leaves keeps their access. The new name could replace the old one instead.
 - **What if someone forgets their password?** There's no reset, since the owner could then act as them. They're disabled and invited under another name, and their open batches have to be uploaded again.
 - **Should a download be refused once any of its lists is superseded?** We hand out the rest, and name the missing ones. A script that ignores `superseded` would install only part of the batch.
 - **Does the order of installation matter?** We assume not. Each list is safe for the required connections whatever the other firewalls have, but other traffic can be open halfway that's closed both before and after.
@@ -19,6 +18,7 @@
 5. The reported changes are exactly the traffic that would open or close: no more, and no less.
 6. Nobody accepts their own batch.
 7. What's committed and downloaded is just what was rehearsed. It's committed on all of the batch's firewalls or on none.
+8. Exactly one account can do what only the owner may, and a former owner never can again.
 
 ## Other rules
 - Every administrator sees every firewall, required connection and batch.
@@ -37,6 +37,8 @@
 - Accepting makes the lists current at once. The service doesn't know when they're installed, and doesn't check the states in between.
 - A download leaves out a list that's no longer its firewall's current one, and names it under `superseded`.
 - An invitation works once, within a week. Disabling an account is final.
+- An invited or a disabled account has its name too, and case doesn't matter, so starting with that `OWNER_NAME` hands nothing over.
+- Where earlier data has several owners, the one added last is the owner. That goes by the machine's clock when each was added, since the data keeps no other order.
 - A list has at most 5,000 rules, even between two edits. A batch has at most 32 firewalls, a route 16, and an upload 4 MiB. There can be 2,000 required connections.
 - A batch whose rehearsal needs over two minutes of CPU time or 128 MiB is refused as `too_complex`. One whose findings are too large to save gets 413 `over_memory`. That takes about 1.6 million changes, or 700,000 on 32 of the longest lists.
 - Accepting a batch gets 10 s of CPU time, and requiring a connection 1 s, or else 422 `over_cpu`. A batch's checks or a page of hidden rules get 30 s, or else 504. No analysis gives a partial or approximate answer.

@@ -9,6 +9,15 @@ An HTTP service for tidying firewall rules without cutting off a laboratory or a
 
 It listens on `HOST` and `PORT` (127.0.0.1:8080), and keeps its data in the folder `DATA` (data/). The owner is the first administrator, and invites the rest. The largest batches need about 450 MB of memory.
 
+### Handing over to a new owner
+Stop the service, and start it on the same data with a name that no account has:
+
+    OWNER_NAME=pia OWNER_PASSWORD='her own long password' tmp/main
+
+Pia is the only owner before any request is answered. Olga becomes an ordinary administrator, even on the tokens that she already has. She keeps her password and her batches, and unused invitations stand. So to shut her out, Pia disables her with `DELETE /administrators/:id`, along with any account or invitation that she doesn't recognize.
+
+Check `is_owner` in `GET /administrators` afterwards. With no name, a bad name or password, or a name that an account already has, the service still starts, but hands nothing over and resets no password. So old settings can't bring an owner back, and an administrator who takes over needs a new name. If the disk can't save the handover, the service exits. If it's killed meanwhile, start it again with the same settings.
+
 ## A first batch
 
 ```sh
@@ -55,7 +64,7 @@ Olga is shown one change. It covers all of `traffic` apart from what's in `excep
 | Route | What it does |
 |-|-|
 | `POST /login`, `/logout`, `/join`, `/password` | Sessions, taking up an invitation, and changing `old_password` to `new_password` |
-| `GET /administrators` | Lists them |
+| `GET /administrators` | Lists them, each with `is_owner`, `is_invited` and `is_disabled` |
 | `POST /administrators`, `DELETE /administrators/:id` | Invites or disables one. Owner only |
 | `POST /firewalls`, `GET /firewalls`, `GET /firewalls/:name` | Registers, lists and shows firewalls |
 | `GET /firewalls/:name/hidden-rules` | The hidden rules in the current list, and the rules that cover them |
@@ -114,6 +123,7 @@ They trust the library's store, sign-in and JSON. They're about calls that retur
 - That each route hands its request to the proved functions and sends their answer, and which error a refusal gets.
 - That a valid firewall or required connection is taken and saved as it was sent, and the listings.
 - The numbers in each limit, accounts and invitations, and who may use each route.
+- That a start leaves exactly one owner, and which one. Generated histories of starts are compared with a model, and a handover is tried with crashes and a failing disk (src/handover.tests).
 - Races, crashes and retries.
 
 Generated lists, edits and whole histories go through the API, and are compared with a model that tries a connection from every region that their rules can tell apart (src/report.tests, src/history.tests). The scripts in test/ take the largest batch, one that's too complex, a small one in a slow network, and the longest lists of hidden rules through the built server.

@@ -7,6 +7,7 @@ import server/http { Anyone, Created, NoLimit, Reply, Request, Response, SignedI
 import server/members { Member }
 import server/password_reset
 import server/verbs { Verbs }
+import ./handover
 import ./state { database }
 
 pub fn add_routes(edit router: http.Router<Text>) {
@@ -23,12 +24,19 @@ pub fn add_routes(edit router: http.Router<Text>) {
   })
 }
 
-data Administrator is Json { id: Text, name: Text, is_invited: Bool, is_disabled: Bool }
+data Administrator is Json {
+  id: Text,
+  name: Text,
+  is_owner: Bool,
+  is_invited: Bool,
+  is_disabled: Bool,
+}
 
 fn Administrator.new(member: Member) -> Administrator {
   Administrator {
     id: member.id,
     name: member.name,
+    is_owner: handover.is_owner(member),
     is_invited: member.invited,
     is_disabled: member.disabled,
   }

@@ -1,6 +1,8 @@
 import json { Json }
 import random
+import server/saved_state_disk
 import server/scenarios { anonymous, Reply, start, TestClient }
+import ./main
 import ./scenes { log_in, send_accept, upload_hl7, with_empty_firewalls }
 
 data Listed is Json { id: Text, name: Text }
@@ -49,6 +51,103 @@ test "a replaced owner is an ordinary administrator, who can be disabled" with s
     expect disable(log_in("pia"), "olga").status() == 204
     expect olga.get("/firewalls").status() == 401
     expect login_status("olga", "olga password") == 403
+  })
+}
+
+test "a used or bad name, no name or a bad password hands nothing over" with scenarios {
+  with_empty_firewalls((olga, ann, _) => {
+    restart_with("pia")
+    pia = log_in("pia")
+    attempts: [(Str, Str)] = [
+      ("olga", "a new password"),
+      ("ann", "a new password"),
+      ("", "a new password"),
+      ("zed", ""),
+      ("no/slashes", "a new password"),
+    ]
+    for round, (name, password) in attempts {
+      start(["OWNER_NAME={name}", "OWNER_PASSWORD={password}"])
+      expect owners(ann) == ["pia"]
+      expect [olga, ann, pia].map(it => invite(it, "new{round}").status()) == [403, 403, 201]
+    }
+
+    expect login_status("olga", "olga password") == 200
+    expect login_status("olga", "a new password") == 401
+    expect login_status("ann", "a new password") == 401
+    expect not listed(ann).any(it => it.name == "zed")
+  })
+}
+
+test "a former owner's batch is still theirs" with scenarios {
+  with_empty_firewalls((olga, ann, _) => {
+    uploaded = upload_hl7(olga)
+    restart_with("pia")
+    restart_with("quinn")
+    expect owners(ann) == ["quinn"]
+    own_account = disable(log_in("quinn"), "quinn")
+    expect own_account.status() == 409 and own_account.text_at("error") == "own_account"
+
+    own_batch = send_accept(olga, uploaded)
+    expect own_batch.status() == 403 and own_batch.text_at("error") == "own_batch"
+    accepted = send_accept(log_in("pia"), uploaded)
+    expect accepted.status() == 200
+    expect accepted.text_at("uploaded.by") == "olga" and accepted.text_at("decided.by") == "pia"
+  })
+}
+
+test "an invitation outlasts the owner who made it" with scenarios {
+  scenes.with_server(() => {
+    code = scenes.invite("ann").text_at("code")
+    restart_with("pia")
+    if each(true, false) { expect disable(log_in("pia"), "olga").status() == 204 }
+
+    restart_with("ann")
+    expect login_status("ann", "ann password") == 401
+    expect scenes.join(code, "ann password").status() == 204
+    expect owners(log_in("ann")) == ["pia"]
+  })
+}
+
+// Earlier versions added an owner, and left the others as they were.
+fn start_as_earlier_version(_program: Str) -> u8 {
+  {
+    with saved_state.Store = saved_state_disk.open(database) {
+      members.add_admin_from_env("OWNER_NAME", "OWNER_PASSWORD", database, role: owner_role)
+    }
+  } catch _ {
+    return 1
+  }
+
+  0
+}
+
+fn with_earlier_owners(names: [Str], scene: fn()) {
+  scenarios.run(main.main, autostart: false, other_programs: start_as_earlier_version, () => {
+    for name in names {
+      variables = "DATA=data OWNER_NAME={name} OWNER_PASSWORD='{name} password'"
+      expect scenarios.run_command(variables, program: "earlier").exit_code == 0
+    }
+
+    scene()
+  })
+}
+
+test "of several owners in earlier data, the last one added is the owner" with scenarios {
+  with_earlier_owners(["olga", "pia"], () => {
+    restart_with(each("olga", "pia", ""))
+    pia = log_in("pia")
+    expect owners(pia) == ["pia"]
+    expect disable(pia, "olga").status() == 204
+  })
+}
+
+test "whatever fails, earlier data with several owners is left with one" with scenarios {
+  set_time_limit(5m)
+  with_earlier_owners(["olga", "quinn", "pia"], () => {
+    (name, owner): (Str, Text) = each(("olga", "pia"), ("zed", "zed"))
+    simulate(() => restart_with(name))
+    expect scenarios.becomes_true(1m, () => anonymous().get("/healthz").end is :status(200))
+    expect owners(log_in("olga")) == [owner]
   })
 }
 
@@ -126,6 +225,7 @@ test "through any history of starts, only the latest owner has the owner's right
       team.expect_rights()
     }
 
+    expect owners(team.owners_client()) == [team.owner]
     expect listed(team.owners_client()).map(it => it.name).sorted() == team.accounts.keys().sorted()
   })
 }

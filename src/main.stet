@@ -13,6 +13,7 @@ import server/saved_state_disk
 import ./accounts
 import ./batch_routes
 import ./firewall_routes
+import ./handover
 import ./required_routes
 import ./state { database, owner_role }
 
@@ -41,7 +42,7 @@ fn main() {
   // Check the settings first, since opening the data may upgrade it, and that can't be undone.
   http_config.validate(host)
   with saved_state.Store = saved_state_disk.open(database) {
-    members.add_admin_from_env("OWNER_NAME", "OWNER_PASSWORD", database, role: owner_role)
+    handover.settle_owner()
     cores.each(config.core_count(port), _ => {
       http.serve(
         host,
