@@ -115,7 +115,7 @@ Olga is shown one change. It covers all of `traffic` apart from what's in `excep
 ### Where the proofs stop
 They trust the library's store, sign-in and JSON. They're about calls that return, so they don't show that a request finishes within its time and memory, or never panics. What they say of saved data holds for an empty store and is kept by every write, but rows that are already on the disk aren't checked again. A batch's checks rely on that: they search only its own firewalls, since no saved list blocks a required connection.
 
-**Checked at run time:** each write is also tested against the rules on deciding a batch, altering a rehearsal, changing a list and what only the owner removes, and saves nothing if it breaks one. That only `tcp` and `udp` have ports is checked whenever traffic is read or shown, and isn't proved.
+**Checked at run time:** each write is also tested against the rules on deciding a batch, altering a rehearsal, changing a list and what only the owner removes, and saves nothing if it breaks one. That no write gives an existing account the owner's role is checked in the same way, and isn't proved. That only `tcp` and `udp` have ports is checked whenever traffic is read or shown, and isn't proved.
 
 **Only tested:**
 - What it means for one rule to match, which the proofs take as given.

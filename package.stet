@@ -7,3 +7,7 @@ limits src/main.stet
   // `including` lets an operator link a subfolder to another disk, which they name in MORE_DATA.
   may edit ($DATA or data) including $MORE_DATA
   nobody may use saved_state.Tx.skip_proof
+  // An owner is added, or loses the role, only as the service starts.
+  only src/handover may use members.add_admin_from_env, members.add_admin_from_env_with
+  only src/handover may use members.allowed_by_app
+  only src/main may use src/handover.settle_owner

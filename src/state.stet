@@ -135,6 +135,10 @@ pub State is saved_state.Stored {
     kept_registered = tx.keeps_rule("only the owner removes a firewall", is_registered)
     proved require kept_registered
 
+    // An owner's account has the role from when it's added, so a former owner never gets it back.
+    promotes_nobody = tx.members.new_roles().all(given => given.role < owner_role)
+    tx.guard_rule("no existing account becomes an owner", promotes_nobody)
+
     if not tx.skips_proof {
       proved require if before.is_connected() { after.is_connected() }
       proved require if before.is_valid() { after.has_well_formed_lists() }

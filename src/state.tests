@@ -1,5 +1,6 @@
 // These tests break each rule in `State.rules` on purpose. The routes never do, so nothing else
 // would notice if a rule were weakened or removed.
+import server/members
 import ./batch { Signature, Status }
 import ./samples { policy_of, ports }
 
@@ -117,4 +118,13 @@ test "an ordinary administrator can't remove a required connection" {
 test "an ordinary administrator can't remove a firewall" {
   expect not may("bo", state => state.firewalls.remove("ward"))
   expect may("olga", state => state.firewalls.remove("ward"))
+}
+
+test "nobody gives an existing account the owner's role" {
+  var tx = saved_state.fake_tx("olga", Moment.epoch(), owner_role)
+  ann = members.add_account(edit tx, "ann", members.no_password(), database)
+  role = each(0, owner_role, owner_role + 1)
+  members.set_role(edit tx, ann.id, role, members.allowed_by_app(), database)
+  saved_state.run_rules(hospital(), hospital(), edit tx)
+  expect (tx.broken_rule is none) == (role == 0)
 }
