@@ -1,0 +1,83 @@
+import server/scenarios { Reply, TestClient }
+import ./scenes { append, send_accept, upload, upload_hl7, with_empty_firewalls }
+
+fn upload_web(client: TestClient) -> Reply {
+  upload(client, [("ward", append("web allow tcp 10.1.0.0/16 10.9.0.5 443"))])
+}
+
+fn accept(client: TestClient, uploaded: Reply) -> Text {
+  expect send_accept(client, uploaded).status() == 200
+  uploaded.text_at("id")
+}
+
+fn expect_whole(client: TestClient, id: Str, names: [Str]) {
+  reply = client.get("/batches/{id}/lists")
+  lists = names.map(name => client.get("/firewalls/{name}").body)
+  expect reply.status() == 200
+  expect reply.json_at("firewalls") == "[{lists.join(",")}]" and reply.json_at("superseded") == "[]"
+}
+
+fn expect_superseded(client: TestClient, id: Str, names: [Text]) {
+  reply = client.get("/batches/{id}/lists")
+  expect reply.status() == 409
+  expect reply.text_at("error") == "superseded"
+  expect json.decode<List<Text>>(reply.json_at("superseded")) == names
+  expect reply.text_at("message").contains("GET /firewalls/:name")
+  expect not reply.contains(`"firewalls"`) and not reply.contains(`"rules"`)
+  expect not reply.contains("attachment")
+}
+
+test "a batch can't be downloaded while a later one has changed any of its lists" with scenarios {
+  with_empty_firewalls((_, ann, bo) => {
+    hl7 = accept(bo, upload_hl7(ann))
+    expect_whole(bo, hl7, ["core", "ward"])
+
+    web = accept(bo, upload_web(ann))
+    expect_superseded(bo, hl7, ["ward"])
+    expect_whole(bo, web, ["ward"])
+    ward = bo.get("/batches/{web}/lists")
+    expect [0, 1].map(at => ward.text_at("firewalls.0.rules.{at}.name")) == ["hl7", "web"]
+
+    _ = accept(bo, upload(ann, [("ward", scenes.remove("web"))]))
+    expect_whole(bo, hl7, ["core", "ward"])
+    expect_superseded(bo, web, ["ward"])
+  })
+}
+
+test "a batch can't be downloaded once any of its firewalls is gone" with scenarios {
+  with_empty_firewalls((olga, ann, bo) => {
+    hl7 = accept(bo, upload_hl7(ann))
+    expect olga.delete("/firewalls/core").status() == 204
+    expect_superseded(bo, hl7, ["core"])
+
+    web = upload_web(ann)
+    early = bo.get("/batches/{web.text_at("id")}/lists")
+    expect early.status() == 409 and early.text_at("error") == "not_accepted"
+    _ = accept(bo, web)
+    expect_superseded(bo, hl7, ["core", "ward"])
+  })
+}
+
+test "a firewall that's registered again needs the batch's rules and its default" with scenarios {
+  with_empty_firewalls((olga, ann, bo) => {
+    hl7 = accept(bo, upload_hl7(ann))
+    same = bo.get("/firewalls/core").body
+    expect olga.delete("/firewalls/core").status() == 204
+    expect ann.post("/firewalls", same.replace(`"deny"`, `"allow"`)).status() == 201
+    expect_superseded(bo, hl7, ["core"])
+
+    expect olga.delete("/firewalls/core").status() == 204
+    expect ann.post("/firewalls", same).status() == 201
+    expect_whole(bo, hl7, ["core", "ward"])
+  })
+}
+
+test "superseded firewalls are named in order" with scenarios {
+  with_empty_firewalls((_, ann, bo) => {
+    names: [Str] = ["b", "a_2", "a", "Z", "a-10"]
+    for name in names { expect scenes.register(ann, name, []).status() == 201 }
+    ping = accept(bo, upload(ann, names.map(name => (name, append("ping allow icmp any any")))))
+    _ = accept(bo, upload(ann, names.map(name => (name, scenes.remove("ping")))))
+    expect_superseded(bo, ping, ["Z", "a", "a-10", "a_2", "b"])
+  })
+}
