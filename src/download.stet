@@ -36,6 +36,15 @@ pub fn Download.new(state: State, id: Str) -> Download {
       }
   }
 
+  // Whoever installs what they're handed has installed the whole batch.
+  claim if succeeds and not result.firewalls.is_empty() {
+    every name: Text {
+      if state.rehearsals.row((id, name)) is not none {
+        any sent in result.firewalls { sent.name == name }
+      }
+    }
+  }
+
   if error.found(state.batches.get(id)).status is not :accepted(_) {
     fail error.conflict("The batch hasn't been accepted.", code: "not_accepted")
   }

@@ -22,7 +22,11 @@ data Checks is Json {
   blocked: List<Blocked>,
 }
 
-data Download is Json { firewalls: List<SentList>, superseded: List<Text> }
+data Download is Json {
+  error: Text? = none,
+  firewalls: List<SentList>? = none,
+  superseded: List<Text>,
+}
 
 fn random_firewalls(edit rng: random.Rng) -> List<Text> {
   rng.sample<Text>(["lab", "ward"], rng.between(1, 2))
@@ -147,10 +151,14 @@ fn Network.expect_downloads(self, caller: TestClient) {
     }
 
     names = batch.after.keys().sorted()
-    expect json.decode<Download>(reply.body) == Download {
-      firewalls: names.filter(name => batch.after[name] == @lists[name]).map(name => @lists[name]),
-      superseded: names.filter(name => batch.after[name] != @lists[name]),
+    superseded = names.filter(name => batch.after[name] != @lists[name])
+    expected = if superseded.is_empty() {
+      (200, Download { firewalls: names.map(name => batch.after[name]), superseded })
+    } else {
+      (409, Download { error: "superseded", superseded })
     }
+
+    expect (reply.status(), json.decode<Download>(reply.body)) == expected
   }
 }
 
