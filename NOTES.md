@@ -6,7 +6,6 @@
 - **May a connection be required while it's blocked?** We say no: open it with a batch first. So a blocked connection in a rehearsal is never an old fault that people have learned to ignore.
 - **Who appoints administrators?** One owner account does, and is trusted. An owner who invites a made-up colleague can be both people on a batch. The owner alone can also drop a required connection, or remove a firewall and register it with other rules, and only the log shows that. Those could need a second administrator.
 - **What if someone forgets their password?** There's no reset, since the owner could then act as them. They're disabled and invited under another name, and their open batches have to be uploaded again.
-- **Should a download be refused once any of its lists is superseded?** We hand out the rest, and name the missing ones. A script that ignores `superseded` would install only part of the batch.
 - **Does the order of installation matter?** We assume not. Each list is safe for the required connections whatever the other firewalls have, but other traffic can be open halfway that's closed both before and after.
 - **Is ten seconds enough to accept a batch?** Other writes wait while it's checked. That's too short if, say, it edits 16 firewalls that each allow 2,048 hosts one by one, and 2,000 required connections need all of those rules. It then has to be split by firewall. Checking before the write would lift that, but would have to start again if a connection were required meanwhile.
 
@@ -17,7 +16,7 @@
 4. Every reported change has an example connection that really is treated differently.
 5. The reported changes are exactly the traffic that would open or close: no more, and no less.
 6. Nobody accepts their own batch.
-7. What's committed and downloaded is just what was rehearsed. It's committed on all of the batch's firewalls or on none.
+7. What's committed and downloaded is just what was rehearsed. A batch is committed on all of its firewalls or on none, and a download has every one of its lists, each still current, or has none.
 8. Exactly one account can do what only the owner may, and a former owner never can again.
 
 ## Other rules
@@ -35,7 +34,7 @@
 - A batch is stale, and can't be accepted, while any of its firewalls has a different list from the one that it was rehearsed on.
 - Any administrator may reject an open batch, including its author. Batches are kept for good.
 - Accepting makes the lists current at once. The service doesn't know when they're installed, and doesn't check the states in between.
-- A download leaves out a list that's no longer its firewall's current one, and names it under `superseded`.
+- A batch's list counts as current if its firewall has the same rules, names, order and default action, however it came by them. Superseded firewalls are named in ASCII order, so capitals come first.
 - An invitation works once, within a week. Disabling an account is final.
 - An invited or a disabled account has its name too, and case doesn't matter, so starting with that `OWNER_NAME` hands nothing over.
 - Where earlier data has several owners, the one added last is the owner. That goes by the machine's clock when each was added, since the data keeps no other order.

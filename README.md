@@ -74,12 +74,13 @@ Olga is shown one change. It covers all of `traffic` apart from what's in `excep
 | `GET /batches/:id/firewalls/:name` | One firewall's edits, changes, and hidden rules before and after |
 | `GET /batches/:id/checks` | Which required connections an open batch would block now, where, and by which rule |
 | `POST /batches/:id/accept`, `/reject` | Decides it. Accepting can fail with `own_batch`, `blocked`, `stale`, `author_disabled` or `not_open` |
-| `GET /batches/:id/lists` | Downloads an accepted batch's lists, in the form that firewalls are registered in |
+| `GET /batches/:id/lists` | Downloads an accepted batch's lists, all or none, in the form that firewalls are registered in |
 
 - A `protocol` is `tcp`, `udp`, `icmp`, `any`, or an IP protocol number or range such as `"50-51"`.
 - A `source` or `destination` is `any`, `10.9.0.5`, `10.1.0.0/16` or `10.0.0.9-10.0.1.2`.
 - A `source_port` or `destination_port` is `any`, which is the default, `2575` or `"8000-8080"`. Only `tcp` and `udp` take ports.
 - Edits apply in order. A move is `{"op": "move", "rule": "a", "before": "b"}`. With no `before`, an insertion or a move goes to the end.
+- If any of a batch's firewalls is gone, or has a list other than the batch's, the download gets 409 `superseded` and no list. The error's `superseded` names those firewalls in order, and `GET /firewalls/:name` gives each current list. The download works again if the same lists are restored, and its own `superseded` is always empty.
 - If a reply's `next` isn't null, pass it as `?from=` to get the rest. That goes for hidden rules as well as changes.
 - A write to a firewall, a required connection or a batch that's repeated within a day, with the same `Idempotency-Key` header, gets its first reply and isn't done again.
 - An error is `{"error": code, "message": text}`, with the `field` at fault if there is one.
@@ -110,7 +111,7 @@ Olga is shown one change. It covers all of `traffic` apart from what's in `excep
 - Rules, lists and edits keep every field in both directions, including source ports and the default action (src/wire.stet, src/upload.stet).
 - A protocol, port or address that the service writes reads back as the same range (src/notation.stet).
 - A change's `traffic` less its `except` is exactly its connections. Its "opens" or "closes" and its two rules are right for each of them, and the pages have each change once and leave out no hidden rule. A page's hidden rules stay within its size, apart from the last in each list. Examples, hidden rules, blockages and a batch's summary are shown as they were found or saved. A required connection is said to pass if, and only if, all of it would (src/report.stet, src/wire.stet).
-- A batch can be downloaded if, and only if, it was accepted. The download has each of its resulting lists that's still current, and names the rest as superseded (src/download.stet).
+- A batch can be downloaded if, and only if, it was accepted and each of its firewalls has its resulting list. The download then has every one of those lists, and no other. If an accepted batch is refused, just the firewalls that are gone or differ are named (src/download.stet).
 
 ### Where the proofs stop
 They trust the library's store, sign-in and JSON. They're about calls that return, so they don't show that a request finishes within its time and memory, or never panics. What they say of saved data holds for an empty store and is kept by every write, but rows that are already on the disk aren't checked again. A batch's checks rely on that: they search only its own firewalls, since no saved list blocks a required connection.
@@ -120,7 +121,7 @@ They trust the library's store, sign-in and JSON. They're about calls that retur
 **Only tested:**
 - What it means for one rule to match, which the proofs take as given.
 - That a text such as `10.1.0.0/16` means the range that an administrator expects, and the JSON's own spelling.
-- That each route hands its request to the proved functions and sends their answer, and which error a refusal gets.
+- That each route hands its request to the proved functions and sends their answer, which error a refusal gets, and the order of a download's lists or superseded names.
 - That a valid firewall or required connection is taken and saved as it was sent, and the listings.
 - The numbers in each limit, accounts and invitations, and who may use each route.
 - That a start leaves exactly one owner, and which one. Generated histories of starts are compared with a model, and a handover is tried with crashes and a failing disk (src/handover.tests).

@@ -7,7 +7,7 @@ import server/verbs { Verbs }
 import ./batch { Signature }
 import ./checks
 import ./decision
-import ./download { Download }
+import ./download
 import ./policy { Name }
 import ./report { BatchJson, ChecksJson, RehearsalJson }
 import ./state { database }
@@ -113,6 +113,5 @@ fn reject(caller: SignedIn<Text>, request: Request, id: Str) -> Response {
 }
 
 fn send_lists(_: SignedIn<Text>, request: Request, id: Str) -> Response {
-  response = database.read(request, state => http.json_of(200, Download(state, id)))
-  response.as_attachment("firewall-lists.json")
+  database.read(request, state => download.prepare(state, id).to_response())
 }

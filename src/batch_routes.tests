@@ -19,7 +19,7 @@ test "the lists can be downloaded once they're accepted, and until they're repla
 
     _ = send_accept(ann, upload(bo, [("lab", remove("ping"))]))
     later = bo.get(path)
-    expect later.json_at("firewalls") == "[{lists.json_at("firewalls.1")}]"
+    expect later.status() == 409 and not later.contains(`"firewalls"`)
     expect later.json_at("superseded") == `["lab"]`
   })
 }

@@ -1,11 +1,15 @@
 // The lists that an accepted batch hands out for installation.
 import error
 import json { Json }
+import server/http
 import ./state { State }
 import ./wire { ListJson }
 
+// `superseded` is always empty, and is there for the clients that read it.
 pub data Download { batch: Text, firewalls: List<ListJson>, superseded: List<Text> }
 pub Download is Json
+
+pub type Outcome = whole(Download) | superseded(List<Text>)
 
 // The list is the batch's rehearsed one, and is still its firewall's current one.
 spec fn is_current(sent: ListJson, state: State, id: Str) -> Bool {
@@ -19,41 +23,39 @@ spec fn is_superseded(name: Str, state: State, id: Str) -> Bool {
     and state.firewalls.row(name)?.policy != rehearsal.after
 }
 
-spec fn Download.mentions(self, name: Str) -> Bool {
-  (any sent in @firewalls { sent.name == name }) or any other in @superseded { other == name }
+spec fn Download.has(self, name: Str) -> Bool {
+  any sent in @firewalls { sent.name == name }
 }
 
-// Only a firewall's current list is known to allow today's required connections. So a list that
-// has been replaced since is named in `superseded`, and isn't handed out for installation.
-pub fn Download.new(state: State, id: Str) -> Download {
+// Only a firewall's current list is known to allow today's required connections, and part of a
+// batch doesn't do what was rehearsed. So if one list has been replaced, none is handed out.
+pub fn prepare(state: State, id: Str) -> Outcome {
   claim succeeds == (state.batches.row(id)?.status is some(:accepted(_)))
-  claim if succeeds {
-    result.batch == id
-      and (every sent in result.firewalls { is_current(sent, state, id) })
-      and (every name in result.superseded { is_superseded(name, state, id) })
+
+  // Whoever installs what they're handed has installed the whole batch.
+  claim if succeeds and result is :whole(lists) {
+    lists.batch == id
+      and lists.superseded.is_empty()
+      and (every sent in lists.firewalls { is_current(sent, state, id) })
       and every name: Text {
-        result.mentions(name) == (state.rehearsals.row((id, name)) is not none)
+        lists.has(name) == (state.rehearsals.row((id, name)) is not none)
       }
   }
 
-  // Whoever installs what they're handed has installed the whole batch.
-  claim if succeeds and not result.firewalls.is_empty() {
-    every name: Text {
-      if state.rehearsals.row((id, name)) is not none {
-        any sent in result.firewalls { sent.name == name }
-      }
-    }
+  claim if succeeds and result is :superseded(names) {
+    not names.is_empty() and every name: Text { names.has(name) == is_superseded(name, state, id) }
   }
 
   if error.found(state.batches.get(id)).status is not :accepted(_) {
     fail error.conflict("The batch hasn't been accepted.", code: "not_accepted")
   }
 
-  var lists = Download { batch: id, firewalls: [], superseded: [] }
+  var lists = Download { batch: id, firewalls: [], superseded: [] }, superseded = List<Text>()
   for row in state.rehearsals.all().under(id) {
+    invariant every name in superseded { is_superseded(name, state, id) }
     invariant every name: Text {
       if state.rehearsals.row((id, name)) is not none {
-        lists.mentions(name) or _rest.rows_left().has((id, name))
+        lists.has(name) or superseded.has(name) or _rest.rows_left().has((id, name))
       }
     }
 
@@ -61,9 +63,23 @@ pub fn Download.new(state: State, id: Str) -> Download {
     if state.firewalls.get(name)?.policy == accepted {
       lists.firewalls.push(ListJson(name, accepted))
     } else {
-      lists.superseded.push(name)
+      superseded.push(name)
     }
   }
 
-  lists
+  if superseded.is_empty() { :whole(lists) } else { :superseded(superseded) }
+}
+
+// The usual form of an error, with the firewalls' names added.
+data SupersededError is Json { error: Text, message: Text, superseded: List<Text> }
+
+pub fn Outcome.to_response(self) -> http.Response {
+  match self {
+    :whole(lists) => http.json_of(200, lists).as_attachment("firewall-lists.json")
+    :superseded(names) => {
+      message = "Some of its lists aren't current. GET /firewalls/:name gives each current list."
+      refusal = SupersededError { error: "superseded", message, superseded: names }
+      http.json(409, json.encode(refusal))
+    }
+  }
 }

@@ -16,6 +16,7 @@ data Batch is Json { id: Text, effects: List<Effect> }
 data Page is Json { changes: List<json.RawJson>, hidden_after: List<json.RawJson>, next: Int? }
 data Checks is Json { required_connections: List<Named>, blocked: List<json.RawJson> }
 data Download is Json { firewalls: List<Firewall> }
+data Refusal is Json { superseded: List<Text> }
 
 fn requirement(number: Int) -> Text {
   json.encode(Required {
@@ -76,6 +77,22 @@ fn main() {
   lists = download.parse_json<Download>().firewalls
   if lists.size != firewall_count or lists.any(list => list.rules != rules[removed..]) {
     panic("the downloaded lists are wrong")
+  }
+
+  // One later edit, to the last of its firewalls, withholds them all.
+  last = name_of(firewall_count - 1)
+  removal = harness.Removal { op: "remove", rule: name_of(removed) }
+  tidy = harness.Upload {
+    title: "Tidy",
+    edits: Map.of([last], name => (name, List.filled(1, removal))),
+  }
+
+  later = ann.post_json<Batch>("/batches", json.encode(tidy))
+  _ = olga.post_json<Batch>("/batches/{later.id}/accept", "\{}")
+  :response(refusal) =
+    ann.send("/batches/{batch.id}/lists", web.Request {}) else panic("no response")
+  if refusal.status != 409 or json.decode<Refusal>(refusal.body).superseded != [last] {
+    panic("the download should be refused as superseded")
   }
 
   if exec.stop(server, :term, 30s) is not :exited(0) { panic("the server didn't stop cleanly") }
