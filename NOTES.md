@@ -1,14 +1,5 @@
 # Notes
 
-## Open questions for the owner
-- **Is IPv4 enough?** The spec says only "address and port ranges". IPv6 is refused, not ignored.
-- **Does any firewall translate addresses, or filter replies?** We assume not. A required connection has the same addresses and ports at every firewall on its route, and only its opening direction is checked.
-- **May a connection be required while it's blocked?** We say no: open it with a batch first. So a blocked connection in a rehearsal is never an old fault that people have learned to ignore.
-- **Who appoints administrators?** One owner account does, and is trusted. An owner who invites a made-up colleague can be both people on a batch. The owner alone can also drop a required connection, or remove a firewall and register it with other rules, and only the log shows that. Those could need a second administrator.
-- **What if someone forgets their password?** There's no reset, since the owner could then act as them. They're disabled and invited under another name, and their open batches have to be uploaded again.
-- **Does the order of installation matter?** We assume not. Each list is safe for the required connections whatever the other firewalls have, but other traffic can be open halfway that's closed both before and after.
-- **Is ten seconds enough to accept a batch?** Other writes wait while it's checked. That's too short if, say, it edits 16 firewalls that each allow 2,048 hosts one by one, and 2,000 required connections need all of those rules. It then has to be split by firewall. Checking before the write would lift that, but would have to start again if a connection were required meanwhile.
-
 ## Rules that must always hold
 1. The first rule that matches a connection decides it.
 2. A batch that blocks any part of a required connection, at any firewall on its route, is never committed.
@@ -22,6 +13,7 @@
 ## Other rules
 - Every administrator sees every firewall, required connection and batch.
 - One administrator can register a firewall. After that its rules change only by batch, and its default action doesn't change.
+- A blocked connection can't be made required. Open it with a batch first.
 - A firewall can't be removed while it's on a required connection's route.
 - The name of a firewall, a rule or a required connection is 1 to 64 ASCII letters, digits, hyphens or underscores, and case matters. A rule's name is unique in its list.
 - A network with host bits set, such as 10.1.2.3/16, is refused and not rounded.
@@ -33,7 +25,7 @@
 - A batch is checked against the connections that are required when it's accepted, including those added since its upload.
 - A batch is stale, and can't be accepted, while any of its firewalls has a different list from the one that it was rehearsed on.
 - Any administrator may reject an open batch, including its author. Batches are kept for good.
-- Accepting makes the lists current at once. The service doesn't know when they're installed, and doesn't check the states in between.
+- Accepting makes the lists current at once. The service doesn't know when they're installed.
 - A batch's list counts as current if its firewall has the same rules, names, order and default action, however it came by them. Superseded firewalls are named in ASCII order, so capitals come first.
 - An invitation works once, within a week. Disabling an account is final.
 - An invited or a disabled account has its name too, and case doesn't matter, so starting with that `OWNER_NAME` hands nothing over.

@@ -9,6 +9,14 @@ An HTTP service for tidying firewall rules without cutting off a laboratory or a
 
 It listens on `HOST` and `PORT` (127.0.0.1:8080), and keeps its data in the folder `DATA` (data/). The owner is the first administrator, and invites the rest. The largest batches need about 450 MB of memory.
 
+### What the owner is trusted with
+The owner needs nobody's agreement to appoint or disable administrators, or to remove firewalls and required connections. So an owner, acting alone, can:
+- invite a made-up colleague, and be both the author of a batch and the person who accepts it
+- remove a required connection, after which a batch may cut it off
+- replace a firewall's whole list with no batch, by removing the required connections through it, removing it, and registering it again with other rules.
+
+Only the log records those removals. Whoever can restart the service with their own settings can become the owner.
+
 ### Handing over to a new owner
 Stop the service, and start it on the same data with a name that no account has:
 
@@ -84,6 +92,15 @@ Olga is shown one change. It covers all of `traffic` apart from what's in `excep
 - If a reply's `next` isn't null, pass it as `?from=` to get the rest. That goes for hidden rules as well as changes.
 - A write to a firewall, a required connection or a batch that's repeated within a day, with the same `Idempotency-Key` header, gets its first reply and isn't done again.
 - An error is `{"error": code, "message": text}`, with the `field` at fault if there is one.
+
+## Limits
+- It's IPv4 only, and an IPv6 address is refused.
+- It assumes that no firewall translates addresses, so a required connection has the same addresses and ports all along its route. Only a connection's opening direction is checked, and not its replies.
+- The states halfway through an installation aren't checked. Each list is safe for the required connections whatever the other firewalls have, but other traffic can be open halfway that's closed both before and after.
+- Accepting a batch gets ten seconds of CPU time, and other writes wait meanwhile. If it gets 422 `over_cpu`, split it into batches with fewer firewalls each.
+- There's no password reset. The owner disables someone who forgets theirs and invites them under another name, and their open batches have to be uploaded again. An owner who forgets theirs hands over to a new name.
+
+NOTES.md has the limits on sizes.
 
 ## What's proved
 
