@@ -12,7 +12,27 @@ pub data Signature { by: Text, at: Moment }
 
 pub type Status = open | accepted(Signature) | rejected(Signature)
 
-pub data Batch { title: Title, uploaded: Signature, effects: List<Effect>, status: Status = :open }
+pub data Batch {
+  title: Title,
+  uploaded: Signature,
+  effects: List<Effect>,
+  status: Status = :open,
+  chosen_order: List<Text>? = none,
+}
+
+// Its firewalls, in the order that they're installed. That's by name, unless its author chose one.
+pub fn Batch.install_order(self) -> List<Text> {
+  claim if @chosen_order is some(order) { result == order } else { result.is_sorted() }
+
+  @chosen_order else @effects.map<Text>(effect => effect.firewall).sorted()
+}
+
+// Its order names each of its firewalls exactly once.
+pub spec fn Batch.is_well_ordered(self) -> Bool {
+  @install_order().all_distinct(name => name) and every name: Text {
+    @install_order().has(name) == any effect in @effects { effect.firewall == name }
+  }
+}
 
 // How many changes open and close traffic at one of the batch's firewalls.
 pub data Effect { firewall: Name, opened: Int, closed: Int }

@@ -42,11 +42,17 @@ pub fn prepare(state: State, id: Str) -> Outcome {
       }
   }
 
+  // The lists come in the batch's order of installation.
+  claim if succeeds and result is :whole(lists) and state.batches.row(id) is some(saved) {
+    lists.firewalls.map(sent => step_of(sent.name, saved.install_order())).is_sorted()
+  }
+
   claim if succeeds and result is :superseded(names) {
     not names.is_empty() and every name: Text { names.has(name) == is_superseded(name, state, id) }
   }
 
-  if error.found(state.batches.get(id)).status is not :accepted(_) {
+  wanted = error.found(state.batches.get(id))
+  if wanted.status is not :accepted(_) {
     fail error.conflict("The batch hasn't been accepted.", code: "not_accepted")
   }
 
@@ -67,7 +73,16 @@ pub fn prepare(state: State, id: Str) -> Outcome {
     }
   }
 
-  if superseded.is_empty() { :whole(lists) } else { :superseded(superseded) }
+  if not superseded.is_empty() { return :superseded(superseded) }
+  order = wanted.install_order()
+  lists.firewalls.sort_by(sent => step_of(sent.name, order))
+  :whole(lists)
+}
+
+fn step_of(name: Text, order: [Text]) -> Size {
+  claim order.get(result) == name
+
+  order.find(name) else panic("a batch's order has all of its firewalls")
 }
 
 // The usual form of an error, with the firewalls' names added.

@@ -81,3 +81,15 @@ test "superseded firewalls are named in order" with scenarios {
     expect_superseded(bo, ping, ["Z", "a", "a-10", "a_2", "b"])
   })
 }
+
+test "the lists come in the batch's order, and superseded names in ASCII" with scenarios {
+  with_empty_firewalls((olga, ann, bo) => {
+    expect scenes.register(ann, "edge", []).status() == 201
+    edits = ["core", "ward", "edge"].map(name => (name, append("ping allow icmp any any")))
+    ping = accept(bo, upload(ann, edits, ["edge", "ward", "core"]))
+    expect_whole(bo, ping, ["edge", "ward", "core"])
+
+    for name in ["ward", "core"] { expect olga.delete("/firewalls/{name}").status() == 204 }
+    expect_superseded(bo, ping, ["core", "ward"])
+  })
+}

@@ -18,6 +18,7 @@ const page_size = 5_000
 pub data BatchJson {
   id: Text,
   title: Text,
+  install_order: List<Text>,
   status: Text,
   uploaded: SignatureJson,
   decided: SignatureJson?,
@@ -28,6 +29,7 @@ pub BatchJson is Json { writes_null = true }
 
 pub fn BatchJson.new(id: Str, shown: Batch, people: Members) -> BatchJson {
   claim result.id == id and result.title == shown.title and result.effects == shown.effects
+  claim result.install_order == shown.install_order()
   claim result.uploaded.stands_for(shown.uploaded, people)
   claim match shown.status {
     :open => result.status == "open" and result.decided is none
@@ -44,7 +46,15 @@ pub fn BatchJson.new(id: Str, shown: Batch, people: Members) -> BatchJson {
   }
 
   uploaded = SignatureJson(shown.uploaded, people)
-  BatchJson { id, title: shown.title, status, uploaded, decided, effects: shown.effects }
+  BatchJson {
+    id,
+    title: shown.title,
+    install_order: shown.install_order(),
+    status,
+    uploaded,
+    decided,
+    effects: shown.effects,
+  }
 }
 
 pub data SignatureJson { by: Text, at: Moment }

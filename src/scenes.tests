@@ -97,9 +97,13 @@ pub fn move(name: Str, before: Str) -> Text {
 }
 
 // Takes each firewall's name, and the JSON of its edits with commas between them.
-pub fn upload(client: TestClient, edits: [(Str, Text)]) -> Reply {
+pub fn upload(client: TestClient, edits: [(Str, Text)], order: [Str]? = none) -> Reply {
   lists = edits.map(((firewall, steps)) => "\"{firewall}\":[{steps}]").join(",")
-  client.post("/batches", "\{\"title\":\"Tidying by {client.name}\",\"edits\":\{{lists}}}")
+  ordering = if order is some(names) { ",\"install_order\":{json.encode(names)}" } else { "" }
+  client.post(
+    "/batches",
+    "\{\"title\":\"Tidying by {client.name}\",\"edits\":\{{lists}}{ordering}}",
+  )
 }
 
 // Takes the reply to the batch's upload.
@@ -127,7 +131,7 @@ pub fn with_empty_firewalls(scene: fn(TestClient, TestClient, TestClient)) {
 }
 
 // Uploads a batch that lets the wards reach the laboratory through "ward" and "core".
-pub fn upload_hl7(client: TestClient) -> Reply {
+pub fn upload_hl7(client: TestClient, order: [Str]? = none) -> Reply {
   hl7 = append("hl7 allow tcp 10.1.0.0/16 10.9.0.5 2575")
-  upload(client, [("ward", hl7), ("core", hl7)])
+  upload(client, [("ward", hl7), ("core", hl7)], order)
 }

@@ -66,8 +66,17 @@ pub spec fn State.has_true_effects(self) -> Bool {
   }
 }
 
+pub spec fn State.has_whole_orders(self) -> Bool {
+  every id: Text {
+    if @batches.row(id) is some(saved) { saved.is_well_ordered() }
+  }
+}
+
 pub spec fn State.is_valid(self) -> Bool {
-  @has_well_formed_lists() and @has_true_rehearsals() and @has_true_effects()
+  @has_well_formed_lists()
+    and @has_true_rehearsals()
+    and @has_true_effects()
+    and @has_whole_orders()
 }
 
 // Accepting a batch takes each of its firewalls from the rehearsed list to the resulting one.
@@ -144,6 +153,7 @@ pub State is saved_state.Stored {
       proved require if before.is_valid() { after.has_well_formed_lists() }
       proved require if before.is_valid() { after.has_true_rehearsals() }
       proved require if before.is_valid() { after.has_true_effects() }
+      proved require if before.is_valid() { after.has_whole_orders() }
       proved require if before.is_valid() { is_whole }
       proved require installs_whole_batches(before, after)
     }

@@ -12,7 +12,7 @@ const max_firewalls = 32
 
 pub type EditsByFirewall = Map<Name, List<EditJson>> where 1 <= it.size <= max_firewalls
 
-pub data Upload { title: Title, edits: EditsByFirewall }
+pub data Upload { title: Title, edits: EditsByFirewall, install_order: List<Text>? }
 pub Upload is Json
 
 pub type EditJson = insert(Insertion) | remove(Removal) | move(Move)
@@ -51,8 +51,29 @@ fn EditJson.to_edit(self) -> Edit {
 }
 
 // A batch's rehearsals, by firewall, on their way from the task that works them out to the store.
-pub type Rehearsed { pub readonly rehearsals: List<(Name, Rehearsal)> }
+pub type Rehearsed {
+  pub readonly rehearsals: List<(Name, Rehearsal)>,
+  pub readonly chosen_order: List<Text>?,
+}
   claim every (_, rehearsal) in @rehearsals { rehearsal.is_true() }
+  claim if @chosen_order is some(order) {
+    order.all_distinct(name => name) and every name: Text {
+      order.has(name) == any (firewall, _) in @rehearsals { firewall == name }
+    }
+  }
+
+fn Upload.has_bad_order(self) -> Bool {
+  // Any order that's given has to name each of the batch's firewalls exactly once.
+  claim result
+    == (@install_order is some(order)
+      and not (order.all_distinct(name => name) and every name: Text {
+        order.has(name) == any sent in @edits.entry_list() { sent.key == name }
+      }))
+
+  order = @install_order else return false
+  named = Set.of(order)
+  named.size != order.size or named != Set.of(@edits.map<Text>((name, _) => name))
+}
 
 // The rehearsal is of these edits, on the firewall's current list.
 spec fn is_rehearsal_of(rehearsal: Rehearsal, state: State, name: Str, steps: [EditJson]) -> Bool {
@@ -69,7 +90,9 @@ spec fn can_follow(state: State, name: Str, steps: [EditJson]) -> Bool {
 
 pub fn Upload.rehearse(self, state: State) -> Rehearsed {
   claim if state.is_valid() {
-    succeeds == every sent in @edits.entry_list() { can_follow(state, sent.key, sent.value) }
+    succeeds
+      == (not @has_bad_order()
+        and every sent in @edits.entry_list() { can_follow(state, sent.key, sent.value) })
   }
 
   claim if succeeds {
@@ -77,6 +100,13 @@ pub fn Upload.rehearse(self, state: State) -> Rehearsed {
       result.rehearsals[i].0 == sent.key
         and is_rehearsal_of(result.rehearsals[i].1, state, sent.key, sent.value)
     }
+  }
+
+  claim if succeeds { result.chosen_order == @install_order }
+
+  if @has_bad_order() {
+    refusal = error.new(422, "Name each of the batch's firewalls exactly once.", code: "bad_order")
+    fail error.with_field(refusal, "install_order")
   }
 
   rehearsals = @edits.map((name, steps) => {
@@ -88,7 +118,7 @@ pub fn Upload.rehearse(self, state: State) -> Rehearsed {
     (name, rehearsal)
   })
 
-  Rehearsed { rehearsals }
+  Rehearsed { rehearsals, chosen_order: @install_order }
 }
 
 // Saves a new open batch, along with its rehearsals.
@@ -101,12 +131,13 @@ pub fn Rehearsed.save(
 ) -> Batch {
   claim state.batches.row(id) == result and result.title == title and result.uploaded == uploaded
   claim result.effects.map(effect => effect.firewall) == @rehearsals.map(((name, _)) => name)
+  claim result.chosen_order == @chosen_order and result.is_well_ordered()
   claim every (name, rehearsal) in @rehearsals { state.rehearsals.row((id, name)) == rehearsal }
   claim if (old state).is_valid() { state.has_true_rehearsals() }
   claim if (old state).is_valid() { state.has_true_effects() }
 
   effects = @rehearsals.map(((name, rehearsal)) => rehearsal.effect(name))
-  created = Batch { title, uploaded, effects }
+  created = Batch { title, uploaded, effects, chosen_order: @chosen_order }
   state.batches.insert(id, created)
   for done, (name, rehearsal) in @rehearsals {
     invariant every key: (Text, Text) {

@@ -1,5 +1,8 @@
 import server/scenarios
-import ./scenes { administrator, insert, move, register_hospital, remove, upload, with_server }
+import ./scenes {
+  administrator, insert, move, register_hospital, remove, upload, upload_hl7, with_empty_firewalls,
+  with_server,
+}
 
 test "an upload is rehearsed and kept, and changes no list" with scenarios {
   with_server(() => {
@@ -46,5 +49,47 @@ test "a batch has at most 32 firewalls, and 4 MiB" with scenarios {
     body = `{"title":"Padded","edits":{"f0":[]}}`
     expect ann.post("/batches", body.pad_end(4 << 20)).status() == 201
     expect ann.post("/batches", body.pad_end((4 << 20) + 1)).status() == 413
+  })
+}
+
+test "an order has to name each of the batch's firewalls exactly once" with scenarios {
+  with_empty_firewalls((_, ann, _) => {
+    orders: List<List<Str>> = [
+      [],
+      ["ward"],
+      ["ward", "ward"],
+      ["ward", "core", "core"],
+      ["ward", "core", "edge"],
+      ["ward", "Core"],
+      ["ward", "not a name"],
+    ]
+    for order in orders {
+      bad = upload_hl7(ann, order)
+      expect bad.status() == 422 and bad.text_at("error") == "bad_order"
+      expect bad.text_at("field") == "install_order"
+    }
+
+    expect ann.get("/batches").int_at("batches.size") == 0
+  })
+}
+
+test "a batch's order is shown wherever its title is" with scenarios {
+  with_empty_firewalls((_, ann, bo) => {
+    created = upload_hl7(ann, ["ward", "core"])
+    path = "/batches/{created.text_at("id")}"
+    for shown in [created, bo.post("{path}/{each("accept", "reject")}", ""), bo.get(path)] {
+      expect shown.json_at("install_order") == `["ward","core"]`
+    }
+
+    expect bo.get("/batches").json_at("batches.0.install_order") == `["ward","core"]`
+  })
+}
+
+test "with no order given, it's by name in ASCII" with scenarios {
+  with_empty_firewalls((_, ann, _) => {
+    names: [Str] = ["b", "a_2", "a", "Z", "a-10"]
+    for name in names { expect scenes.register(ann, name, []).status() == 201 }
+    created = upload(ann, names.map(name => (name, scenes.append("ping allow icmp any any"))))
+    expect created.json_at("install_order") == `["Z","a","a-10","a_2","b"]`
   })
 }
