@@ -174,6 +174,26 @@ pub fn Traffic.without(self, hole: Traffic) -> List<Traffic> {
   pieces
 }
 
+// Returns the ways to cut this traffic in two or three, at the other's edges in one field.
+pub fn Traffic.cuts(self, other: Traffic) -> List<List<Traffic>> {
+  require @overlaps(other)
+  claim every parts in result { @is_made_of(parts) }
+
+  var cuts = List<List<Traffic>>()
+  for field in Field.all {
+    inside = @narrowed(field, @span(field).intersection(other.span(field)))
+    if inside != self { cuts.push(@without(inside) + [inside]) }
+  }
+
+  cuts
+}
+
+pub spec fn Traffic.is_made_of(self, parts: [Traffic]) -> Bool {
+  (every part in parts { @contains(part) }) and every c: Connection {
+    if @has(c) { any part in parts { part.has(c) } }
+  }
+}
+
 type Field = protocol | source_port | source | destination | destination_port
 
 fn Traffic.span(self, field: Field) -> Span {
