@@ -9,10 +9,14 @@ import ./traffic { Connection, everything, Traffic }
 pub data Filter { rules: List<Clause>, default_action: Action }
 pub data Clause { action: Action, traffic: Traffic }
 
-pub fn Filter.new(list: Policy, part: Traffic) -> Filter {
-  claim every c: Connection {
-    if part.has(c) { result.allows(c) == (list.decide(c) == :allow) }
+pub spec fn Filter.agrees_with(self, list: Policy, part: Traffic) -> Bool {
+  every c: Connection {
+    if part.has(c) { @allows(c) == (list.decide(c) == :allow) }
   }
+}
+
+pub fn Filter.new(list: Policy, part: Traffic) -> Filter {
+  claim result.agrees_with(list, part)
 
   rules = list.rules.map(rule => Clause { action: rule.action, traffic: rule.traffic })
   Filter { rules, default_action: list.default_action }.within(part)

@@ -70,6 +70,10 @@ fn remove(owner: Staff<Text>, request: Request, name: Name) -> Response {
       fail error.conflict("A required connection passes through it.", code: "on_route")
     }
 
+    if state.forbidden.all().values().any(forbidden => forbidden.route.has(name)) {
+      fail error.conflict("It's on a forbidden connection's route.", code: "on_route")
+    }
+
     state.firewalls.remove(name)
     http.empty(204)
   })

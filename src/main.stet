@@ -13,6 +13,7 @@ import server/saved_state_disk
 import ./accounts
 import ./batch_routes
 import ./firewall_routes
+import ./forbidden_routes
 import ./handover
 import ./required_routes
 import ./state { database, owner_role }
@@ -21,6 +22,7 @@ fn add_routes(edit router: http.Router<Text>) {
   accounts.add_routes(edit router)
   firewall_routes.add_routes(edit router)
   required_routes.add_routes(edit router)
+  forbidden_routes.add_routes(edit router)
   batch_routes.add_routes(edit router)
   router.health("/healthz", () => true)
 }

@@ -3,6 +3,7 @@ import tasks
 import server/access_test { Customer }
 import server/request_search
 import server/scenarios { TestClient }
+import ./guests
 import ./scenes {
   administrator, insert, owner, remove, require_port, send_accept, upload, with_hospital,
   with_server,
@@ -125,7 +126,9 @@ fn set_up_colleagues(name: Str) -> Customer {
     ])
   }
 
+  _ = scenes.register(author, "{name}-shut", [])
   _ = require_port(author, name, 1, [name])
+  expect guests.forbid(author, name, [name, "{name}-shut"]).status() == 201
   accepted = upload(author, [(name, remove("c"))])
   _ = reviewer.get("/batches/{accepted.text_at("id")}/firewalls/{name}")
   _ = send_accept(reviewer, accepted)
@@ -139,6 +142,7 @@ fn set_up_colleagues(name: Str) -> Customer {
       "DELETE /administrators/:id",
       "DELETE /firewalls/:name",
       "DELETE /required-connections/:name",
+      "DELETE /forbidden-connections/:name",
     ],
   }
 }

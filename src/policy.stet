@@ -6,7 +6,7 @@ pub const max_rules = 5_000
 
 const name_bytes = ascii_set_where(c => c is 'a'..='z' | 'A'..='Z' | '0'..='9' | '-' | '_')
 
-// The name of a firewall, a rule or a required connection.
+// The name of a firewall, a rule, or a required or forbidden connection.
 pub type Name = Text
   where 1 <= it.size <= 64 and it.skip(0, name_bytes) == it.size,
     "must be 1 to 64 letters, digits, hyphens or underscores"

@@ -6,9 +6,9 @@ import server/http { Created, Reply, Request, Response, SignedIn, Staff }
 import server/verbs { Verbs }
 import ./checks
 import ./policy { Name }
-import ./required { Blockage, Requirement, Route }
+import ./required { Blockage, Requirement }
 import ./state { database, State }
-import ./wire { Paging, TrafficJson }
+import ./wire { Paging, RoutedTrafficJson, TrafficJson }
 
 // Other writes wait while a batch is checked against all of them.
 const max_requirements = 2_000
@@ -19,22 +19,20 @@ pub fn add_routes(edit router: http.Router<Text>) {
   router.write("DELETE /required-connections/:name", remove)
 }
 
-data RequirementJson is Json { name: Name, route: Route, traffic: Flat<TrafficJson> }
-
-data Requirements { required_connections: List<RequirementJson>, next: Text? }
+data Requirements { required_connections: List<RoutedTrafficJson>, next: Text? }
 Requirements is Json { writes_null = true }
 
 fn list(_: SignedIn<Text>, request: Request, paging: Paging) -> Requirements {
   database.read(request, state => {
     page = state.requirements.all().page(paging.from, paging.limit, (name, row) => {
-      RequirementJson { name, route: row.route, traffic: Flat(TrafficJson(row.traffic)) }
+      RoutedTrafficJson { name, route: row.route, traffic: Flat(TrafficJson(row.traffic)) }
     })
 
     Requirements { required_connections: page.items, next: page.next }
   })
 }
 
-fn add(caller: SignedIn<Text>, request: Request, new: RequirementJson) -> Response {
+fn add(caller: SignedIn<Text>, request: Request, new: RoutedTrafficJson) -> Response {
   requirement = Requirement { traffic: new.traffic.value.to_traffic(), route: new.route }
   database.write(request, caller, (state, _) => {
     if state.requirements.has(new.name) {

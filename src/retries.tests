@@ -10,7 +10,7 @@ fn Write.send(self) -> Reply { @caller.call(@method, @path, @body) }
 // Ann uploads, and Olga decides and removes. The write may be one that will be refused.
 fn random_write(edit rng: random.Rng, ann: TestClient, olga: TestClient, batch: Str) -> Write {
   rule = "r{rng.below(3)}"
-  (caller, method, path, body): (TestClient, Text, Text, Text) = match rng.below(12) {
+  (caller, method, path, body): (TestClient, Text, Text, Text) = match rng.below(15) {
     0 | 1 => (ann, "POST", "/firewalls", `{"name":"ward","default_action":"allow","rules":[]}`)
     2 => (olga, "DELETE", "/firewalls/ward", "")
     3 => (ann, "POST", "/required-connections", ping)
@@ -23,6 +23,8 @@ fn random_write(edit rng: random.Rng, ann: TestClient, olga: TestClient, batch: 
     )
     7 => (ann, "POST", "/batches", editing(scenes.remove(rule)))
     8 => (olga, "POST", "/batches/{batch}/reject", "")
+    9 | 10 => (ann, "POST", "/forbidden-connections", ping.replace("ward", "shut"))
+    11 => (olga, "DELETE", "/forbidden-connections/ping", "")
     else => (olga, "POST", "/batches/{batch}/accept", "")
   }
 
@@ -34,7 +36,9 @@ const ping = `{"name":"ping","route":["ward"],"protocol":"icmp","source":"any","
 fn editing(step: Str) -> Text { "\{\"title\":\"Tidy\",\"edits\":\{\"ward\":[{step}]}}" }
 
 fn listings(caller: TestClient) -> List<Text> {
-  ["/firewalls", "/required-connections", "/batches"].map(path => caller.get(path).body)
+  ["/firewalls", "/required-connections", "/forbidden-connections", "/batches"].map(
+    path => caller.get(path).body
+  )
 }
 
 test "a write that's retried later gets its first reply, and changes nothing" (seed: u32)
@@ -42,8 +46,9 @@ test "a write that's retried later gets its first reply, and changes nothing" (s
   set_time_limit(5m)
   with_server(() => {
     (ann, olga) = (administrator("ann"), owner())
+    expect scenes.register(ann, "shut", []).status() == 201
     var rng = random.new(seed), done = List<(Write, Reply)>(), batch: Text = "none"
-    for _ in 0..30 {
+    for _ in 0..38 {
       write = random_write(edit rng, ann, olga, batch)
       reply = write.send()
       if reply.status() >= 400 { continue }

@@ -2,6 +2,7 @@
 import server/saved_state { Tx }
 import server/store
 import ./batch { Batch, Rehearsal }
+import ./forbidden { Forbidden }
 import ./policy { is_well_formed, Policy }
 import ./required { Requirement }
 
@@ -14,6 +15,7 @@ pub data Firewall { policy: Policy, last_batch: Text? = none }
 pub type State {
   pub firewalls: store.Table<Text, Firewall> = store.Table(),
   pub requirements: store.Table<Text, Requirement> = store.Table(),
+  pub forbidden: store.Table<Text, Forbidden> = store.Table(),
   pub batches: store.Table<Text, Batch> = store.Table(),
 
   // The key is a batch's id and a firewall's name. These are large, and are kept for good.
@@ -35,6 +37,18 @@ pub spec fn State.lets_through(self, requirement: Requirement) -> Bool {
 pub spec fn State.is_connected(self) -> Bool {
   every name: Text {
     if @requirements.row(name) is some(requirement) { @lets_through(requirement) }
+  }
+}
+
+pub spec fn State.shuts(self, forbidden: Forbidden) -> Bool {
+  (every hop in forbidden.route { @firewalls.row(hop) is not none })
+    and forbidden.is_shut(hop => @firewalls.row(hop)?.policy)
+}
+
+// The firewalls on each forbidden connection's route exist, and deny all of it between them.
+pub spec fn State.is_sealed(self) -> Bool {
+  every name: Text {
+    if @forbidden.row(name) is some(forbidden) { @shuts(forbidden) }
   }
 }
 
@@ -91,7 +105,9 @@ spec fn installs_whole_batches(before: State, after: State) -> Bool {
   }
 }
 
-pub proof fn new_state_is_sound() { claim State {}.is_connected() and State {}.is_valid() }
+pub proof fn new_state_is_sound() {
+  claim State {}.is_connected() and State {}.is_sealed() and State {}.is_valid()
+}
 
 pub State is saved_state.Stored {
   keeps_members = true
@@ -99,7 +115,7 @@ pub State is saved_state.Stored {
   // This runs after every change, whichever route made it. If a rule is broken, nothing is saved.
   fn rules(before: State, after: State, edit tx: Tx) {
     // A new table won't compile until it's listed here.
-    State { firewalls, requirements, batches, rehearsals } = after
+    State { firewalls, requirements, forbidden, batches, rehearsals } = after
 
     in_order =
       batches.all_changes(before.batches, (_, was, now) => is_fair_step(was, now, tx.user_id))
@@ -136,6 +152,11 @@ pub State is saved_state.Stored {
     kept_required = tx.keeps_rule("only the owner alters or removes a required connection", is_kept)
     proved require kept_required
 
+    is_still_forbidden = forbidden.all_old_rows(before.forbidden, _ => tx.role >= owner_role)
+    kept_forbidden =
+      tx.keeps_rule("only the owner alters or removes a forbidden connection", is_still_forbidden)
+    proved require kept_forbidden
+
     // Without this, anyone could replace a list by removing its firewall and registering it again.
     is_registered = firewalls.all_changes(
       before.firewalls,
@@ -150,6 +171,7 @@ pub State is saved_state.Stored {
 
     if not tx.skips_proof {
       proved require if before.is_connected() { after.is_connected() }
+      proved require if before.is_sealed() and before.is_valid() { after.is_sealed() }
       proved require if before.is_valid() { after.has_well_formed_lists() }
       proved require if before.is_valid() { after.has_true_rehearsals() }
       proved require if before.is_valid() { after.has_true_effects() }

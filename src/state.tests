@@ -128,3 +128,12 @@ test "nobody gives an existing account the owner's role" {
   saved_state.run_rules(hospital(), hospital(), edit tx)
   expect (tx.broken_rule is none) == (role == 0)
 }
+
+test "an ordinary administrator can't alter or remove a forbidden connection" {
+  var before = hospital()
+  before.forbidden.put("shell", Forbidden { traffic: ports(21, 22), route: ["ward"] })
+  expect not may_in(before, "bo", state => state.forbidden.remove("shell"))
+  expect may_in(before, "olga", state => state.forbidden.remove("shell"))
+  narrowed = Forbidden { traffic: ports(22, 22), route: ["ward"] }
+  expect not may_in(before, "bo", state => state.forbidden.put("shell", narrowed))
+}

@@ -190,7 +190,9 @@ pub fn Traffic.cuts(self, other: Traffic) -> List<List<Traffic>> {
 
 pub spec fn Traffic.is_made_of(self, parts: [Traffic]) -> Bool {
   (every part in parts { @contains(part) }) and every c: Connection {
-    if @has(c) { any part in parts { part.has(c) } }
+    if @has(c) {
+      any part in parts { part.has(c) }
+    }
   }
 }
 

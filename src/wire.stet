@@ -3,10 +3,11 @@ import error
 import format { Flat }
 import json { Json }
 import server/http
+import ./forbidden { Allowance, Leak }
 import ./hidden { HiddenRule }
 import ./notation { Addresses, Ports, Protocols }
 import ./policy { Action, max_rules, Name, Policy, Rule }
-import ./required { Blockage }
+import ./required { Blockage, Route }
 import ./traffic { all_ports, Connection, Span, tcp, Traffic, udp }
 
 // Ports only narrow TCP or UDP. If they could narrow a protocol that has none, the analysis would
@@ -155,6 +156,10 @@ pub fn ListJson.to_policy(self) -> Policy {
   Policy { rules: @rules.map(rule => rule.to_rule()), default_action: @default_action }
 }
 
+// A required or a forbidden connection.
+pub data RoutedTrafficJson { name: Name, route: Route, traffic: Flat<TrafficJson> }
+pub RoutedTrafficJson is Json
+
 pub data HiddenJson { rule: Text, covered_by: List<Text> }
 pub HiddenJson is Json
 
@@ -212,6 +217,44 @@ pub fn refuse_as_blocked(blockages: [Blockage]) -> http.Response {
   blocked = blockages.map(blockage => BlockageJson(blockage))
   message = "A required connection wouldn't get through."
   http.json(409, json.encode(BlockedError { error: "blocked", message, blocked }))
+}
+
+pub data LeakJson {
+  forbidden_connection: Text,
+  temporary: Bool,
+  after_installing: Text?,
+  example: ConnectionJson,
+  allowed_by: List<Allowance>,
+}
+
+pub LeakJson is Json { writes_null = true }
+
+pub spec fn LeakJson.stands_for(self, leak: Leak) -> Bool {
+  @forbidden_connection == leak.name
+    and @temporary == leak.is_temporary
+    and @after_installing == leak.after_installing
+    and @example.stands_for(leak.passage.example)
+    and @allowed_by == leak.passage.allowed_by
+}
+
+pub fn LeakJson.new(leak: Leak) -> LeakJson {
+  claim result.stands_for(leak)
+
+  LeakJson {
+    forbidden_connection: leak.name,
+    temporary: leak.is_temporary,
+    after_installing: leak.after_installing,
+    example: ConnectionJson(leak.passage.example),
+    allowed_by: leak.passage.allowed_by,
+  }
+}
+
+data LeaksError is Json { error: Text, message: Text, leaks: List<LeakJson> }
+
+pub fn refuse_as_leaking(found: [Leak]) -> http.Response {
+  leaks = found.map(leak => LeakJson(leak))
+  message = "A forbidden connection would get through."
+  http.json(409, json.encode(LeaksError { error: "leaks", message, leaks }))
 }
 
 pub fn unknown_firewall(field: Str) -> error.Error {

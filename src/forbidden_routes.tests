@@ -1,0 +1,58 @@
+import server/scenarios { kill, start }
+import ./guests { expect_leak, forbid, high, leaking_half, low, no_guests, with_rules }
+import ./scenes
+
+test "a connection can be forbidden only if its route stops all of it" with scenarios {
+  with_rules(ward: [low], core: [high], (_, ann, _) => {
+    created = forbid(ann)
+    expect created.status() == 201
+
+    near = forbid(ann, "near", ["ward"])
+    expect_leak(near, is_temporary: false, after: none)
+    expect near.text_at("leaks.0.forbidden_connection") == "near" and leaking_half(near) == "high"
+    expect near.json_at("leaks.0.allowed_by") == `[{"firewall":"ward","rule":null}]`
+
+    kill()
+    start([])
+    expect ann.get("/forbidden-connections").json_at("forbidden_connections") == "[{created.body}]"
+  })
+}
+
+test "only the owner drops a forbidden connection, and its firewalls stay until then"
+    with scenarios {
+  with_rules(ward: [each(low, no_guests)], core: [high], (olga, ann, _) => {
+    expect forbid(ann).status() == 201
+    expect ann.delete("/forbidden-connections/guests").status() == 403
+    refused = olga.delete("/firewalls/core")
+    expect refused.status() == 409 and refused.text_at("error") == "on_route"
+
+    expect olga.delete("/forbidden-connections/guests").status() == 204
+    expect olga.delete("/forbidden-connections/guests").status() == 404
+    expect olga.delete("/firewalls/core").status() == 204
+  })
+}
+
+test "forbidden connections have their own names, and the errors of required ones" with scenarios {
+  with_rules(ward: [], core: [no_guests], (_, ann, _) => {
+    expect scenes.require_port(ann, "guests", 2575, ["ward"]).status() == 201
+    expect forbid(ann).status() == 201
+    expect forbid(ann).text_at("error") == "taken"
+
+    unknown = forbid(ann, "far", ["core", "typo"])
+    expect unknown.text_at("error") == "unknown_firewall" and unknown.text_at("field") == "route[1]"
+    expect forbid(ann, "far", []).status() == 400
+    expect forbid(ann, "far", List.filled(17, "core"[..])).status() == 400
+    expect ann.get("/forbidden-connections").int_at("forbidden_connections.size") == 1
+  })
+}
+
+test "forbidden connections are paged in order of name" with scenarios {
+  with_rules(ward: [], core: [no_guests], (_, ann, _) => {
+    (b, a) = (forbid(ann, "b"), forbid(ann, "a", ["core"]))
+    first = ann.get("/forbidden-connections?limit=1")
+    second = ann.get("/forbidden-connections?from={first.text_at("next").percent_encode()}")
+    expect first.json_at("forbidden_connections") == "[{a.body}]"
+    expect second.json_at("forbidden_connections") == "[{b.body}]"
+      and second.json_at("next") == "null"
+  })
+}

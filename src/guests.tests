@@ -1,0 +1,43 @@
+// Helpers for the scenes in which guests, in 10.50.0.0/16, are kept from the laboratory.
+import json
+import server/scenarios { Reply, TestClient }
+import ./scenes { administrator, owner, register, with_server }
+
+pub const no_guests = "no-guests deny tcp 10.50.0.0/16 10.9.0.0/24"
+pub const low = "low deny tcp 10.50.0.0/17 10.9.0.0/24"
+pub const high = "high deny tcp 10.50.128.0/17 10.9.0.0/24"
+
+// Starts the server with olga, ann and bo logged in. "ward" and "core" allow by default.
+pub fn with_rules(ward: [Str], core: [Str], scene: fn(TestClient, TestClient, TestClient)) {
+  with_server(() => {
+    (ann, bo) = (administrator("ann"), administrator("bo"))
+    expect register(ann, "ward", ward, default_action: "allow").status() == 201
+    expect register(ann, "core", core, default_action: "allow").status() == 201
+    scene(owner(), ann, bo)
+  })
+}
+
+pub fn forbid(client: TestClient, name: Str = "guests", route: [Str] = ["ward", "core"]) -> Reply {
+  body = json.object()
+    .put("name", name)
+    .put("route", route)
+    .put("protocol", "tcp")
+    .put("source", "10.50.0.0/16")
+    .put("destination", "10.9.0.0/24")
+  client.post("/forbidden-connections", body.finish())
+}
+
+// The reply is a refusal with one leak.
+pub fn expect_leak(reply: Reply, is_temporary: Bool, after: Str?) {
+  expect reply.status() == 409 and reply.text_at("error") == "leaks"
+  expect reply.int_at("leaks.size") == 1
+  expect reply.json_at("leaks.0.temporary") == "{is_temporary}"
+  expect reply.json_at("leaks.0.after_installing") == json.encode(after)
+}
+
+// Which half of the guests the first leak's example is from.
+pub fn leaking_half(reply: Reply) -> Text {
+  source = reply.text_at("leaks.0.example.source")
+  ["10", "50", third, _] = source.split('.').list() else panic("not a guest")
+  if third.to_int() is some(0..=127) { "low" } else { "high" }
+}
