@@ -8,6 +8,7 @@ import ./batch { Signature }
 import ./checks
 import ./decision
 import ./download
+import ./leaks
 import ./policy { Name }
 import ./report { BatchJson, ChecksJson, RehearsalJson }
 import ./state { database }
@@ -91,11 +92,12 @@ fn show_rehearsal(
   })
 }
 
-// These aren't saved with the rehearsal, since a connection may be required after the upload.
+// These aren't saved with the rehearsal, since a connection may be required or forbidden later.
 fn show_checks(_: SignedIn<Text>, request: Request, id: Str) -> ChecksJson {
   database.read(request, state => {
-    _ = decision.open_batch(state, id)
-    ChecksJson(checks.review(state, id), state)
+    order = decision.open_batch(state, id).install_order()
+    review = checks.review(state, id)
+    ChecksJson(review, leaks.in_batch(state, id, review.proposed, order), state)
   })
 }
 
@@ -103,6 +105,7 @@ fn accept(caller: SignedIn<Text>, request: Request, id: Str) -> Response {
   database.write(request, caller, (state, tx) => match decision.accept(edit state, tx, id) {
     :committed(accepted) => http.json_of(200, BatchJson(id, accepted, tx.members))
     :blocked(blockages) => wire.refuse_as_blocked(blockages)
+    :leaking(found) => wire.refuse_as_leaking(found)
   })
 }
 

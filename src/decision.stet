@@ -3,11 +3,13 @@ import error
 import server/saved_state { Tx }
 import ./batch { Batch, Signature }
 import ./checks { Proposed }
+import ./forbidden { Leak }
+import ./leaks
 import ./policy { Policy }
 import ./required { Blockage }
 import ./state { Firewall, State }
 
-pub type Outcome = committed(Batch) | blocked(List<Blockage>)
+pub type Outcome = committed(Batch) | blocked(List<Blockage>) | leaking(List<Leak>)
 
 // The batch is open, and is by another administrator, whose account isn't disabled. None of its
 // lists has changed since the rehearsal.
@@ -34,6 +36,8 @@ spec fn is_safe(state: State, id: Str) -> Bool {
   }
 }
 
+spec fn order_of(state: State, id: Str) -> [Text] { state.batches.row(id)?.install_order() else [] }
+
 spec fn is_signed(signature: Signature, tx: Tx) -> Bool {
   signature.by == tx.user_id and signature.at == tx.now
 }
@@ -46,12 +50,17 @@ spec fn would_happen(blockage: Blockage, state: State, id: Str) -> Bool {
     and blockage.is_real(requirement.traffic, list)
 }
 
-// Everything is checked here, in the change that commits, since a list or a required connection may
-// have changed since the second administrator looked.
+// Everything is checked here, in the change that commits, since the lists and the connections that
+// are required or forbidden may have changed since the second administrator looked.
 pub fn accept(edit state: State, tx: Tx, id: Str) -> Outcome {
   claim succeeds == may_accept(old state, tx, id)
   claim if succeeds and (old state).is_connected() {
-    (result is :committed(_)) == is_safe(old state, id)
+    (result is not :blocked(_)) == is_safe(old state, id)
+  }
+
+  claim if succeeds and (old state).is_connected() and (old state).is_sealed() {
+    (result is :committed(_))
+      == (is_safe(old state, id) and (old state).stays_sealed(id, order_of(old state, id)))
   }
 
   claim if succeeds {
@@ -59,6 +68,8 @@ pub fn accept(edit state: State, tx: Tx, id: Str) -> Outcome {
       :committed(accepted) => accepted.status is :accepted(signature) and is_signed(signature, tx)
       :blocked(blockages) => not blockages.is_empty()
         and every blockage in blockages { would_happen(blockage, old state, id) }
+      :leaking(found) =>
+        not found.is_empty() and leaks.are_real(found, old state, id, order_of(old state, id))
     }
   }
 
@@ -89,6 +100,8 @@ pub fn accept(edit state: State, tx: Tx, id: Str) -> Outcome {
   }
 
   if not review.blockages.is_empty() { return :blocked(review.blockages) }
+  found = leaks.in_batch(state, id, review.proposed, pending.install_order())
+  if not found.is_empty() { return :leaking(found) }
 
   accepted = Batch { ..pending, status: :accepted(Signature { by: tx.user_id, at: tx.now }) }
   install(edit state, id, review.proposed)

@@ -1,4 +1,4 @@
-// Looks for leaks of forbidden connections.
+// Looks for leaks of forbidden connections, on the current lists or as a batch is installed.
 import ./checks { Proposed }
 import ./filters { Filter }
 import ./forbidden { Allowance, Forbidden, Leak, Passage }
@@ -18,6 +18,115 @@ pub fn on_current_lists(state: State, name: Str, forbidden: Forbidden) -> Leak? 
   hops = forbidden.route.map(hop => Hop(state, Proposed(), hop, forbidden.traffic))
   passage = try find_passage(state, Proposed(), [], forbidden, hops)
   Leak { name, is_temporary: false, after_installing: none, passage }
+}
+
+// The leak names this step, and its example gets through after it.
+spec fn happens_at(
+  leak: Leak,
+  step: Int,
+  state: State,
+  id: Str,
+  order: [Text],
+  forbidden: Forbidden,
+) -> Bool {
+  0 <= step < order.size
+    and leak.after_installing == order[step]
+    and leak.is_temporary == (step < order.size - 1)
+    and leak.passage.is_real(forbidden, hop => state.list_after(id, order[..step + 1], hop))
+}
+
+// It's also true that a temporary leak is shut again in the end, and that no earlier step leaks.
+spec fn is_exact(leak: Leak, state: State, id: Str, order: [Text], forbidden: Forbidden) -> Bool {
+  any step in 0..order.size {
+    happens_at(leak, step, state, id, order, forbidden)
+      and if leak.is_temporary and state.shuts(forbidden) {
+        state.shuts_after(id, order, forbidden)
+          and every earlier in 0..step { state.shuts_after(id, order[..earlier + 1], forbidden) }
+      }
+  }
+}
+
+pub spec fn are_real(found: [Leak], state: State, id: Str, order: [Text]) -> Bool {
+  every leak in found {
+    state.forbidden.row(leak.name) is some(forbidden)
+      and is_exact(leak, state, id, order, forbidden)
+  }
+}
+
+spec fn are_from_batch(proposed: Proposed, state: State, id: Str) -> Bool {
+  every name: Text {
+    proposed.get(name) == state.rehearsals.row((id, name))?.after
+  }
+}
+
+// Returns a leak for each forbidden connection that has one after any step, in order of name.
+pub fn in_batch(state: State, id: Str, proposed: Proposed, order: [Text]) -> List<Leak> {
+  proved require are_from_batch(proposed, state, id)
+  claim are_real(result, state, id, order)
+
+  // None is missed.
+  claim if state.is_sealed() {
+    every name: Text {
+      if state.forbidden.row(name) is some(forbidden) {
+        (any leak in result { leak.name == name })
+          or every step in 0..order.size { state.shuts_after(id, order[..step + 1], forbidden) }
+      }
+    }
+  }
+
+  claim if state.is_sealed() { result.is_empty() == state.stays_sealed(id, order) }
+
+  state.forbidden.all()
+    .to_list()
+    .filter_map(
+      ((name, forbidden)) => while_installing(state, id, proposed, order, name, forbidden)
+    )
+}
+
+// Only the steps that change a rule for this traffic are searched, since state.stet proves that the
+// current lists leak nothing.
+fn while_installing(
+  state: State,
+  id: Str,
+  proposed: Proposed,
+  order: [Text],
+  name: Str,
+  forbidden: Forbidden,
+) -> Leak? {
+  proved require are_from_batch(proposed, state, id)
+  claim if result is some(leak) {
+    leak.name == name and is_exact(leak, state, id, order, forbidden)
+  }
+
+  claim if result is none and state.shuts(forbidden) {
+    every step in 0..order.size { state.shuts_after(id, order[..step + 1], forbidden) }
+  }
+
+  if not forbidden.route.any(hop => proposed.has(hop)) { return none }
+  hops = forbidden.route.map(hop => Hop(state, proposed, hop, forbidden.traffic))
+  if not order.any(firewall => changes_at(hops, firewall)) { return none }
+
+  if find_passage(state, proposed, order, forbidden, hops) is some(passage) {
+    return Leak { name, is_temporary: false, after_installing: order.last(), passage }
+  }
+
+  for step, firewall in order[..order.size - 1] {
+    invariant if state.shuts(forbidden) {
+      state.shuts_after(id, order[..step], forbidden)
+        and every earlier in 0..step { state.shuts_after(id, order[..earlier + 1], forbidden) }
+    }
+
+    if not changes_at(hops, firewall) { continue }
+    if find_passage(state, proposed, order[..step + 1], forbidden, hops) is some(passage) {
+      return Leak { name, is_temporary: true, after_installing: firewall, passage }
+    }
+  }
+
+  none
+}
+
+fn changes_at(hops: [Hop], firewall: Str) -> Bool {
+  hops.any(hop => hop.firewall == firewall and hop.before != hop.after)
 }
 
 // A firewall's list, before or after the proposed one is installed.

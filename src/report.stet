@@ -4,13 +4,14 @@ import server/members { Members }
 import ./batch { Batch, Effect, Rehearsal, Signature }
 import ./changes { Change }
 import ./checks { Review }
+import ./forbidden { Leak }
 import ./hidden { HiddenRule }
 import ./policy { Policy }
 import ./required { Route }
 import ./state { State }
 import ./traffic { Connection }
 import ./upload { EditJson }
-import ./wire { BlockageJson, ConnectionJson, HiddenJson, TrafficJson }
+import ./wire { BlockageJson, ConnectionJson, HiddenJson, LeakJson, TrafficJson }
 
 // A page ends once it has this many changes, exceptions and covering rules together.
 const page_size = 5_000
@@ -260,16 +261,19 @@ pub data ChecksJson {
   stale_firewalls: List<Text>,
   required_connections: List<CheckJson>,
   blocked: List<BlockageJson>,
+  leaks: List<LeakJson>,
 }
 
 pub ChecksJson is Json
 
 pub data CheckJson { name: Text, route: Route, passes: Bool }
 
-pub fn ChecksJson.new(review: Review, state: State) -> ChecksJson {
+pub fn ChecksJson.new(review: Review, leaks: [Leak], state: State) -> ChecksJson {
   claim result.stale_firewalls == review.stale_firewalls
   claim result.blocked.size == review.blockages.size
     and every i, blockage in review.blockages { result.blocked[i].stands_for(blockage) }
+  claim result.leaks.size == leaks.size
+    and every i, leak in leaks { result.leaks[i].stands_for(leak) }
 
   // Every required connection is listed, and is said to pass just if all of it would get through.
   claim result.required_connections.map(shown => shown.name)
@@ -289,5 +293,6 @@ pub fn ChecksJson.new(review: Review, state: State) -> ChecksJson {
       CheckJson { name, route: requirement.route, passes: not failing.has(name) }
     }),
     blocked: review.blockages.map(blockage => BlockageJson(blockage)),
+    leaks: leaks.map(leak => LeakJson(leak)),
   }
 }

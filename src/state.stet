@@ -52,6 +52,35 @@ pub spec fn State.is_sealed(self) -> Bool {
   }
 }
 
+// A firewall's list, once the `installed` ones have been given the batch's.
+pub spec fn State.list_after(self, id: Str, installed: [Text], name: Text) -> Policy? {
+  current = @firewalls.row(name)?.policy
+  if installed.has(name) { @rehearsals.row((id, name))?.after else current } else { current }
+}
+
+pub spec fn State.shuts_after(self, id: Str, installed: [Text], forbidden: Forbidden) -> Bool {
+  forbidden.is_shut(hop => @list_after(id, installed, hop))
+}
+
+// Nothing would leak after any step, if the batch were installed in this order.
+pub spec fn State.stays_sealed(self, id: Str, order: [Text]) -> Bool {
+  every name: Text {
+    if @forbidden.row(name) is some(forbidden) {
+      every step in 0..order.size { @shuts_after(id, order[..step + 1], forbidden) }
+    }
+  }
+}
+
+spec fn accepts_no_leak(before: State, after: State) -> Bool {
+  every id: Text {
+    if before.batches.row(id) is some(pending)
+        and pending.status is :open
+        and after.batches.row(id)?.status is some(:accepted(_)) {
+      before.stays_sealed(id, pending.install_order())
+    }
+  }
+}
+
 spec fn State.has_well_formed_lists(self) -> Bool {
   every name: Text {
     if @firewalls.row(name) is some(firewall) { is_well_formed(firewall.policy.rules) }
@@ -172,6 +201,7 @@ pub State is saved_state.Stored {
     if not tx.skips_proof {
       proved require if before.is_connected() { after.is_connected() }
       proved require if before.is_sealed() and before.is_valid() { after.is_sealed() }
+      proved require if before.is_sealed() { accepts_no_leak(before, after) }
       proved require if before.is_valid() { after.has_well_formed_lists() }
       proved require if before.is_valid() { after.has_true_rehearsals() }
       proved require if before.is_valid() { after.has_true_effects() }
