@@ -4,13 +4,27 @@ import json { Json }
 import random
 import server/scenarios { power_loss, start, TestClient }
 import ./client { connections, Example, SentList, SentTraffic }
+import ./leak_model { Banned, expect_leaks, Lists, Step, steps_of }
 import ./model { allows, deciding_name, matches }
 import ./scenes { administrator, owner, with_server }
 
-type Lists = Map<Text, SentList>
 data Needed is Json { name: Text, route: List<Text>, traffic: Flat<SentTraffic> }
-data Proposal { id: Text, author: Text, before: Lists, after: Lists, status: Text = "open" }
-type Network { lists: Lists = Lists(), needed: List<Needed> = [], batches: List<Proposal> = [] }
+
+data Proposal {
+  id: Text,
+  author: Text,
+  before: Lists,
+  after: Lists,
+  order: List<Text>,
+  status: Text = "open",
+}
+
+type Network {
+  lists: Lists = Lists(),
+  needed: List<Needed> = [],
+  banned: List<Banned> = [],
+  batches: List<Proposal> = [],
+}
 
 data Blocked { required_connection: Text, firewall: Text, rule: Text?, example: Example }
 Blocked is Json
@@ -61,7 +75,7 @@ fn Network.register(edit self, edit rng: random.Rng, caller: TestClient, name: S
 
 fn Network.replace_firewall(edit self, edit rng: random.Rng, olga: TestClient) {
   name = random_firewalls(edit rng)[0]
-  is_on_route = @needed.any(it => it.route.has(name))
+  is_on_route = @needed.any(it => it.route.has(name)) or @banned.any(it => it.route.has(name))
   expect olga.delete("/firewalls/{name}").status() == if is_on_route { 409 } else { 204 }
   if not is_on_route { @register(edit rng, olga, name) }
 }
@@ -87,12 +101,34 @@ fn Network.drop_needed(edit self, olga: TestClient) {
   expect olga.delete("/required-connections/{dropped.name}").status() == 204
 }
 
+fn Network.add_banned(edit self, caller: TestClient, new: Banned) {
+  reply = caller.post("/forbidden-connections", json.encode(new))
+  if new.leaks(@lists) {
+    expect reply.status() == 409 and reply.text_at("error") == "leaks"
+    expect_leaks(reply.json_at("leaks"), [new], [Step { after: none, lists: @lists }])
+  } else {
+    expect reply.status() == 201
+    @banned.push(new)
+  }
+}
+
+fn Network.drop_banned(edit self, olga: TestClient) {
+  dropped = @banned.pop() else return
+  expect olga.delete("/forbidden-connections/{dropped.name}").status() == 204
+}
+
 fn Network.upload(edit self, edit rng: random.Rng, caller: TestClient) {
   before = Map.of(random_firewalls(edit rng), name => (name, @lists[name]))
   var after = copy before, edits = Map<Text, List<client.SentEdit>>()
   for name, edit list in after { edits[name] = client.random_edits(edit rng, edit list.rules) }
-  reply = caller.post("/batches", json.object().put("title", "Tidy").put("edits", edits).finish())
-  @batches.push(Proposal { id: reply.text_at("id"), author: caller.name, before, after })
+  var body = json.object().put("title", "Tidy").put("edits", edits), order = before.keys().sorted()
+  if rng.below(2) == 0 {
+    rng.shuffle(edit order)
+    body = body.put("install_order", order)
+  }
+
+  reply = caller.post("/batches", body.finish())
+  @batches.push(Proposal { id: reply.text_at("id"), author: caller.name, before, after, order })
 }
 
 // Mostly it's the newest, since the older ones are soon stale.
@@ -121,12 +157,16 @@ fn Network.review_and_accept(edit self, edit rng: random.Rng, caller: TestClient
     passes: it.blocking_hops(proposed).is_empty(),
   })
 
+  expect_leaks(looked.json_at("leaks"), @banned, steps_of(@lists, batch.after, batch.order))
+
   if batch.author == caller.name {
     expect reply.text_at("error") == "own_batch"
   } else if not stale.is_empty() {
     expect reply.text_at("error") == "stale"
   } else if not checks.blocked.is_empty() {
     expect reply.status() == 409 and reply.json_at("blocked") == looked.json_at("blocked")
+  } else if looked.int_at("leaks.size") > 0 {
+    expect reply.status() == 409 and reply.json_at("leaks") == looked.json_at("leaks")
   } else {
     expect reply.text_at("decided.by") == caller.name
     batch.status = "accepted"
@@ -153,7 +193,7 @@ fn Network.expect_downloads(self, caller: TestClient) {
     names = batch.after.keys().sorted()
     superseded = names.filter(name => batch.after[name] != @lists[name])
     expected = if superseded.is_empty() {
-      (200, Download { firewalls: names.map(name => batch.after[name]), superseded })
+      (200, Download { firewalls: batch.order.map(name => batch.after[name]), superseded })
     } else {
       (409, Download { error: "superseded", superseded })
     }
@@ -168,9 +208,9 @@ test "the server agrees with the model through any history" (seed: u32) with sce
     var rng = random.new(seed), network = Network {}
     people = [owner(), administrator("ann"), administrator("bo")]
     for name in ["lab", "ward"] { network.register(edit rng, people[1], name) }
-    for _ in 0..30 {
+    for _ in 0..40 {
       caller = people[rng.below(3)]
-      match rng.below(20) {
+      match rng.below(26) {
         0 => network.replace_firewall(edit rng, people[0])
         1 => network.drop_needed(people[0])
         2 => network.reject(edit rng, caller)
@@ -180,6 +220,11 @@ test "the server agrees with the model through any history" (seed: u32) with sce
         }
         4..=8 => network.add_needed(edit rng, caller)
         9..=13 => network.upload(edit rng, caller)
+        14 => network.drop_banned(people[0])
+        15..=19 => {
+          route = random_firewalls(edit rng)
+          network.add_banned(caller, leak_model.random_ban(edit rng, route))
+        }
         else => network.review_and_accept(edit rng, caller)
       }
 

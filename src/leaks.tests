@@ -1,23 +1,27 @@
+import json
+import random
 import server/scenarios { kill, Reply, start, TestClient }
+import ./client
 import ./guests { expect_leak, forbid, high, leaking_half, low, no_guests, with_rules }
+import ./leak_model
 import ./scenes { append, insert, register, remove, send_accept, upload }
 
-fn checks_of(client: TestClient, uploaded: Reply) -> Reply {
-  client.get("/batches/{uploaded.text_at("id")}/checks")
+fn checks_of(caller: TestClient, uploaded: Reply) -> Reply {
+  caller.get("/batches/{uploaded.text_at("id")}/checks")
 }
 
-fn downloaded_names(client: TestClient, uploaded: Reply) -> List<Text> {
-  lists = client.get("/batches/{uploaded.text_at("id")}/lists")
+fn downloaded_names(caller: TestClient, uploaded: Reply) -> List<Text> {
+  lists = caller.get("/batches/{uploaded.text_at("id")}/lists")
   List.filled_by(lists.int_at("firewalls.size"), at => lists.text_at("firewalls.{at}.name"))
 }
 
 // Moves the block from "core" to "ward".
-fn move_block(client: TestClient, order: [Str]? = none) -> Reply {
-  upload(client, [("ward", append(no_guests)), ("core", remove("no-guests"))], order)
+fn move_block(caller: TestClient, order: [Str]? = none) -> Reply {
+  upload(caller, [("ward", append(no_guests)), ("core", remove("no-guests"))], order)
 }
 
-fn allow_printer(client: TestClient, source: Str) -> Reply {
-  upload(client, [("core", insert("printer allow tcp {source} 10.9.0.5 631 4000", before: "high"))])
+fn allow_printer(caller: TestClient, source: Str) -> Reply {
+  upload(caller, [("core", insert("printer allow tcp {source} 10.9.0.5 631 4000", before: "high"))])
 }
 
 test "a batch that lets one forbidden connection through is kept, and can't be accepted"
@@ -153,5 +157,53 @@ test "forbidding a connection doesn't affect the download of a batch accepted ea
     expect send_accept(bo, moved).status() == 200
     expect forbid(ann).status() == 201
     expect downloaded_names(bo, moved) == ["core", "ward"]
+  })
+}
+
+// Small edits seldom leak for just a while, so here the firewalls trade their whole lists.
+test "a batch's leaks agree with trying every connection after every step" (seed: u32)
+    with scenarios {
+  set_time_limit(5m)
+  scenes.with_server(() => {
+    var rng = random.new(seed), names: List<Text> = ["a", "b", "c", "d", "e"]
+    olga = scenes.owner()
+    current = Map.of(
+      names,
+      name => (
+        name,
+        client.SentList { ..client.random_list(edit rng, name), default_action: :allow },
+      ),
+    )
+    for _, list in current {
+      expect olga.post("/firewalls", json.encode(list)).status() == 201
+    }
+
+    var banned = List<leak_model.Banned>()
+    for _ in 0..20 {
+      route = rng.sample(names, rng.between(2, 5))
+      ban = leak_model.random_ban(edit rng, route)
+      status = olga.post("/forbidden-connections", json.encode(ban)).status()
+      expect status == if ban.leaks(current) { 409 } else { 201 }
+      if status == 201 { banned.push(ban) }
+    }
+
+    rng.shuffle(edit names)
+    order = names[..4]
+    var after = copy current, edits = List<(Str, Text)>()
+    for at, name in order {
+      edit list = after[name]
+      removals = list.rules.map(rule => remove(rule.name))
+      list.rules = current[order[(at + 1) % 4]].rules
+      insertions =
+        list.rules.map(rule => json.object().put("op", "insert").put("rule", rule).finish())
+      edits.push((name, (removals + insertions).join(",")))
+    }
+
+    shown = checks_of(olga, upload(olga, edits, order.map(name => name[..])))
+    leak_model.expect_leaks(
+      shown.json_at("leaks"),
+      banned,
+      leak_model.steps_of(current, after, order),
+    )
   })
 }

@@ -3,7 +3,7 @@ import tasks
 import server/access_test { Customer }
 import server/request_search
 import server/scenarios { TestClient }
-import ./guests
+import ./guests { forbid, no_guests, with_rules }
 import ./scenes {
   administrator, insert, owner, remove, require_port, send_accept, upload, with_hospital,
   with_server,
@@ -31,6 +31,28 @@ test "a connection can't be required and closed at the same time" with scenarios
         () => send_accept(bo, tidy).status(),
         () => require_port(ann, "console", 23).status(),
       ),
+    )
+    expect statuses == (200, 409) or statuses == (409, 201)
+  })
+}
+
+// They're on different firewalls, so neither makes the other stale.
+test "two batches that would leak together are never both committed" with scenarios {
+  with_rules(ward: [no_guests], core: [no_guests], (_, ann, bo) => {
+    expect forbid(ann).status() == 201
+    batches = ["ward", "core"].map(name => upload(ann, [(name, remove("no-guests"))]))
+    statuses =
+      simulate(only: [], () => tasks.map_index(2, i => send_accept(bo, batches[i]).status()))
+    expect statuses.sorted() == [200, 409]
+  })
+}
+
+test "a connection can't be forbidden and opened at the same time" with scenarios {
+  with_rules(ward: [], core: [no_guests], (_, ann, bo) => {
+    tidy = upload(ann, [("core", remove("no-guests"))])
+    statuses = simulate(
+      only: [],
+      () => tasks.all(() => send_accept(bo, tidy).status(), () => forbid(ann).status()),
     )
     expect statuses == (200, 409) or statuses == (409, 201)
   })
@@ -128,7 +150,7 @@ fn set_up_colleagues(name: Str) -> Customer {
 
   _ = scenes.register(author, "{name}-shut", [])
   _ = require_port(author, name, 1, [name])
-  expect guests.forbid(author, name, [name, "{name}-shut"]).status() == 201
+  expect forbid(author, name, [name, "{name}-shut"]).status() == 201
   accepted = upload(author, [(name, remove("c"))])
   _ = reviewer.get("/batches/{accepted.text_at("id")}/firewalls/{name}")
   _ = send_accept(reviewer, accepted)

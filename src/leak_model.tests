@@ -1,0 +1,69 @@
+// A slow and obvious search for leaks, written from README.md's words. It tries every connection
+// after every step, and calls none of the program's code.
+import format { Flat }
+import json { Json }
+import random
+import ./client { connections, Example, SentList, SentTraffic }
+import ./model { allows, deciding_name, matches }
+
+pub type Lists = Map<Text, SentList>
+
+pub data Banned { name: Text, route: List<Text>, traffic: Flat<SentTraffic> }
+pub Banned is Json
+
+// Every firewall's list, once `after` has been installed. That's none for the current lists.
+pub data Step { after: Text?, lists: Lists }
+
+data Allower { firewall: Text, rule: Text? }
+
+data ShownLeak is Json {
+  forbidden_connection: Text,
+  temporary: Bool,
+  after_installing: Text?,
+  example: Example,
+  allowed_by: List<Allower>,
+}
+
+pub fn random_ban(edit rng: random.Rng, take route: List<Text>) -> Banned {
+  Banned { name: "f{rng.next()}", route, traffic: Flat(client.random_traffic(edit rng)) }
+}
+
+pub fn Banned.leaks(self, lists: Lists) -> Bool {
+  (traffic, route) = (@traffic.value.meaning(), @route.map(hop => lists[hop].meaning()))
+  connections.any(c => matches(traffic, c) and route.all(list => allows(list, c)))
+}
+
+pub fn steps_of(current: Lists, batch: Lists, order: [Text]) -> List<Step> {
+  var lists = copy current, steps = List<Step>()
+  for name in order {
+    lists[name] = batch[name]
+    steps.push(Step { after: name, lists: copy lists })
+  }
+
+  steps
+}
+
+// The leaks that were shown are just the model's, and each has a real example.
+pub fn expect_leaks(leaks_json: Str, banned: [Banned], steps: [Step]) {
+  expected =
+    banned.sorted_by(it => it.name[..]).filter(it => steps.any(step => it.leaks(step.lists)))
+  shown = json.decode<List<ShownLeak>>(leaks_json)
+  expect shown.map(leak => leak.forbidden_connection) == expected.map(it => it.name)
+  for at, leak in shown {
+    (ban, last, example) = (expected[at], steps[steps.size - 1], leak.example.meaning())
+    named = if ban.leaks(last.lists) {
+      last
+    } else {
+      steps.filter(step => ban.leaks(step.lists))[0]
+    }
+
+    expect leak.temporary == not ban.leaks(last.lists)
+    expect leak.after_installing == named.after
+    expect matches(ban.traffic.value.meaning(), example)
+    expect leak.allowed_by.map(allower => allower.firewall) == ban.route
+    for allower in leak.allowed_by {
+      list = named.lists[allower.firewall].meaning()
+      expect allows(list, example) and allower.rule == deciding_name(list, example)
+    }
+  }
+}
