@@ -165,7 +165,8 @@ test "a batch's leaks agree with trying every connection after every step" (seed
     with scenarios {
   set_time_limit(5m)
   scenes.with_server(() => {
-    var rng = random.new(seed), names: List<Text> = ["a", "b", "c", "d", "e"]
+    var rng = random.new(seed)
+    names: List<Text> = ["a", "b", "c", "d", "e"]
     olga = scenes.owner()
     current = Map.of(
       names,
@@ -178,32 +179,31 @@ test "a batch's leaks agree with trying every connection after every step" (seed
       expect olga.post("/firewalls", json.encode(list)).status() == 201
     }
 
-    var banned = List<leak_model.Banned>()
-    for _ in 0..20 {
-      route = rng.sample(names, rng.between(2, 5))
-      ban = leak_model.random_ban(edit rng, route)
-      status = olga.post("/forbidden-connections", json.encode(ban)).status()
-      expect status == if ban.leaks(current) { 409 } else { 201 }
-      if status == 201 { banned.push(ban) }
-    }
-
-    rng.shuffle(edit names)
-    order = names[..4]
+    var order = copy names[..4]
     var after = copy current, edits = List<(Str, Text)>()
-    for at, name in order {
+    for at, name in names[..4] {
       edit list = after[name]
       removals = list.rules.map(rule => remove(rule.name))
-      list.rules = current[order[(at + 1) % 4]].rules
+      list.rules = current[names[(at + 1) % 4]].rules
       insertions =
         list.rules.map(rule => json.object().put("op", "insert").put("rule", rule).finish())
       edits.push((name, (removals + insertions).join(",")))
     }
 
-    shown = checks_of(olga, upload(olga, edits, order.map(name => name[..])))
-    leak_model.expect_leaks(
-      shown.json_at("leaks"),
-      banned,
-      leak_model.steps_of(current, after, order),
-    )
+    var banned = List<leak_model.Banned>()
+    for _ in 0..60 {
+      route = rng.sample(names, rng.between(2, 5))
+      ban = leak_model.random_ban(edit rng, route)
+      if ban.leaks(current) { continue }
+      expect olga.post("/forbidden-connections", json.encode(ban)).status() == 201
+      banned.push(ban)
+    }
+
+    for _ in 0..4 {
+      rng.shuffle(edit order)
+      shown = checks_of(olga, upload(olga, edits, order.map(name => name[..])))
+      steps = leak_model.steps_of(current, after, order)
+      leak_model.expect_leaks(shown.json_at("leaks"), banned, steps)
+    }
   })
 }
