@@ -137,8 +137,12 @@ fn search(target: Traffic, route: [Filter]) -> Connection? {
     }
 
     guess = first_guess(piece.traffic, piece.route) else continue
-    if piece.route.all(filter => filter.allows(guess)) { return guess }
-    pending.append(piece.best_cut(guess).map(part => Piece(part, piece.route)))
+    if piece.route.all(filter => filter.allows(guess)) {
+      set_aside = route.first_where(filter => not filter.allows(guess)) else return guess
+      pending.push(Piece(piece.traffic, piece.route + [set_aside.within(piece.traffic)]))
+    } else {
+      pending.append(piece.best_cut(guess).map(part => Piece(part, piece.route).lightened()))
+    }
   }
 
   none
@@ -156,6 +160,19 @@ fn Piece.new(part: Traffic, route: [Filter]) -> Piece {
   }
 
   Piece { traffic: part, route: route.map(filter => filter.within(part)) }
+}
+
+// A filter that's far longer than the rest would be scanned for every piece that they're cut into,
+// so it's set aside until it denies a guess.
+fn Piece.lightened(take self) -> Piece {
+  claim result.traffic == @traffic
+  claim every c: Connection {
+    if @lets_through(c) { result.lets_through(c) }
+  }
+
+  total = @route.sum(filter => filter.rules.size)
+  @route.retain(filter => filter.rules.size <= 100 + 8 * (total - filter.rules.size))
+  self
 }
 
 // A cut along any rule would give the right answer, so this choice is only for speed. It tries

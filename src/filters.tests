@@ -1,6 +1,7 @@
 import random
 import ./model { allows, matches }
 import ./samples { policy_of, ports, random_policy, random_traffic, small_world }
+import ./traffic { Span }
 
 fn through(target: Traffic, lists: [Policy]) -> Connection? {
   find_allowed(target, lists.map(list => Filter(list, target)))
@@ -26,6 +27,21 @@ test "three lists may stop what any two of them let through" {
   for i in 0..3 {
     expect through(everything, [lists[(i + 1) % 3], lists[(i + 2) % 3]])?.destination_port == u32(i)
   }
+}
+
+test "a long list that was set aside still has its say" {
+  long = policy_of(List.filled_by(500, i => {
+    (Action.allow, Traffic { ..everything, source: Span { first: u32(2 * i), last: u32(2 * i) } })
+  }))
+
+  by_port = [0, 1].map(first => {
+    numbers = List.filled_by(100, i => u32(first + 2 * i)) + [u32(31)]
+    policy_of(numbers.map(port => (Action.allow, ports(port, port))))
+  })
+
+  expect through(everything, [long] + by_port) is some(c)
+    and c.destination_port == 31
+    and allows(long, c)
 }
 
 test "the search agrees with trying every connection" (seed: u32) {
