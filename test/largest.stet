@@ -1,14 +1,15 @@
 // Takes the largest batch that the limits allow through the built server: 32 firewalls of 5,000
-// rules, and 2,000 required connections with 16 firewalls on each route.
+// rules, and 2,000 required and 2,000 forbidden connections with 16 firewalls on each route.
 import exec
 import json { Json }
 import web
 import ./support/harness {
-  client, Firewall, name_of, Named, removing, Required, Rule, rule_at, rule_count, start,
+  client, Firewall, name_of, Named, removing, Routed, Rule, rule_at, rule_count, start,
 }
 
 const firewall_count = 32
 const requirement_count = 2_000
+const forbidden_count = 2_000
 const route_size = 16
 
 data Effect { opened: Int, closed: Int }
@@ -19,12 +20,24 @@ data Download is Json { firewalls: List<Firewall> }
 data Refusal is Json { superseded: List<Text> }
 
 fn requirement(number: Int) -> Text {
-  json.encode(Required {
+  json.encode(Routed {
     name: name_of(number),
     route: List.filled_by(route_size, hop => name_of((number + hop) % firewall_count)),
     protocol: "tcp",
     source: "10.1.0.0/16",
     destination: "10.9.0.5",
+  })
+}
+
+// The batch removes the rules that deny its sources, so each step on its route has to be searched.
+// Its destination stays denied.
+fn forbidden(number: Int) -> Text {
+  json.encode(Routed {
+    name: name_of(number),
+    route: List.filled_by(route_size, hop => name_of((number + hop) % firewall_count)),
+    protocol: "tcp",
+    source: "10.0.0.0/24",
+    destination: harness.host("10.0", rule_count - 2 - number),
   })
 }
 
@@ -41,6 +54,15 @@ fn set_up_network(api: web.Client, rules: List<Rule>) {
   if harness.refusal(api, "/required-connections", requirement(requirement_count))
       != (409, "too_many") {
     panic("one more required connection should be refused")
+  }
+
+  for i in 0..forbidden_count {
+    _ = api.post_json<Named>("/forbidden-connections", forbidden(i))
+  }
+
+  if harness.refusal(api, "/forbidden-connections", forbidden(forbidden_count))
+      != (409, "too_many") {
+    panic("one more forbidden connection should be refused")
   }
 }
 

@@ -1,7 +1,7 @@
 // A small batch is accepted in a network whose other firewalls are slow to check.
 import exec
 import json { Json }
-import ./support/harness { Firewall, host, name_of, Named, Required }
+import ./support/harness { Firewall, host, name_of, Named, Routed }
 
 const host_count = 4_096
 const route_size = 16
@@ -26,7 +26,7 @@ fn main() {
   deadline = Clock.monotonic() + 15s
   for i in 0..max_requirements {
     if Clock.monotonic() > deadline { break }
-    needed = Required {
+    needed = Routed {
       name: name_of(i),
       route: copy route,
       protocol: "tcp",

@@ -16,8 +16,8 @@ pub Named is Json
 pub data Rule { name: Text, action: Text, protocol: Text, source: Text, destination: Text }
 pub data Firewall { name: Text, default_action: Text, rules: List<Rule> }
 pub Firewall is Json
-pub data Required { name: Text, route: List<Text>, protocol: Text, source: Text, destination: Text }
-pub Required is Json
+pub data Routed { name: Text, route: List<Text>, protocol: Text, source: Text, destination: Text }
+pub Routed is Json
 pub data Removal { op: Text, rule: Text }
 pub data Upload { title: Text, edits: Map<Text, List<Removal>> }
 pub Upload is Json
