@@ -23,6 +23,12 @@ pub data Batch {
 // Its firewalls, in the order that they're installed. That's by name, unless its author chose one.
 pub fn Batch.install_order(self) -> List<Text> {
   claim if @chosen_order is some(order) { result == order } else { result.is_sorted() }
+  claim if @chosen_order is none {
+    result.all_distinct(name => name) == @effects.all_distinct(effect => effect.firewall)
+      and every name: Text {
+        result.has(name) == any effect in @effects { effect.firewall == name }
+      }
+  }
 
   @chosen_order else @effects.map<Text>(effect => effect.firewall).sorted()
 }

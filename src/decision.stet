@@ -82,6 +82,8 @@ pub fn accept(edit state: State, tx: Tx, id: Str) -> Outcome {
     identical(state, old state)
   }
 
+  claim if (old state).is_sealed() and (old state).is_valid() { state.is_sealed() }
+
   pending = open_batch(state, id)
   if pending.uploaded.by == tx.user_id {
     fail error.forbidden("Another administrator has to accept your batch.", code: "own_batch")
@@ -103,10 +105,38 @@ pub fn accept(edit state: State, tx: Tx, id: Str) -> Outcome {
   found = leaks.in_batch(state, id, review.proposed, pending.install_order())
   if not found.is_empty() { return :leaking(found) }
 
+  proof last_step_is_whole(state, id)
   accepted = Batch { ..pending, status: :accepted(Signature { by: tx.user_id, at: tx.now }) }
   install(edit state, id, review.proposed)
   state.batches.put(id, accepted)
   :committed(accepted)
+}
+
+// The order has all of the batch's firewalls, so its last step leaves the lists that are committed.
+proof fn last_step_is_whole(state: State, id: Str) {
+  claim if state.is_valid() and state.is_sealed() and state.stays_sealed(id, order_of(state, id)) {
+    every name: Text {
+      if state.forbidden.row(name) is some(forbidden) {
+        forbidden.is_shut(hop => list_after(state, id, hop))
+      }
+    }
+  }
+
+  order = order_of(state, id)
+  prove order[..order.size - 1 + 1] == order
+  prove if state.is_valid() {
+    every hop: Text {
+      state.list_after(id, order, hop) == list_after(state, id, hop)
+    }
+  }
+
+  prove if state.is_sealed() and state.stays_sealed(id, order) {
+    every name: Text {
+      if state.forbidden.row(name) is some(forbidden) {
+        state.shuts_after(id, order[..order.size - 1 + 1], forbidden)
+      }
+    }
+  }
 }
 
 fn install(edit state: State, id: Str, proposed: Proposed) {

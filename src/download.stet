@@ -44,7 +44,7 @@ pub fn prepare(state: State, id: Str) -> Outcome {
 
   // The lists come in the batch's order of installation.
   claim if succeeds and result is :whole(lists) and state.batches.row(id) is some(saved) {
-    lists.firewalls.map(sent => step_of(sent.name, saved.install_order())).is_sorted()
+    lists.follows(saved.install_order())
   }
 
   claim if succeeds and result is :superseded(names) {
@@ -58,6 +58,7 @@ pub fn prepare(state: State, id: Str) -> Outcome {
 
   var lists = Download { batch: id, firewalls: [], superseded: [] }, superseded = List<Text>()
   for row in state.rehearsals.all().under(id) {
+    invariant every sent in lists.firewalls { is_current(sent, state, id) }
     invariant every name in superseded { is_superseded(name, state, id) }
     invariant every name: Text {
       if state.rehearsals.row((id, name)) is not none {
@@ -73,15 +74,27 @@ pub fn prepare(state: State, id: Str) -> Outcome {
     }
   }
 
-  if not superseded.is_empty() { return :superseded(superseded) }
-  order = wanted.install_order()
-  lists.firewalls.sort_by(sent => step_of(sent.name, order))
-  :whole(lists)
+  if superseded.is_empty() {
+    :whole(lists.in_order(wanted.install_order()))
+  } else {
+    :superseded(superseded)
+  }
+}
+
+fn Download.in_order(take self, order: [Text]) -> Download {
+  claim result.batch == @batch and result.superseded == @superseded and result.follows(order)
+  claim every sent in result.firewalls { @firewalls.has(sent) }
+  claim every name: Text { result.has(name) == @has(name) }
+
+  @firewalls.sort_by(sent => step_of(sent.name, order))
+  self
+}
+
+spec fn Download.follows(self, order: [Text]) -> Bool {
+  @firewalls.map(sent => order.find(sent.name) else order.size).is_sorted()
 }
 
 fn step_of(name: Text, order: [Text]) -> Size {
-  claim order.get(result) == name
-
   order.find(name) else panic("a batch's order has all of its firewalls")
 }
 

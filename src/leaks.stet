@@ -68,19 +68,33 @@ pub fn in_batch(state: State, id: Str, proposed: Proposed, order: [Text]) -> Lis
   claim if state.is_sealed() {
     every name: Text {
       if state.forbidden.row(name) is some(forbidden) {
-        (any leak in result { leak.name == name })
-          or every step in 0..order.size { state.shuts_after(id, order[..step + 1], forbidden) }
+        (any leak in result { leak.name == name }) or state.keeps_shut(id, order, forbidden)
       }
     }
   }
 
   claim if state.is_sealed() { result.is_empty() == state.stays_sealed(id, order) }
 
-  state.forbidden.all()
-    .to_list()
-    .filter_map(
-      ((name, forbidden)) => while_installing(state, id, proposed, order, name, forbidden)
-    )
+  var found = List<Leak>()
+  rows = state.forbidden.all().to_list()
+  for done, (name, forbidden) in rows {
+    invariant are_real(found, state, id, order)
+    invariant if state.is_sealed() {
+      every i in 0..done {
+        state.keeps_shut(id, order, rows[i].1) or any leak in found { leak.name == rows[i].0 }
+      }
+    }
+
+    if while_installing(state, id, proposed, order, name, forbidden) is some(leak) {
+      found.push(leak)
+    }
+  }
+
+  prove if found.first() is some(leak) {
+    state.forbidden.row(leak.name) is some(forbidden) and not state.keeps_shut(id, order, forbidden)
+  }
+
+  found
 }
 
 // Only the steps that change a rule for this traffic are searched, since state.stet proves that the
@@ -98,18 +112,20 @@ fn while_installing(
     leak.name == name and is_exact(leak, state, id, order, forbidden)
   }
 
-  claim if result is none and state.shuts(forbidden) {
-    every step in 0..order.size { state.shuts_after(id, order[..step + 1], forbidden) }
-  }
+  claim if result is none and state.shuts(forbidden) { state.keeps_shut(id, order, forbidden) }
 
   if not forbidden.route.any(hop => proposed.has(hop)) { return none }
   hops = forbidden.route.map(hop => Hop(state, proposed, hop, forbidden.traffic))
   if not order.any(firewall => changes_at(hops, firewall)) { return none }
 
   if find_passage(state, proposed, order, forbidden, hops) is some(passage) {
-    return Leak { name, is_temporary: false, after_installing: order.last(), passage }
+    leak = Leak { name, is_temporary: false, after_installing: order.last(), passage }
+    prove order[..order.size] == order
+    prove happens_at(leak, order.size - 1, state, id, order, forbidden)
+    return leak
   }
 
+  prove state.shuts_after(id, order, forbidden)
   for step, firewall in order[..order.size - 1] {
     invariant if state.shuts(forbidden) {
       state.shuts_after(id, order[..step], forbidden)
@@ -118,7 +134,9 @@ fn while_installing(
 
     if not changes_at(hops, firewall) { continue }
     if find_passage(state, proposed, order[..step + 1], forbidden, hops) is some(passage) {
-      return Leak { name, is_temporary: true, after_installing: firewall, passage }
+      leak = Leak { name, is_temporary: true, after_installing: firewall, passage }
+      prove happens_at(leak, step, state, id, order, forbidden)
+      return leak
     }
   }
 

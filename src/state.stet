@@ -62,12 +62,14 @@ pub spec fn State.shuts_after(self, id: Str, installed: [Text], forbidden: Forbi
   forbidden.is_shut(hop => @list_after(id, installed, hop))
 }
 
-// Nothing would leak after any step, if the batch were installed in this order.
+// It wouldn't leak after any step, if the batch were installed in this order.
+pub spec fn State.keeps_shut(self, id: Str, order: [Text], forbidden: Forbidden) -> Bool {
+  every step in 0..order.size { @shuts_after(id, order[..step + 1], forbidden) }
+}
+
 pub spec fn State.stays_sealed(self, id: Str, order: [Text]) -> Bool {
   every name: Text {
-    if @forbidden.row(name) is some(forbidden) {
-      every step in 0..order.size { @shuts_after(id, order[..step + 1], forbidden) }
-    }
+    if @forbidden.row(name) is some(forbidden) { @keeps_shut(id, order, forbidden) }
   }
 }
 

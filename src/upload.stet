@@ -56,6 +56,7 @@ pub type Rehearsed {
   pub readonly chosen_order: List<Text>?,
 }
   claim every (_, rehearsal) in @rehearsals { rehearsal.is_true() }
+  claim @rehearsals.all_distinct(((name, _)) => name)
   claim if @chosen_order is some(order) {
     order.all_distinct(name => name) and every name: Text {
       order.has(name) == any (firewall, _) in @rehearsals { firewall == name }
@@ -138,6 +139,8 @@ pub fn Rehearsed.save(
 
   effects = @rehearsals.map(((name, rehearsal)) => rehearsal.effect(name))
   created = Batch { title, uploaded, effects, chosen_order: @chosen_order }
+  prove created.effects.all_distinct(effect => effect.firewall)
+  prove created.is_well_ordered()
   state.batches.insert(id, created)
   for done, (name, rehearsal) in @rehearsals {
     invariant every key: (Text, Text) {
