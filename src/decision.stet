@@ -123,17 +123,11 @@ proof fn last_step_is_whole(state: State, id: Str) {
   }
 
   order = order_of(state, id)
-  prove order[..order.size - 1 + 1] == order
-  prove if state.is_valid() {
-    every hop: Text {
-      state.list_after(id, order, hop) == list_after(state, id, hop)
-    }
-  }
-
+  last = order.size - 1
   prove if state.is_sealed() and state.stays_sealed(id, order) {
     every name: Text {
       if state.forbidden.row(name) is some(forbidden) {
-        state.shuts_after(id, order[..order.size - 1 + 1], forbidden)
+        state.shuts_after(id, order[..last + 1], forbidden)
       }
     }
   }

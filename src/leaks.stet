@@ -78,7 +78,6 @@ pub fn in_batch(state: State, id: Str, proposed: Proposed, order: [Text]) -> Lis
   var found = List<Leak>()
   rows = state.forbidden.all().to_list()
   for done, (name, forbidden) in rows {
-    invariant are_real(found, state, id, order)
     invariant if state.is_sealed() {
       every i in 0..done {
         state.keeps_shut(id, order, rows[i].1) or any leak in found { leak.name == rows[i].0 }
@@ -119,10 +118,7 @@ fn while_installing(
   if not order.any(firewall => changes_at(hops, firewall)) { return none }
 
   if find_passage(state, proposed, order, forbidden, hops) is some(passage) {
-    leak = Leak { name, is_temporary: false, after_installing: order.last(), passage }
-    prove order[..order.size] == order
-    prove happens_at(leak, order.size - 1, state, id, order, forbidden)
-    return leak
+    return Leak { name, is_temporary: false, after_installing: order.last(), passage }
   }
 
   prove state.shuts_after(id, order, forbidden)

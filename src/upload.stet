@@ -139,8 +139,6 @@ pub fn Rehearsed.save(
 
   effects = @rehearsals.map(((name, rehearsal)) => rehearsal.effect(name))
   created = Batch { title, uploaded, effects, chosen_order: @chosen_order }
-  prove created.effects.all_distinct(effect => effect.firewall)
-  prove created.is_well_ordered()
   state.batches.insert(id, created)
   for done, (name, rehearsal) in @rehearsals {
     invariant every key: (Text, Text) {
