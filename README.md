@@ -1,6 +1,6 @@
 # Firewall Change Rehearsal
 
-An HTTP service for tidying firewall rules without cutting off a laboratory or a pager. One administrator uploads a batch of insertions, removals and moves. The service shows exactly what would open or close, which rules are hidden, and whether each required connection still gets through every firewall on its route. A second administrator accepts the batch, and downloads the lists to install.
+An HTTP service for tidying firewall rules without cutting off a laboratory or a pager. One administrator uploads a batch of insertions, removals and moves. The service shows exactly what would open or close, which rules are hidden, whether each required connection still gets through every firewall on its route, and whether each forbidden one stays shut, even halfway through the installation. A second administrator accepts the batch, and downloads the lists to install.
 
 ## Running it
 
@@ -10,10 +10,10 @@ An HTTP service for tidying firewall rules without cutting off a laboratory or a
 It listens on `HOST` and `PORT` (127.0.0.1:8080), and keeps its data in the folder `DATA` (data/). The owner is the first administrator, and invites the rest. The largest batches need about 450 MB of memory.
 
 ### What the owner is trusted with
-The owner needs nobody's agreement to appoint or disable administrators, or to remove firewalls and required connections. So an owner, acting alone, can:
+The owner needs nobody's agreement to appoint or disable administrators, or to remove firewalls and required or forbidden connections. So an owner, acting alone, can:
 - invite a made-up colleague, and be both the author of a batch and the person who accepts it
-- remove a required connection, after which a batch may cut it off
-- replace a firewall's whole list with no batch, by removing the required connections through it, removing it, and registering it again with other rules.
+- remove a required connection, after which a batch may cut it off, or a forbidden one, after which a batch may open it
+- replace a firewall's whole list with no batch, by removing the required and forbidden connections through it, removing it, and registering it again with other rules.
 
 Only the log records those removals. Whoever can restart the service with their own settings can become the owner.
 
@@ -67,6 +67,38 @@ Olga is shown one change. It covers all of `traffic` apart from what's in `excep
  "example": {"protocol": "tcp", "source": "10.1.0.1", "source_port": 49152, "destination": "10.9.0.1", "destination_port": 443}}
 ```
 
+## Keeping a connection shut
+A forbidden connection *leaks* if any connection in its traffic is allowed by every firewall on its route. One denial stops a connection, and different firewalls may stop different parts. Going on from above:
+
+```sh
+# "core" keeps guests from the laboratory, and Ann records that it must stay that way.
+GUESTS='"protocol": "tcp", "source": "10.50.0.0/16", "destination": "10.9.0.0/24"'
+BLOCK='{"name": "no-guests", "action": "deny", '$GUESTS'}'
+api $ANN /firewalls '{"name": "lobby", "default_action": "allow", "rules": []}'
+api $ANN /firewalls '{"name": "core", "default_action": "allow", "rules": ['"$BLOCK"']}'
+api $ANN /forbidden-connections '{"name": "guests", "route": ["lobby", "core"], '"$GUESTS"'}'
+
+# She moves the block to "lobby", but has "core" installed first.
+ID=$(api $ANN /batches '{"title": "Move the block", "install_order": ["core", "lobby"], "edits": {
+  "core": [{"op": "remove", "rule": "no-guests"}],
+  "lobby": [{"op": "insert", "rule": '"$BLOCK"'}]}}' | field id)
+api $OLGA /batches/$ID/checks
+```
+
+The checks have this in `leaks`, and accepting gets 409 `leaks` with the same field. Uploaded with `["lobby", "core"]`, the batch is accepted.
+
+```json
+{"forbidden_connection": "guests", "temporary": true, "after_installing": "core",
+ "example": {"protocol": "tcp", "source": "10.50.0.1", "source_port": 49152, "destination": "10.9.0.1", "destination_port": 443},
+ "allowed_by": [{"firewall": "lobby", "rule": null}, {"firewall": "core", "rule": null}]}
+```
+
+Each firewall in the order is a step. After a step, those installed so far have the batch's lists, and all others their current ones. `leaks` has one entry for each forbidden connection that leaks after any step, in order of name.
+- If it leaks after the last step, `temporary` is false, and `after_installing` is the last firewall in the order.
+- Otherwise `temporary` is true, and `after_installing` is the earliest step after which it leaks. Reorder the batch, or split it so that new blocks go in before old ones come out.
+
+The example gets through after the step that's named. `allowed_by` follows the route, with the rule that allows the example at each firewall, or null for the default.
+
 ## The API
 
 | Route | What it does |
@@ -77,26 +109,28 @@ Olga is shown one change. It covers all of `traffic` apart from what's in `excep
 | `POST /firewalls`, `GET /firewalls`, `GET /firewalls/:name` | Registers, lists and shows firewalls |
 | `GET /firewalls/:name/hidden-rules` | The hidden rules in the current list, and the rules that cover them |
 | `POST /required-connections`, `GET /required-connections` | Adds and lists required connections |
-| `DELETE /firewalls/:name`, `DELETE /required-connections/:name` | Removes one. Owner only |
+| `POST /forbidden-connections`, `GET /forbidden-connections` | The same for forbidden ones. One that already leaks gets 409 `leaks`, with a leak whose `after_installing` is null |
+| `DELETE /firewalls/:name`, `/required-connections/:name`, `/forbidden-connections/:name` | Removes one. Owner only |
 | `POST /batches`, `GET /batches`, `GET /batches/:id` | Uploads and rehearses, lists and shows batches |
 | `GET /batches/:id/firewalls/:name` | One firewall's edits, changes, and hidden rules before and after |
-| `GET /batches/:id/checks` | Which required connections an open batch would block now, where, and by which rule |
-| `POST /batches/:id/accept`, `/reject` | Decides it. Accepting can fail with `own_batch`, `blocked`, `stale`, `author_disabled` or `not_open` |
-| `GET /batches/:id/lists` | Downloads an accepted batch's lists, all or none, in the form that firewalls are registered in |
+| `GET /batches/:id/checks` | Which required connections an open batch would block now, where, and by which rule, and which forbidden ones it would leak |
+| `POST /batches/:id/accept`, `/reject` | Decides it. Accepting can fail with `own_batch`, `blocked`, `stale`, `author_disabled` or `not_open`, and after those with `leaks` |
+| `GET /batches/:id/lists` | Downloads an accepted batch's lists, all or none, in its `install_order` and in the form that firewalls are registered in |
 
 - A `protocol` is `tcp`, `udp`, `icmp`, `any`, or an IP protocol number or range such as `"50-51"`.
 - A `source` or `destination` is `any`, `10.9.0.5`, `10.1.0.0/16` or `10.0.0.9-10.0.1.2`.
 - A `source_port` or `destination_port` is `any`, which is the default, `2575` or `"8000-8080"`. Only `tcp` and `udp` take ports.
 - Edits apply in order. A move is `{"op": "move", "rule": "a", "before": "b"}`. With no `before`, an insertion or a move goes to the end.
-- If any of a batch's firewalls is gone, or has a list other than the batch's, the download gets 409 `superseded` and no list. The error's `superseded` names those firewalls in order, and `GET /firewalls/:name` gives each current list. The download works again if the same lists are restored, and its own `superseded` is always empty.
+- An upload's `install_order` has to name each of its firewalls exactly once, or it gets 422 `bad_order`. Without one, the order is by name, in ASCII. It's shown with the batch, and never changes.
+- If any of a batch's firewalls is gone, or has a list other than the batch's, the download gets 409 `superseded` and no list. The error's `superseded` names those firewalls in order of name, and `GET /firewalls/:name` gives each current list. The download works again if the same lists are restored, and its own `superseded` is always empty.
 - If a reply's `next` isn't null, pass it as `?from=` to get the rest. That goes for hidden rules as well as changes.
-- A write to a firewall, a required connection or a batch that's repeated within a day, with the same `Idempotency-Key` header, gets its first reply and isn't done again.
+- A write to a firewall, a required or forbidden connection, or a batch that's repeated within a day, with the same `Idempotency-Key` header, gets its first reply and isn't done again.
 - An error is `{"error": code, "message": text}`, with the `field` at fault if there is one.
 
 ## Limits
 - It's IPv4 only, and an IPv6 address is refused.
-- It assumes that no firewall translates addresses, so a required connection has the same addresses and ports all along its route. Only a connection's opening direction is checked, and not its replies.
-- The states halfway through an installation aren't checked. Each list is safe for the required connections whatever the other firewalls have, but other traffic can be open halfway that's closed both before and after.
+- It assumes that no firewall translates addresses, so a connection has the same addresses and ports all along its route. Only a connection's opening direction is checked, and not its replies.
+- Batches are assumed to be installed in the order that they were accepted, each in its own `install_order`. A forbidden connection that's added after a batch was accepted doesn't affect its download.
 - Accepting a batch gets ten seconds of CPU time, and other writes wait meanwhile. If it gets 422 `over_cpu`, split it into batches with fewer firewalls each.
 - There's no password reset. The owner disables someone who forgets theirs and invites them under another name, and their open batches have to be uploaded again. An owner who forgets theirs hands over to a new name.
 
@@ -109,39 +143,42 @@ NOTES.md has the limits on sizes.
 - A rule is found to be hidden if, and only if, earlier rules cover all of it. The ones given as covering it do so between them, though not all may be needed (src/hidden.stet).
 - A connection is part of a change if, and only if, the two lists treat it differently, and none is part of two. Each change's example is one of its connections (src/changes.stet).
 - An edit is refused if, and only if, it can't be followed. Otherwise it puts its rule just where it says, or removes it, and keeps every other rule in order. Names stay unique (src/edits.stet).
-- An upload is rehearsed if, and only if, its firewalls are registered and all of its edits can be followed. Each rehearsal applies those edits in order to the firewall's current list, keeps its default, and has the findings for those two lists (src/upload.stet, src/batch.stet).
+- An upload is rehearsed if, and only if, its firewalls are registered, all of its edits can be followed, and any order that it gives names each of its firewalls once. Each rehearsal applies those edits in order to the firewall's current list, keeps its default, and has the findings for those two lists (src/upload.stet, src/batch.stet).
 - A batch's checks name just the firewalls on each route that would deny part of a required connection, with the batch installed. Each example is part of that connection, and the rule that's named is the one that denies it. A firewall is called stale if, and only if, it no longer has the rehearsed list (src/checks.stet, src/required.stet).
+- A forbidden connection is found to leak, on the current lists or after some step of a batch, if and only if it does. The example is part of it, and after the step that's named, each firewall on the route allows it by the rule that's named. A leak is called temporary just if the last step shuts it again, and then no earlier step leaks (src/leaks.stet, src/filters.stet).
 
 **Deciding a batch** (src/decision.stet):
-- A batch is accepted if, and only if, it's open, isn't stale, blocks no required connection, and is by someone else whose account isn't disabled. Its firewalls then get the rehearsed lists, and no other list changes. A refusal changes nothing.
+- A batch is accepted if, and only if, it's open, isn't stale, blocks no required connection, leaks no forbidden one after any step, and is by someone else whose account isn't disabled. Its firewalls then get the rehearsed lists, and no other list changes. A refusal changes nothing.
 - Any open batch can be rejected, and that changes no list.
 
 **Every route,** including any that's added later (src/state.stet):
 - None leaves any part of a required connection blocked, at any firewall on its route.
+- None leaves a forbidden connection leaking on the current lists, or accepts a batch that would let one leak after any step.
+- A batch's order names each of its firewalls once, and never changes.
 - A batch is decided at most once, is never accepted by the account that uploaded it, and is never removed.
 - A saved rehearsal's findings are true of its edits and lists, and its batch's `opened` and `closed` count them. It's never altered.
 - While a firewall is registered, its list changes only as the batch being accepted was rehearsed. An accepted batch does that to all of its firewalls.
 - No firewall's list has two rules of one name, or is over the limit on its length.
-- Only the owner removes a firewall, or alters or removes a required connection.
+- Only the owner removes a firewall, or alters or removes a required or forbidden connection.
 
 **What's read and shown,** as far as the records that are read from JSON or written as it:
 - Rules, lists and edits keep every field in both directions, including source ports and the default action (src/wire.stet, src/upload.stet).
 - A protocol, port or address that the service writes reads back as the same range (src/notation.stet).
-- A change's `traffic` less its `except` is exactly its connections. Its "opens" or "closes" and its two rules are right for each of them, and the pages have each change once and leave out no hidden rule. A page's hidden rules stay within its size, apart from the last in each list. Examples, hidden rules, blockages and a batch's summary are shown as they were found or saved. A required connection is said to pass if, and only if, all of it would (src/report.stet, src/wire.stet).
-- A batch can be downloaded if, and only if, it was accepted and each of its firewalls has its resulting list. The download then has every one of those lists, and no other. If an accepted batch is refused, just the firewalls that are gone or differ are named (src/download.stet).
+- A change's `traffic` less its `except` is exactly its connections. Its "opens" or "closes" and its two rules are right for each of them, and the pages have each change once and leave out no hidden rule. A page's hidden rules stay within its size, apart from the last in each list. Examples, hidden rules, blockages, leaks and a batch's summary are shown as they were found or saved. A required connection is said to pass if, and only if, all of it would (src/report.stet, src/wire.stet).
+- A batch can be downloaded if, and only if, it was accepted and each of its firewalls has its resulting list. The download then has every one of those lists, in the batch's order, and no other. If an accepted batch is refused, just the firewalls that are gone or differ are named (src/download.stet).
 
 ### Where the proofs stop
-They trust the library's store, sign-in and JSON. They're about calls that return, so they don't show that a request finishes within its time and memory, or never panics. What they say of saved data holds for an empty store and is kept by every write, but rows that are already on the disk aren't checked again. A batch's checks rely on that: they search only its own firewalls, since no saved list blocks a required connection.
+They trust the library's store, sign-in and JSON. They're about calls that return, so they don't show that a request finishes within its time and memory, or never panics. What they say of saved data holds for an empty store and is kept by every write, but rows that are already on the disk aren't checked again. A batch's checks rely on that: they search only its own firewalls, since no saved list blocks a required connection, and only the steps that change a rule for a forbidden connection's traffic, since none leaks on the saved lists.
 
 **Checked at run time:** each write is also tested against the rules on deciding a batch, altering a rehearsal, changing a list and what only the owner removes, and saves nothing if it breaks one. That no write gives an existing account the owner's role is checked in the same way, and isn't proved. That only `tcp` and `udp` have ports is checked whenever traffic is read or shown, and isn't proved.
 
 **Only tested:**
 - What it means for one rule to match, which the proofs take as given.
 - That a text such as `10.1.0.0/16` means the range that an administrator expects, and the JSON's own spelling.
-- That each route hands its request to the proved functions and sends their answer, which error a refusal gets, and the order of a download's lists or superseded names.
-- That a valid firewall or required connection is taken and saved as it was sent, and the listings.
+- That each route hands its request to the proved functions and sends their answer, which error a refusal gets, the order of superseded names, and that leaks come once each, in order of name.
+- That a valid firewall, or required or forbidden connection, is taken and saved as it was sent, and the listings.
 - The numbers in each limit, accounts and invitations, and who may use each route.
 - That a start leaves exactly one owner, and which one. Generated histories of starts are compared with a model, and a handover is tried with crashes and a failing disk (src/handover.tests).
 - Races, crashes and retries.
 
-Generated lists, edits and whole histories go through the API, and are compared with a model that tries a connection from every region that their rules can tell apart (src/report.tests, src/history.tests). The scripts in test/ take the largest batch, one that's too complex, a small one in a slow network, and the longest lists of hidden rules through the built server.
+Generated lists, edits and whole histories go through the API, and are compared with a model that tries a connection from every region that their rules can tell apart (src/report.tests, src/leaks.tests, src/history.tests). The scripts in test/ take the largest batch, one that has ten seconds for 200 forbidden connections, one that's too complex, a small one in a slow network, and the longest lists of hidden rules through the built server.
