@@ -131,7 +131,7 @@ The example gets through after the step that's named. `allowed_by` follows the r
 - It's IPv4 only, and an IPv6 address is refused.
 - It assumes that no firewall translates addresses, so a connection has the same addresses and ports all along its route. Only a connection's opening direction is checked, and not its replies.
 - Batches are assumed to be installed in the order that they were accepted, each in its own `install_order`. A forbidden connection that's added after a batch was accepted doesn't affect its download.
-- Accepting a batch gets ten seconds of CPU time, and other writes wait meanwhile. If it gets 422 `over_cpu`, split it into batches with fewer firewalls each.
+- Accepting a batch gets ten seconds of CPU time, and other writes wait meanwhile. If it gets 422 `over_cpu`, split it into batches with fewer firewalls each. 200 forbidden connections across three lists of 1,500 rules take a second or two. But one can take a tenth of a second for each step, if it's only stopped by thousands of crossing rules together.
 - There's no password reset. The owner disables someone who forgets theirs and invites them under another name, and their open batches have to be uploaded again. An owner who forgets theirs hands over to a new name.
 
 NOTES.md has the limits on sizes.
