@@ -1,5 +1,8 @@
 # Notes
 
+## Open question
+Should the owner be able to retire a firewall that a forbidden connection needs to stay shut? The ticket for retiring doesn't refuse that, but it would break rule 9. So it gets 409 `leaks`, and changes nothing. The owner first has a batch put the block on another firewall of the route, or removes the forbidden connection.
+
 ## Rules that must always hold
 1. The first rule that matches a connection decides it.
 2. A batch that blocks any part of a required connection, at any firewall on its route, is never committed.
@@ -12,12 +15,15 @@
 9. No forbidden connection ever leaks on the current lists, and no batch is accepted that would let one leak after any step of its installation.
 10. Every reported leak has an example that really gets through, and a batch that leaks nothing is never refused for leaking.
 11. A batch's `install_order` names each of its firewalls once and never changes. It's the order that's checked, and the order of the download.
+12. A firewall is retired whole or not at all, even across a crash. A refusal changes nothing.
+13. Retiring loses no required or forbidden connection, and changes no other firewall's list.
 
 ## Other rules
 - Every administrator sees every firewall, required or forbidden connection, and batch.
 - One administrator can register a firewall. After that its rules change only by batch, and its default action doesn't change.
 - A blocked connection can't be made required. Open it with a batch first. Likewise, one that leaks has to be shut before it's forbidden.
-- A firewall can't be removed while it's on a required or a forbidden connection's route.
+- A firewall can't be removed while it's on a required or a forbidden connection's route, except by retiring it, which takes it off them all.
+- A retirement that would both empty a route and leak gets `on_route`.
 - The name of a firewall, a rule, or a required or forbidden connection is 1 to 64 ASCII letters, digits, hyphens or underscores, and case matters. A rule's name is unique in its list.
 - A network with host bits set, such as 10.1.2.3/16, is refused and not rounded.
 - A rule is hidden whether or not the rules that cover it have the same action. Hidden rules never stop a batch.
