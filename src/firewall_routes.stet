@@ -5,6 +5,7 @@ import server/http { Created, Reply, Request, Response, SignedIn, Staff }
 import server/verbs { Verbs }
 import ./policy { Name }
 import ./report { HiddenRulesJson }
+import ./retirement
 import ./state { database, Firewall }
 import ./wire { ListJson, Paging, ReportPaging }
 
@@ -13,6 +14,7 @@ pub fn add_routes(edit router: http.Router<Text>) {
   router.read("GET /firewalls/:name", show)
   router.read("GET /firewalls/:name/hidden-rules", show_hidden)
   router.write("DELETE /firewalls/:name", remove)
+  router.write("POST /firewalls/:name/retire", retire)
   router.with(http.Options { max_body: wire.max_upload_bytes }, group => {
     group.write("POST /firewalls", register)
   })
@@ -76,5 +78,12 @@ fn remove(owner: Staff<Text>, request: Request, name: Name) -> Response {
 
     state.firewalls.remove(name)
     http.empty(204)
+  })
+}
+
+fn retire(owner: Staff<Text>, request: Request, name: Name) -> Response {
+  database.write(request, owner, (state, _) => match retirement.retire(edit state, name) {
+    :retired(shortened) => http.json_of(200, shortened)
+    :leaking(found) => wire.refuse_as_leaking(found)
   })
 }

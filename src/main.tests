@@ -163,6 +163,7 @@ fn set_up_colleagues(name: Str) -> Customer {
       "POST /administrators",
       "DELETE /administrators/:id",
       "DELETE /firewalls/:name",
+      "POST /firewalls/:name/retire",
       "DELETE /required-connections/:name",
       "DELETE /forbidden-connections/:name",
     ],

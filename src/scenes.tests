@@ -56,6 +56,10 @@ pub fn register(
   )
 }
 
+pub fn send_retire(client: TestClient, name: Str) -> Reply {
+  client.post("/firewalls/{name}/retire", "")
+}
+
 // The wards, in 10.1.0.0/16, reach the laboratory at 10.9.0.5 through "ward" and then "lab".
 pub fn register_hospital(client: TestClient) {
   ward_rules: [Str] = [
