@@ -7,6 +7,7 @@ import ./client { connections, Example, SentList, SentTraffic }
 import ./leak_model { Banned, expect_leaks, Lists, Step, steps_of }
 import ./model { allows, deciding_name, matches }
 import ./scenes { administrator, owner, with_server }
+import ./traffic { Traffic }
 
 data Needed is Json { name: Text, route: List<Text>, traffic: Flat<SentTraffic> }
 
@@ -80,12 +81,47 @@ fn Network.replace_firewall(edit self, edit rng: random.Rng, olga: TestClient) {
   if not is_on_route { @register(edit rng, olga, name) }
 }
 
-fn Network.add_needed(edit self, edit rng: random.Rng, caller: TestClient) {
-  new = Needed {
-    name: "c{rng.next()}",
-    route: random_firewalls(edit rng),
-    traffic: Flat(client.random_traffic(edit rng)),
+// What a listing says of a required or a forbidden connection.
+fn Needed.meaning(self) -> (Text, List<Text>, Traffic) { (@name, @route, @traffic.value.meaning()) }
+
+fn expect_listed(caller: TestClient, kind: Str, expected: [Needed]) {
+  listing = caller.get("/{kind}-connections").json_at("{kind}_connections")
+  expect json.decode<List<Needed>>(listing).map(it => it.meaning())
+    == expected.sorted_by(it => it.name[..]).map(it => it.meaning())
+}
+
+// A firewall that's retired is registered again with a new list, on no route.
+fn Network.retire(edit self, edit rng: random.Rng, olga: TestClient, name: Str) {
+  needed = @needed.map(it => Needed { ..it, route: it.route.filter(hop => hop != name) })
+  banned = @banned.map(it => Banned { ..it, route: it.route.filter(hop => hop != name) })
+  reply = scenes.send_retire(olga, name)
+  if needed.any(it => it.route.is_empty()) or banned.any(it => it.route.is_empty()) {
+    expect reply.status() == 409 and reply.text_at("error") == "on_route"
+  } else if banned.any(it => it.leaks(@lists)) {
+    expect reply.status() == 409 and reply.text_at("error") == "leaks"
+    expect_leaks(reply.json_at("leaks"), banned, [Step { after: none, lists: @lists }])
+  } else {
+    required = @needed.filter(it => it.route.has(name)).map(it => it.name)
+    forbidden = @banned.filter(it => it.route.has(name)).map(it => it.name)
+    expected = json.object()
+      .put("required_connections", required.sorted())
+      .put("forbidden_connections", forbidden.sorted())
+    expect (reply.status(), reply.body) == (200, expected.finish())
+    @needed = needed
+    @banned = banned
+    @register(edit rng, olga, name)
   }
+
+  expect_listed(olga, "required", @needed)
+  expect_listed(olga, "forbidden", @banned.map(it => Needed {
+    name: it.name,
+    route: it.route,
+    traffic: it.traffic,
+  }))
+}
+
+fn Network.add_needed(edit self, edit rng: random.Rng, caller: TestClient, take route: List<Text>) {
+  new = Needed { name: "c{rng.next()}", route, traffic: Flat(client.random_traffic(edit rng)) }
 
   reply = caller.post("/required-connections", json.encode(new))
   if new.blocking_hops(@lists).is_empty() {
@@ -208,9 +244,9 @@ test "the server agrees with the model through any history" (seed: u32) with sce
     var rng = random.new(seed), network = Network {}
     people = [owner(), administrator("ann"), administrator("bo")]
     for name in ["lab", "ward"] { network.register(edit rng, people[1], name) }
-    for _ in 0..40 {
+    for _ in 0..43 {
       caller = people[rng.below(3)]
-      match rng.below(26) {
+      match rng.below(28) {
         0 => network.replace_firewall(edit rng, people[0])
         1 => network.drop_needed(people[0])
         2 => network.reject(edit rng, caller)
@@ -218,12 +254,19 @@ test "the server agrees with the model through any history" (seed: u32) with sce
           power_loss()
           start([])
         }
-        4..=8 => network.add_needed(edit rng, caller)
+        4..=8 => {
+          route = random_firewalls(edit rng)
+          network.add_needed(edit rng, caller, route)
+        }
         9..=13 => network.upload(edit rng, caller)
         14 => network.drop_banned(people[0])
         15..=19 => {
           route = random_firewalls(edit rng)
           network.add_banned(caller, leak_model.random_ban(edit rng, route))
+        }
+        20 | 21 => {
+          name = random_firewalls(edit rng)[0]
+          network.retire(edit rng, people[0], name)
         }
         else => network.review_and_accept(edit rng, caller)
       }
@@ -234,5 +277,28 @@ test "the server agrees with the model through any history" (seed: u32) with sce
     }
 
     network.expect_downloads(people[1])
+  })
+}
+
+// The routes above are so short that most retirements would empty one. These are longer, and may
+// name a firewall twice.
+test "the server agrees with the model as firewalls are retired" (seed: u32) with scenarios {
+  set_time_limit(5m)
+  with_server(() => {
+    var rng = random.new(seed), network = Network {}
+    (olga, names) = (owner(), List.filled_by(5, i => "f{i}"))
+    for name in names { network.register(edit rng, olga, name) }
+    for _ in 0..60 {
+      route = List.filled_by(rng.between(2, 4), _ => names[rng.below(names.size)])
+      match rng.below(8) {
+        0 => network.retire(edit rng, olga, route[0])
+        1 => network.add_banned(olga, leak_model.random_ban(edit rng, route))
+        else => network.add_needed(edit rng, olga, route)
+      }
+    }
+
+    for name, list in network.lists {
+      expect json.decode<SentList>(olga.get("/firewalls/{name}").body) == list
+    }
   })
 }

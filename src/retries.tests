@@ -10,7 +10,7 @@ fn Write.send(self) -> Reply { @caller.call(@method, @path, @body) }
 // Ann uploads, and Olga decides and removes. The write may be one that will be refused.
 fn random_write(edit rng: random.Rng, ann: TestClient, olga: TestClient, batch: Str) -> Write {
   rule = "r{rng.below(3)}"
-  (caller, method, path, body): (TestClient, Text, Text, Text) = match rng.below(15) {
+  (caller, method, path, body): (TestClient, Text, Text, Text) = match rng.below(16) {
     0 | 1 => (ann, "POST", "/firewalls", `{"name":"ward","default_action":"allow","rules":[]}`)
     2 => (olga, "DELETE", "/firewalls/ward", "")
     3 => (ann, "POST", "/required-connections", ping)
@@ -25,6 +25,7 @@ fn random_write(edit rng: random.Rng, ann: TestClient, olga: TestClient, batch: 
     8 => (olga, "POST", "/batches/{batch}/reject", "")
     9 | 10 => (ann, "POST", "/forbidden-connections", ping.replace("ward", "shut"))
     11 => (olga, "DELETE", "/forbidden-connections/ping", "")
+    12 => (olga, "POST", "/firewalls/ward/retire", "")
     else => (olga, "POST", "/batches/{batch}/accept", "")
   }
 
@@ -48,7 +49,7 @@ test "a write that's retried later gets its first reply, and changes nothing" (s
     (ann, olga) = (administrator("ann"), owner())
     expect scenes.register(ann, "shut", []).status() == 201
     var rng = random.new(seed), done = List<(Write, Reply)>(), batch: Text = "none"
-    for _ in 0..38 {
+    for _ in 0..41 {
       write = random_write(edit rng, ann, olga, batch)
       reply = write.send()
       if reply.status() >= 400 { continue }
