@@ -1,3 +1,4 @@
+import tasks
 import server/scenarios { anonymous, checkpoint, kill, start, TestClient }
 import ./guests { expect_leak, forbid, high, leaking_half, low, no_guests, with_rules }
 import ./scenes { append, register, remove, require_port, send_accept, send_retire, upload }
@@ -167,5 +168,51 @@ test "the log records a retirement as it does a removal" with scenarios {
     caller = removal.words().get(6) else panic("the line should name its caller")
     expect removal.ends_with(" DELETE /firewalls/:name caller {caller} on spare")
     expect retirement.ends_with(" POST /firewalls/:name/retire caller {caller} on old")
+  })
+}
+
+test "whatever fails, a firewall is retired whole or not at all" with scenarios {
+  set_time_limit(5m)
+  with_old((olga, ann, _) => {
+    (before, retrying) = (network(ann), olga.with_header("idempotency-key", "k"))
+    reply = simulate(() => send_retire(retrying, "old"))
+    found = network(ann)
+
+    expect send_retire(retrying, "old").body == both_shortened
+    retired = network(ann)
+    expect retired != before
+    expect found == retired or (found == before and reply.end is not :status(200))
+  })
+}
+
+// Either is safe alone, since the other firewall still stops the guests.
+test "a firewall can't be retired as the only other block is removed" with scenarios {
+  with_old(old_rules: [no_guests], scene: (olga, ann, bo) => {
+    tidy = upload(ann, [("core", remove("no-guests"))])
+    statuses = simulate(
+      only: [],
+      () => tasks.all(
+        () => send_retire(olga, "old").status(),
+        () => send_accept(bo, tidy).status(),
+      ),
+    )
+    is_retired = ann.get("/firewalls/old").status() == 404
+    expect statuses == if is_retired { (200, 409) } else { (409, 200) }
+    expect ann.get("/firewalls/core").contains("no-guests") == is_retired
+  })
+}
+
+test "a connection that's added during a retirement is shortened or refused" with scenarios {
+  with_old((olga, ann, _) => {
+    (retired, added) = simulate(
+      only: [],
+      () => tasks.all(
+        () => send_retire(olga, "old"),
+        () => require_port(ann, "pager", 444, whole_route).status(),
+      ),
+    )
+    outcome = (added, retired.json_at("required_connections"))
+    expect outcome == (201, `["lab","pager"]`) or outcome == (422, `["lab"]`)
+    expect not ann.get("/required-connections").body.contains(`"old"`)
   })
 }
