@@ -26,6 +26,11 @@ pub fn Filter.allows(self, c: Connection) -> Bool {
   (@rules.first_where(rule => rule.traffic.has(c))?.action else @default_action) == :allow
 }
 
+// Whether any of its rules, or its default, is a denial.
+pub fn Filter.may_deny(self) -> Bool {
+  @default_action == :deny or @rules.any(rule => rule.action == :deny)
+}
+
 // A rule that matches all of the part becomes the default.
 fn Filter.within(self, part: Traffic) -> Filter {
   claim every c: Connection {

@@ -14,9 +14,14 @@ pub fn add_routes(edit router: http.Router<Text>) {
   router.read("GET /firewalls/:name", show)
   router.read("GET /firewalls/:name/hidden-rules", show_hidden)
   router.write("DELETE /firewalls/:name", remove)
-  router.write("POST /firewalls/:name/retire", retire)
   router.with(http.Options { max_body: wire.max_upload_bytes }, group => {
     group.write("POST /firewalls", register)
+  })
+
+  // Up to 2,000 forbidden connections are searched again, and unlike a batch, that can't be split.
+  // So it gets all the CPU time that a write can have.
+  router.with(http.Options { cpu: 60s, time_limit: 5m }, group => {
+    group.write("POST /firewalls/:name/retire", retire)
   })
 }
 

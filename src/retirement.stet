@@ -1,8 +1,10 @@
 // Retiring a firewall, which takes it off every route and removes it.
 import error
 import json { Json }
+import ./filters { Filter }
 import ./forbidden { Forbidden, Leak }
 import ./leaks
+import ./policy { Policy }
 import ./required { Requirement, Route }
 import ./state { State }
 
@@ -14,10 +16,10 @@ pub type Outcome = retired(Shortened) | leaking(List<Leak>)
 
 // A shorter route can't block a required connection, but it can let a forbidden one through.
 pub fn retire(edit state: State, firewall: Str) -> Outcome {
-  if not state.firewalls.has(firewall) { fail error.not_found() }
+  list = error.found(state.firewalls.get(firewall)).policy
   requirements = rerouted_requirements(state, firewall)
   forbidden = rerouted_forbidden(state, firewall)
-  found = leaks_of(state, forbidden)
+  found = leaks_without(state, list, forbidden)
   if not found.is_empty() { return :leaking(found) }
 
   for name, row in requirements { state.requirements.put(name, row) }
@@ -57,6 +59,14 @@ fn without(route: Route, firewall: Str) -> Route {
     else fail error.conflict("It's the only firewall on a connection's route.", code: "on_route")
 }
 
-fn leaks_of(state: State, rerouted: Map<Text, Forbidden>) -> List<Leak> {
-  rerouted.filter_map((name, row) => leaks.on_current_lists(state, name, row))
+// Only the connections that the retiring list may deny are searched. state.stet proves that none
+// leaks now, so the others are stopped by the rest of their routes.
+fn leaks_without(state: State, retiring: Policy, rerouted: Map<Text, Forbidden>) -> List<Leak> {
+  var found = List<Leak>()
+  for name, row in rerouted {
+    if not Filter(retiring, row.traffic).may_deny() { continue }
+    if leaks.on_current_lists(state, name, row) is some(leak) { found.push(leak) }
+  }
+
+  found
 }

@@ -1,3 +1,4 @@
+import json
 import tasks
 import server/scenarios { anonymous, checkpoint, kill, start, TestClient }
 import ./guests { expect_leak, forbid, high, leaking_half, low, no_guests, with_rules }
@@ -155,6 +156,36 @@ test "shortened routes are still checked, and a new firewall of that name is on 
 
     expect register(ann, "old", []).status() == 201
     expect olga.delete("/firewalls/old").status() == 204
+  })
+}
+
+// Reads every page of a listing.
+fn routes_of(caller: TestClient, kind: Str) -> List<Text> {
+  var routes = List<Text>(), from = Text()
+  loop {
+    page = caller.get("/{kind}-connections?limit=200&from={from.percent_encode()}")
+    listed = json.parse(page.json_at("{kind}_connections"))
+    for connection in listed.root().items() { routes.push(connection.at("route").json()) }
+    if page.json_at("next") == "null" { return routes }
+    from = page.text_at("next")
+  }
+}
+
+test "a firewall is retired from 2,000 connections of each kind" with scenarios {
+  set_time_limit(5m)
+  with_old((olga, ann, _) => {
+    more = List.filled_by(1_999, i => "c{i}")
+    for name in more {
+      expect require_port(ann, name, 2575, whole_route).status() == 201
+      expect forbid(ann, name, whole_route).status() == 201
+    }
+
+    reply = send_retire(olga, "old")
+    expect reply.status() == 200
+    for (kind, first) in [("required", "lab"), ("forbidden", "guests")] {
+      expect json.decode<List<Text>>(reply.json_at("{kind}_connections")) == more.sorted() + [first]
+      expect routes_of(ann, kind) == List.filled(2_000, `["ward","core"]`)
+    }
   })
 }
 
