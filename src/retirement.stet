@@ -1,10 +1,11 @@
 // Retiring a firewall, which takes it off every route and removes it.
 import error
 import json { Json }
+import server/store
 import ./filters { Filter }
 import ./forbidden { Forbidden, Leak }
 import ./leaks
-import ./policy { Policy }
+import ./policy { Name, Policy }
 import ./required { Requirement, Route }
 import ./state { State }
 
@@ -14,16 +15,97 @@ pub Shortened is Json
 
 pub type Outcome = retired(Shortened) | leaking(List<Leak>)
 
+spec fn rest_of(route: [Name], firewall: Name) -> [Name] { route.filter(hop => hop != firewall) }
+
+// It's registered, and every route has some other firewall.
+spec fn can_be_taken_off(state: State, firewall: Name) -> Bool {
+  state.firewalls.row(firewall) is not none and every name: Text {
+    (if state.requirements.row(name) is some(row) { rest_of(row.route, firewall).size > 0 })
+      and if state.forbidden.row(name) is some(row) { rest_of(row.route, firewall).size > 0 }
+  }
+}
+
+// The other firewalls on each forbidden connection's route deny all of it between them.
+spec fn is_sealed_without(state: State, firewall: Name) -> Bool {
+  every name: Text {
+    if state.forbidden.row(name) is some(row) {
+      row.is_shut(hop => if hop == firewall { none } else { state.firewalls.row(hop)?.policy })
+    }
+  }
+}
+
+// The example is part of a forbidden connection, and gets through the rest of its route.
+spec fn would_happen(leak: Leak, state: State, firewall: Name) -> Bool {
+  example = leak.passage.example
+  state.forbidden.row(leak.name) is some(row)
+    and row.traffic.has(example)
+    and every hop in row.route {
+      hop == firewall
+        or (state.firewalls.row(hop) is some(other) and other.policy.decide(example) == :allow)
+    }
+}
+
 // A shorter route can't block a required connection, but it can let a forbidden one through.
-pub fn retire(edit state: State, firewall: Str) -> Outcome {
+pub fn retire(edit state: State, firewall: Name) -> Outcome {
+  claim succeeds == can_be_taken_off(old state, firewall)
+  claim if succeeds and (old state).is_sealed() {
+    (result is :retired(_)) == is_sealed_without(old state, firewall)
+  }
+
+  claim if succeeds and result is :leaking(found) {
+    not found.is_empty() and every leak in found { would_happen(leak, old state, firewall) }
+  }
+
+  // The firewall is gone, and no other firewall and no batch changes. A refusal changes nothing.
+  claim if succeeds and result is :retired(_) {
+    state.firewalls.row(firewall) is none
+      and state.firewalls.differs_only_at((old state).firewalls, firewall)
+      and identical(state.batches, (old state).batches)
+      and identical(state.rehearsals, (old state).rehearsals)
+  } else {
+    identical(state, old state)
+  }
+
+  // Each connection keeps its name, its traffic and the rest of its route, and is named if it had
+  // the firewall.
+  claim if succeeds and result is :retired(shortened) {
+    every name: Text {
+      if (old state).requirements.row(name) is some(was) {
+        state.requirements.row(name) is some(now)
+          and now.traffic == was.traffic
+          and now.route == rest_of(was.route, firewall)
+          and shortened.required_connections.has(name) == was.route.has(firewall)
+      } else {
+        state.requirements.row(name) is none and not shortened.required_connections.has(name)
+      }
+    }
+  }
+
+  claim if succeeds and result is :retired(shortened) {
+    every name: Text {
+      if (old state).forbidden.row(name) is some(was) {
+        state.forbidden.row(name) is some(now)
+          and now.traffic == was.traffic
+          and now.route == rest_of(was.route, firewall)
+          and shortened.forbidden_connections.has(name) == was.route.has(firewall)
+      } else {
+        state.forbidden.row(name) is none and not shortened.forbidden_connections.has(name)
+      }
+    }
+  }
+
+  // Nobody is cut off, and nothing leaks.
+  claim if (old state).is_connected() { state.is_connected() }
+  claim if (old state).is_sealed() { state.is_sealed() }
+
   list = error.found(state.firewalls.get(firewall)).policy
   requirements = rerouted_requirements(state, firewall)
   forbidden = rerouted_forbidden(state, firewall)
   found = leaks_without(state, list, forbidden)
   if not found.is_empty() { return :leaking(found) }
 
-  for name, row in requirements { state.requirements.put(name, row) }
-  for name, row in forbidden { state.forbidden.put(name, row) }
+  put_all(edit state.requirements, requirements)
+  put_all(edit state.forbidden, forbidden)
   state.firewalls.remove(firewall)
   :retired(Shortened {
     required_connections: requirements.keys(),
@@ -32,9 +114,38 @@ pub fn retire(edit state: State, firewall: Str) -> Outcome {
 }
 
 // The required connections that pass through the firewall, as they'd be without it.
-fn rerouted_requirements(state: State, firewall: Str) -> Map<Text, Requirement> {
+fn rerouted_requirements(state: State, firewall: Name) -> Map<Text, Requirement> {
+  claim succeeds == every name: Text {
+    if state.requirements.row(name) is some(row) { rest_of(row.route, firewall).size > 0 }
+  }
+
+  claim if succeeds {
+    every name: Text {
+      if state.requirements.row(name) is some(was) and was.route.has(firewall) {
+        result.get(name) is some(now)
+          and now.traffic == was.traffic
+          and now.route == rest_of(was.route, firewall)
+      } else {
+        not result.has(name)
+      }
+    }
+  }
+
   var rerouted = Map<Text, Requirement>()
-  for (name, row) in state.requirements.all().to_list() {
+  rows = state.requirements.all().to_list()
+  for done, (name, row) in rows {
+    invariant every key, now in rerouted {
+      state.requirements.row(key) is some(was)
+        and was.route.has(firewall)
+        and now.traffic == was.traffic
+        and now.route == rest_of(was.route, firewall)
+    }
+
+    invariant every (key, was) in rows[..done] {
+      rest_of(was.route, firewall).size > 0 and if was.route.has(firewall) { rerouted.has(key) }
+    }
+
+    prove state.requirements.row(name) == row
     if row.route.has(firewall) {
       rerouted[name] = Requirement { ..row, route: without(row.route, firewall) }
     }
@@ -43,9 +154,38 @@ fn rerouted_requirements(state: State, firewall: Str) -> Map<Text, Requirement> 
   rerouted
 }
 
-fn rerouted_forbidden(state: State, firewall: Str) -> Map<Text, Forbidden> {
+fn rerouted_forbidden(state: State, firewall: Name) -> Map<Text, Forbidden> {
+  claim succeeds == every name: Text {
+    if state.forbidden.row(name) is some(row) { rest_of(row.route, firewall).size > 0 }
+  }
+
+  claim if succeeds {
+    every name: Text {
+      if state.forbidden.row(name) is some(was) and was.route.has(firewall) {
+        result.get(name) is some(now)
+          and now.traffic == was.traffic
+          and now.route == rest_of(was.route, firewall)
+      } else {
+        not result.has(name)
+      }
+    }
+  }
+
   var rerouted = Map<Text, Forbidden>()
-  for (name, row) in state.forbidden.all().to_list() {
+  rows = state.forbidden.all().to_list()
+  for done, (name, row) in rows {
+    invariant every key, now in rerouted {
+      state.forbidden.row(key) is some(was)
+        and was.route.has(firewall)
+        and now.traffic == was.traffic
+        and now.route == rest_of(was.route, firewall)
+    }
+
+    invariant every (key, was) in rows[..done] {
+      rest_of(was.route, firewall).size > 0 and if was.route.has(firewall) { rerouted.has(key) }
+    }
+
+    prove state.forbidden.row(name) == row
     if row.route.has(firewall) {
       rerouted[name] = Forbidden { ..row, route: without(row.route, firewall) }
     }
@@ -54,7 +194,10 @@ fn rerouted_forbidden(state: State, firewall: Str) -> Map<Text, Forbidden> {
   rerouted
 }
 
-fn without(route: Route, firewall: Str) -> Route {
+fn without(route: Route, firewall: Name) -> Route {
+  claim succeeds == (rest_of(route, firewall).size > 0)
+  claim if succeeds { result == rest_of(route, firewall) }
+
   Route.of(route.filter(hop => hop != firewall))
     else fail error.conflict("It's the only firewall on a connection's route.", code: "on_route")
 }
@@ -62,6 +205,17 @@ fn without(route: Route, firewall: Str) -> Route {
 // Only the connections that the retiring list may deny are searched. state.stet proves that none
 // leaks now, so the others are stopped by the rest of their routes.
 fn leaks_without(state: State, retiring: Policy, rerouted: Map<Text, Forbidden>) -> List<Leak> {
+  claim every leak in result {
+    rerouted.get(leak.name) is some(row)
+      and leak.passage.is_real(row, hop => state.firewalls.row(hop)?.policy)
+  }
+
+  claim if result.is_empty() {
+    every _, row in rerouted {
+      state.shuts(row) or required.is_allowed(row.traffic, retiring)
+    }
+  }
+
   var found = List<Leak>()
   for name, row in rerouted {
     if not Filter(retiring, row.traffic).may_deny() { continue }
@@ -69,4 +223,15 @@ fn leaks_without(state: State, retiring: Policy, rerouted: Map<Text, Forbidden>)
   }
 
   found
+}
+
+fn put_all<V: Copy + Owned + Equal + store.Row>(
+  edit saved: store.Table<Text, V>,
+  rows: Map<Text, V>,
+) {
+  claim every name: Text {
+    saved.row(name) == (rows.get(name) else (old saved).row(name))
+  }
+
+  for name, row in rows { saved.put(name, row) }
 }
