@@ -10,12 +10,13 @@ An HTTP service for tidying firewall rules without cutting off a laboratory or a
 It listens on `HOST` and `PORT` (127.0.0.1:8080), and keeps its data in the folder `DATA` (data/). The owner is the first administrator, and invites the rest. The largest batches need about 450 MB of memory.
 
 ### What the owner is trusted with
-The owner needs nobody's agreement to appoint or disable administrators, or to remove firewalls and required or forbidden connections. So an owner, acting alone, can:
+The owner needs nobody's agreement to appoint or disable administrators, to retire firewalls, or to remove firewalls and required or forbidden connections. So an owner, acting alone, can:
 - invite a made-up colleague, and be both the author of a batch and the person who accepts it
 - remove a required connection, after which a batch may cut it off, or a forbidden one, after which a batch may open it
-- replace a firewall's whole list with no batch, by removing the required and forbidden connections through it, removing it, and registering it again with other rules.
+- retire a firewall, after which no batch is checked against it for the connections that passed through it, even if it's registered again
+- replace a firewall's whole list with no batch, by retiring it, or removing it and the connections through it, and registering it again with other rules.
 
-Only the log records those removals. Whoever can restart the service with their own settings can become the owner.
+Only the log records those removals and retirements. Whoever can restart the service with their own settings can become the owner.
 
 ### Handing over to a new owner
 Stop the service, and start it on the same data with a name that no account has:
@@ -99,6 +100,23 @@ Each firewall in the order is a step. After a step, those installed so far have 
 
 The example gets through after the step that's named. `allowed_by` follows the route, with the rule that allows the example at each firewall, or null for the default.
 
+## Retiring a firewall
+When a firewall leaves the network, the owner retires it. That takes it off the route of every required and forbidden connection and removes it, all in one change. Each connection keeps its name, its traffic and the rest of its route. Going on from above:
+
+```sh
+api $OLGA /firewalls/lobby/retire '{}'
+```
+
+The reply names the connections whose routes were shortened, in ASCII order.
+
+```json
+{"required_connections": [], "forbidden_connections": ["guests"]}
+```
+
+As after any removal, the firewall's open batches are stale and its accepted ones are superseded. A retirement is refused with 409, and changes nothing, in two cases:
+- `on_route`: a route would be left with no firewall. Remove that connection first.
+- `leaks`: a forbidden connection would get through the rest of its route, as `guests` would if `core` were retired instead. `leaks` has an entry for each, in order of name, with a null `after_installing` and the shortened route in `allowed_by`. First have a batch put the block on another of the route's firewalls, or remove the connection.
+
 ## The API
 
 | Route | What it does |
@@ -111,6 +129,7 @@ The example gets through after the step that's named. `allowed_by` follows the r
 | `POST /required-connections`, `GET /required-connections` | Adds and lists required connections |
 | `POST /forbidden-connections`, `GET /forbidden-connections` | The same for forbidden ones. One that already leaks gets 409 `leaks`, with a leak whose `after_installing` is null |
 | `DELETE /firewalls/:name`, `/required-connections/:name`, `/forbidden-connections/:name` | Removes one. Owner only |
+| `POST /firewalls/:name/retire` | Takes a firewall off every route, and removes it. Owner only |
 | `POST /batches`, `GET /batches`, `GET /batches/:id` | Uploads and rehearses, lists and shows batches |
 | `GET /batches/:id/firewalls/:name` | One firewall's edits, changes, and hidden rules before and after |
 | `GET /batches/:id/checks` | Which required connections an open batch would block now, where, and by which rule, and which forbidden ones it would leak |
@@ -130,8 +149,9 @@ The example gets through after the step that's named. `allowed_by` follows the r
 ## Limits
 - It's IPv4 only, and an IPv6 address is refused.
 - It assumes that no firewall translates addresses, so a connection has the same addresses and ports all along its route. Only a connection's opening direction is checked, and not its replies.
-- Batches are assumed to be installed in the order that they were accepted, each in its own `install_order`. A forbidden connection that's added after a batch was accepted doesn't affect its download.
+- Batches are assumed to be installed in the order that they were accepted, each in its own `install_order`. A forbidden connection that's added after a batch was accepted doesn't affect its download. Nor does retiring a firewall that isn't in the batch, and a retirement is checked against the current lists, so install every accepted batch before taking a firewall out of the network.
 - Accepting a batch gets ten seconds of CPU time, and other writes wait meanwhile. If it gets 422 `over_cpu`, split it into batches with fewer firewalls each. 200 forbidden connections across three lists of 1,500 rules take a second or two. But one can take a tenth of a second for each step, if it's only stopped by thousands of crossing rules together.
+- Retiring a firewall searches each forbidden connection that it might deny again, and other writes wait meanwhile. With 2,000 of each kind across 16 lists of 5,000 rules, that takes about two seconds. It's slower if the remaining lists only stop them together: about 5 s for 2,000 across three lists of 1,500 rules. It gets 503, and changes nothing, if it keeps another write waiting for ten seconds or takes five minutes in all. Then try again at a quiet time, or remove the slowest forbidden connections first and add them again.
 - There's no password reset. The owner disables someone who forgets theirs and invites them under another name, and their open batches have to be uploaded again. An owner who forgets theirs hands over to a new name.
 
 NOTES.md has the limits on sizes.
@@ -151,6 +171,10 @@ NOTES.md has the limits on sizes.
 - A batch is accepted if, and only if, it's open, isn't stale, blocks no required connection, leaks no forbidden one after any step, and is by someone else whose account isn't disabled. Its firewalls then get the rehearsed lists, and no other list changes. A refusal changes nothing.
 - Any open batch can be rejected, and that changes no list.
 
+**Retiring a firewall** (src/retirement.stet):
+- A firewall is retired if, and only if, it's registered, every route has another firewall, and the others still stop every forbidden connection. The example in each leak that's given is forbidden, and gets through the rest of its route.
+- Every required and forbidden connection then keeps its name, its traffic and the rest of its route in order, and just those that had the firewall are named. The firewall is gone, and no other firewall and no batch changes. A refusal changes nothing.
+
 **Every route,** including any that's added later (src/state.stet):
 - None leaves any part of a required connection blocked, at any firewall on its route.
 - None leaves a forbidden connection leaking on the current lists, or accepts a batch that would let one leak after any step.
@@ -168,17 +192,17 @@ NOTES.md has the limits on sizes.
 - A batch can be downloaded if, and only if, it was accepted and each of its firewalls has its resulting list. The download then has every one of those lists, in the batch's order, and no other. If an accepted batch is refused, just the firewalls that are gone or differ are named (src/download.stet).
 
 ### Where the proofs stop
-They trust the library's store, sign-in and JSON. They're about calls that return, so they don't show that a request finishes within its time and memory, or never panics. What they say of saved data holds for an empty store and is kept by every write, but rows that are already on the disk aren't checked again. A batch's checks rely on that: they search only its own firewalls, since no saved list blocks a required connection, and only the steps that change a rule for a forbidden connection's traffic, since none leaks on the saved lists.
+They trust the library's store, sign-in and JSON. They're about calls that return, so they don't show that a request finishes within its time and memory, or never panics. What they say of saved data holds for an empty store and is kept by every write, but rows that are already on the disk aren't checked again. A batch's checks rely on that: they search only its own firewalls, since no saved list blocks a required connection, and only the steps that change a rule for a forbidden connection's traffic, since none leaks on the saved lists. For the same reason, retiring a firewall searches only the forbidden connections that it might deny.
 
 **Checked at run time:** each write is also tested against the rules on deciding a batch, altering a rehearsal, changing a list and what only the owner removes, and saves nothing if it breaks one. That no write gives an existing account the owner's role is checked in the same way, and isn't proved. That only `tcp` and `udp` have ports is checked whenever traffic is read or shown, and isn't proved.
 
 **Only tested:**
 - What it means for one rule to match, which the proofs take as given.
 - That a text such as `10.1.0.0/16` means the range that an administrator expects, and the JSON's own spelling.
-- That each route hands its request to the proved functions and sends their answer, which error a refusal gets, the order of superseded names, and that leaks come once each, in order of name.
+- That each route hands its request to the proved functions and sends their answer, which error a refusal gets, the order of superseded names, that leaks and a retirement's names come once each, in order of name, and that a refused retirement lists every leak.
 - That a valid firewall, or required or forbidden connection, is taken and saved as it was sent, and the listings.
 - The numbers in each limit, accounts and invitations, and who may use each route.
 - That a start leaves exactly one owner, and which one. Generated histories of starts are compared with a model, and a handover is tried with crashes and a failing disk (src/handover.tests).
-- Races, crashes and retries.
+- Races, crashes and retries, including that a crash leaves a firewall wholly retired or not at all.
 
-Generated lists, edits and whole histories go through the API, and are compared with a model that tries a connection from every region that their rules can tell apart (src/report.tests, src/leaks.tests, src/history.tests). The scripts in test/ take the largest batch, one that has ten seconds for 200 forbidden connections, one that's too complex, a small one in a slow network, and the longest lists of hidden rules through the built server.
+Generated lists, edits and whole histories go through the API, and are compared with a model that tries a connection from every region that their rules can tell apart (src/report.tests, src/leaks.tests, src/history.tests). The scripts in test/ take the largest batch, one that has ten seconds for 200 forbidden connections, one that's too complex, a small one in a slow network, the largest retirement, and the longest lists of hidden rules through the built server.

@@ -19,7 +19,7 @@ pub fn add_routes(edit router: http.Router<Text>) {
   })
 
   // Up to 2,000 forbidden connections are searched again, and unlike a batch, that can't be split.
-  // So it gets all the CPU time that a write can have.
+  // With a `time_limit`, `cpu` isn't a total, so it has all five minutes.
   router.with(http.Options { cpu: 60s, time_limit: 5m }, group => {
     group.write("POST /firewalls/:name/retire", retire)
   })
