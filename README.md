@@ -157,51 +157,55 @@ As after any removal, the firewall's open batches are stale and its accepted one
 NOTES.md has the limits on sizes.
 
 ## What's proved
+Two limits apply throughout:
+- **Time and memory aren't proved.** An upload, an acceptance or a retirement that meets every condition below can still be refused as too slow or too large.
+- **The proofs are about the lists saved here, and not what's installed.** A batch's steps are proved safe for the connections and routes as they are when it's accepted. If a firewall is retired or a connection is forbidden after that, the batch may still download, and leak partway through its installation.
 
 **The analysis,** for all lists and all connections:
 - The first matching rule decides, and the default decides if none matches (src/policy.stet).
 - A rule is found to be hidden if, and only if, earlier rules cover all of it. The ones given as covering it do so between them, though not all may be needed (src/hidden.stet).
 - A connection is part of a change if, and only if, the two lists treat it differently, and none is part of two. Each change's example is one of its connections (src/changes.stet).
 - An edit is refused if, and only if, it can't be followed. Otherwise it puts its rule just where it says, or removes it, and keeps every other rule in order. Names stay unique (src/edits.stet).
-- An upload is rehearsed if, and only if, its firewalls are registered, all of its edits can be followed, and any order that it gives names each of its firewalls once. Each rehearsal applies those edits in order to the firewall's current list, keeps its default, and has the findings for those two lists (src/upload.stet, src/batch.stet).
+- An upload is rehearsed if, and only if, its firewalls are registered, all of its edits can be followed, and any order that it gives names each of its firewalls once. Each rehearsal applies those edits in order to the firewall's current list, keeps its default, and has the changes and hidden rules for the lists before and after (src/upload.stet, src/batch.stet).
 - A batch's checks name just the firewalls on each route that would deny part of a required connection, with the batch installed. Each example is part of that connection, and the rule that's named is the one that denies it. A firewall is called stale if, and only if, it no longer has the rehearsed list (src/checks.stet, src/required.stet).
-- A forbidden connection is found to leak, on the current lists or after some step of a batch, if and only if it does. The example is part of it, and after the step that's named, each firewall on the route allows it by the rule that's named. A leak is called temporary just if the last step shuts it again, and then no earlier step leaks (src/leaks.stet, src/filters.stet).
+- A forbidden connection is found to leak, on the current lists or after some step of a batch, if and only if it does. The example is part of it, and after the step that's named, each firewall on the route allows it by the rule that's named. A leak is called temporary just if it's shut again once the whole batch is installed, and the step that's named is then the first that leaks (src/leaks.stet, src/filters.stet).
 
 **Deciding a batch** (src/decision.stet):
 - A batch is accepted if, and only if, it's open, isn't stale, blocks no required connection, leaks no forbidden one after any step, and is by someone else whose account isn't disabled. Its firewalls then get the rehearsed lists, and no other list changes. A refusal changes nothing.
 - Any open batch can be rejected, and that changes no list.
 
 **Retiring a firewall** (src/retirement.stet):
-- A firewall is retired if, and only if, it's registered, every route has another firewall, and the others still stop every forbidden connection. The example in each leak that's given is forbidden, and gets through the rest of its route.
-- Every required and forbidden connection then keeps its name, its traffic and the rest of its route in order, and just those that had the firewall are named. The firewall is gone, and no other firewall and no batch changes. A refusal changes nothing.
+- A firewall is retired if, and only if, it's registered, no route would be left empty, and the other firewalls still stop every forbidden connection. If it's refused for leaking, each example is part of the forbidden connection that's named, and gets through the rest of its route.
+- After a retirement, every required and forbidden connection keeps its name, its traffic and the rest of its route in order. The reply names just those whose routes had the firewall. The firewall is gone, and no other firewall and no batch changes. A refusal changes nothing.
 
-**Every route,** including any that's added later (src/state.stet):
+**Every call that saves anything,** including any that's added later (src/state.stet):
 - None leaves any part of a required connection blocked, at any firewall on its route.
 - None leaves a forbidden connection leaking on the current lists, or accepts a batch that would let one leak after any step.
 - A batch's order names each of its firewalls once, and never changes.
 - A batch is decided at most once, is never accepted by the account that uploaded it, and is never removed.
-- A saved rehearsal's findings are true of its edits and lists, and its batch's `opened` and `closed` count them. It's never altered.
-- While a firewall is registered, its list changes only as the batch being accepted was rehearsed. An accepted batch does that to all of its firewalls.
+- A saved rehearsal has the right changes and hidden rules for its edits, and is never altered. Its batch's `opened` and `closed` count those changes.
+- While a firewall is registered, its list changes only when a batch is accepted, and just as that batch was rehearsed. Accepting a batch gives all of its firewalls their rehearsed lists.
 - No firewall's list has two rules of one name, or is over the limit on its length.
 - Only the owner removes a firewall, or alters or removes a required or forbidden connection.
 
-**What's read and shown,** as far as the records that are read from JSON or written as it:
-- Rules, lists and edits keep every field in both directions, including source ports and the default action (src/wire.stet, src/upload.stet).
+**What's read and shown,** apart from the JSON text itself:
+- Rules, lists and edits keep every field as they're read and as they're shown, including source ports and the default action (src/wire.stet, src/upload.stet).
 - A protocol, port or address that the service writes reads back as the same range (src/notation.stet).
-- A change's `traffic` less its `except` is exactly its connections. Its "opens" or "closes" and its two rules are right for each of them, and the pages have each change once and leave out no hidden rule. A page's hidden rules stay within its size, apart from the last in each list. Examples, hidden rules, blockages, leaks and a batch's summary are shown as they were found or saved. A required connection is said to pass if, and only if, all of it would (src/report.stet, src/wire.stet).
+- A change's `traffic` less its `except` is exactly its connections. Its "opens" or "closes" and its two rules are right for each of them, and the pages have each change once and leave out no hidden rule. In each list of hidden rules, only the last entry may take a page over its size (src/report.stet).
+- Examples, hidden rules, blockages, leaks and a batch's summary are shown as they were found or saved. A required connection is said to pass if, and only if, all of it would (src/report.stet, src/wire.stet).
 - A batch can be downloaded if, and only if, it was accepted and each of its firewalls has its resulting list. The download then has every one of those lists, in the batch's order, and no other. If an accepted batch is refused, just the firewalls that are gone or differ are named (src/download.stet).
 
 ### Where the proofs stop
-They trust the library's store, sign-in and JSON. They're about calls that return, so they don't show that a request finishes within its time and memory, or never panics. What they say of saved data holds for an empty store and is kept by every write, but rows that are already on the disk aren't checked again. A batch's checks rely on that: they search only its own firewalls, since no saved list blocks a required connection, and only the steps that change a rule for a forbidden connection's traffic, since none leaks on the saved lists. For the same reason, retiring a firewall searches only the forbidden connections that it might deny.
+They trust the library's store, sign-in and JSON. They don't show that a request never panics. What they say of saved data holds for an empty store and is kept by every write, but rows that are already on the disk aren't checked again. A batch's checks rely on that: they search only its own firewalls, since no saved list blocks a required connection, and only the steps that change a rule for a forbidden connection's traffic, since none leaks on the saved lists. For the same reason, retiring a firewall searches only the forbidden connections that it might deny.
 
 **Checked at run time:** each write is also tested against the rules on deciding a batch, altering a rehearsal, changing a list and what only the owner removes, and saves nothing if it breaks one. That no write gives an existing account the owner's role is checked in the same way, and isn't proved. That only `tcp` and `udp` have ports is checked whenever traffic is read or shown, and isn't proved.
 
 **Only tested:**
 - What it means for one rule to match, which the proofs take as given.
 - That a text such as `10.1.0.0/16` means the range that an administrator expects, and the JSON's own spelling.
-- That each route hands its request to the proved functions and sends their answer, which error a refusal gets, the order of superseded names, that leaks and a retirement's names come once each, in order of name, and that a refused retirement lists every leak.
-- That a valid firewall, or required or forbidden connection, is taken and saved as it was sent, and the listings.
-- The numbers in each limit, accounts and invitations, and who may use each route.
+- That each call of the API hands its request to the proved functions and sends their answer, which error a refusal gets, the order of superseded names, that leaks and a retirement's names come once each, in order of name, and that a refused retirement lists every leak.
+- That a valid firewall, or required or forbidden connection, is taken and saved as it was sent, that removing one removes nothing else, and the listings.
+- The numbers in each limit, accounts and invitations, and who may make each call.
 - That a start leaves exactly one owner, and which one. Generated histories of starts are compared with a model, and a handover is tried with crashes and a failing disk (src/handover.tests).
 - Races, crashes and retries, including that a crash leaves a firewall wholly retired or not at all.
 
