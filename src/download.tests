@@ -1,5 +1,6 @@
-import server/scenarios { Reply, TestClient }
-import ./scenes { append, send_accept, upload, upload_hl7, with_empty_firewalls }
+import server/scenarios { kill, Reply, start, TestClient }
+import ./guests { expect_leak, forbid, move_block, no_guests, with_rules }
+import ./scenes { append, send_accept, send_retire, upload, upload_hl7, with_empty_firewalls }
 
 fn upload_web(client: TestClient) -> Reply {
   upload(client, [("ward", append("web allow tcp 10.1.0.0/16 10.9.0.5 443"))])
@@ -91,5 +92,82 @@ test "the lists come in the batch's order, and superseded names in ASCII" with s
 
     for name in ["ward", "core"] { expect olga.delete("/firewalls/{name}").status() == 204 }
     expect_superseded(bo, ping, ["core", "ward"])
+  })
+}
+
+const whole_route: [Str] = ["ward", "old", "core"]
+const dns = "dns allow udp any any 53"
+
+// "ward" has no rules, and each firewall allows by default.
+fn with_old(old_rules: [Str], core: [Str], scene: fn(TestClient, TestClient, TestClient)) {
+  with_rules(ward: [], core, (olga, ann, bo) => {
+    expect scenes.register(ann, "old", old_rules, default_action: "allow").status() == 201
+    scene(olga, ann, bo)
+  })
+}
+
+// Once "core" is installed, the guests get through by each firewall's default.
+fn expect_leaking(client: TestClient, id: Str, route: [Str]) {
+  reply = client.get("/batches/{id}/lists")
+  expect_leak(reply, is_temporary: true, after: "core")
+  expect reply.text_at("leaks.0.forbidden_connection") == "guests"
+  defaults = route.map(hop => "\{\"firewall\":\"{hop}\",\"rule\":null}")
+  expect reply.json_at("leaks.0.allowed_by") == "[{defaults.join(",")}]"
+  expect not reply.contains(`"firewalls"`) and not reply.contains("attachment")
+}
+
+test "a batch can't be downloaded once a retirement makes its order leak" with scenarios {
+  with_old(old_rules: [no_guests], core: [no_guests], (olga, ann, bo) => {
+    expect forbid(ann, "guests", whole_route).status() == 201
+    moved = accept(bo, move_block(ann, ["core", "ward"]))
+    expect_whole(bo, moved, ["core", "ward"])
+    expect send_retire(olga, "old").status() == 200
+    expect_leaking(bo, moved, ["ward", "core"])
+
+    kill()
+    start([])
+    expect_leaking(bo, moved, ["ward", "core"])
+    expect bo.get("/batches/{moved}").text_at("status") == "accepted"
+
+    expect olga.delete("/forbidden-connections/guests").status() == 204
+    expect_whole(bo, moved, ["core", "ward"])
+  })
+}
+
+test "a batch that installs its new block first still downloads after a retirement" with scenarios {
+  with_old(old_rules: [no_guests], core: [no_guests], (olga, ann, bo) => {
+    expect forbid(ann, "guests", whole_route).status() == 201
+    moved = accept(bo, move_block(ann, ["ward", "core"]))
+    expect_whole(bo, moved, ["ward", "core"])
+    expect send_retire(olga, "old").status() == 200
+    expect_whole(bo, moved, ["ward", "core"])
+  })
+}
+
+test "a download goes by what's forbidden now, and by the other firewalls' lists" with scenarios {
+  with_old(old_rules: [], core: [no_guests], (_, ann, bo) => {
+    moved = accept(bo, move_block(ann, ["core", "ward"]))
+    expect forbid(ann, "guests", whole_route).status() == 201
+    expect_leaking(bo, moved, whole_route)
+
+    _ = accept(bo, upload(ann, [("old", append(no_guests))]))
+    expect_whole(bo, moved, ["core", "ward"])
+
+    uncovered = accept(bo, upload(ann, [("old", scenes.remove("no-guests"))]))
+    expect_whole(bo, uncovered, ["old"])
+    expect_leaking(bo, moved, whole_route)
+
+    _ = accept(bo, upload(ann, [("core", append(dns))]))
+    expect_superseded(bo, moved, ["core"])
+  })
+}
+
+test "the batch that shuts a connection downloads, even if that takes its last step"
+    with scenarios {
+  with_old(old_rules: [], core: [], (_, ann, bo) => {
+    shutting = upload(ann, [("core", append(dns)), ("ward", append(no_guests))], ["core", "ward"])
+    id = accept(bo, shutting)
+    expect forbid(ann, "guests", whole_route).status() == 201
+    expect_whole(bo, id, ["core", "ward"])
   })
 }

@@ -1,7 +1,7 @@
 // Helpers for the scenes in which guests, in 10.50.0.0/16, are kept from the laboratory.
 import json
 import server/scenarios { Reply, TestClient }
-import ./scenes { administrator, owner, register, with_server }
+import ./scenes { administrator, append, owner, register, remove, upload, with_server }
 
 pub const no_guests = "no-guests deny tcp 10.50.0.0/16 10.9.0.0/24"
 pub const low = "low deny tcp 10.50.0.0/17 10.9.0.0/24"
@@ -25,6 +25,11 @@ pub fn forbid(client: TestClient, name: Str = "guests", route: [Str] = ["ward", 
     .put("source", "10.50.0.0/16")
     .put("destination", "10.9.0.0/24")
   client.post("/forbidden-connections", body.finish())
+}
+
+// Moves the block from "core" to "ward".
+pub fn move_block(caller: TestClient, order: [Str]? = none) -> Reply {
+  upload(caller, [("ward", append(no_guests)), ("core", remove("no-guests"))], order)
 }
 
 // The reply is a refusal with one leak.

@@ -2,7 +2,7 @@ import json
 import random
 import server/scenarios { kill, Reply, start, TestClient }
 import ./client
-import ./guests { expect_leak, forbid, high, leaking_half, low, no_guests, with_rules }
+import ./guests { expect_leak, forbid, high, leaking_half, low, move_block, no_guests, with_rules }
 import ./leak_model
 import ./scenes { append, insert, register, remove, send_accept, upload }
 
@@ -13,11 +13,6 @@ fn checks_of(caller: TestClient, uploaded: Reply) -> Reply {
 fn downloaded_names(caller: TestClient, uploaded: Reply) -> List<Text> {
   lists = caller.get("/batches/{uploaded.text_at("id")}/lists")
   List.filled_by(lists.int_at("firewalls.size"), at => lists.text_at("firewalls.{at}.name"))
-}
-
-// Moves the block from "core" to "ward".
-fn move_block(caller: TestClient, order: [Str]? = none) -> Reply {
-  upload(caller, [("ward", append(no_guests)), ("core", remove("no-guests"))], order)
 }
 
 fn allow_printer(caller: TestClient, source: Str) -> Reply {
@@ -145,18 +140,6 @@ test "a firewall that's off the route is a step too, even once it's gone" with s
       expect shown.json_at("leaks.{at}.temporary") == temporary
       expect shown.text_at("leaks.{at}.after_installing") == step
     }
-  })
-}
-
-test "forbidding a connection doesn't affect the download of a batch accepted earlier"
-    with scenarios {
-  with_rules(ward: [], core: [no_guests], (_, ann, bo) => {
-    moved = move_block(ann)
-    expect bo.get("/forbidden-connections").json_at("forbidden_connections") == "[]"
-    expect checks_of(bo, moved).json_at("leaks") == "[]"
-    expect send_accept(bo, moved).status() == 200
-    expect forbid(ann).status() == 201
-    expect downloaded_names(bo, moved) == ["core", "ward"]
   })
 }
 
