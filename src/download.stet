@@ -47,6 +47,11 @@ pub fn prepare(state: State, id: Str) -> Outcome {
     lists.follows(saved.install_order())
   }
 
+  // Whoever installs them in that order opens no forbidden connection, even for a moment.
+  claim if succeeds and result is :whole(_) and state.batches.row(id) is some(saved) {
+    if state.is_sealed() { state.is_safe_to_install(id, saved.install_order()) }
+  }
+
   claim if succeeds and result is :superseded(names) {
     not names.is_empty() and every name: Text { names.has(name) == is_superseded(name, state, id) }
   }

@@ -228,13 +228,12 @@ fn Network.expect_downloads(self, caller: TestClient) {
 
     names = batch.after.keys().sorted()
     superseded = names.filter(name => batch.after[name] != @lists[name])
-    expected = if superseded.is_empty() {
-      (200, Download { firewalls: batch.order.map(name => batch.after[name]), superseded })
+    if superseded.is_empty() {
+      leak_model.expect_download(reply, @banned, @lists, batch.before, batch.after, batch.order)
     } else {
-      (409, Download { error: "superseded", superseded })
+      expected = Download { error: "superseded", superseded }
+      expect (reply.status(), json.decode<Download>(reply.body)) == (409, expected)
     }
-
-    expect (reply.status(), json.decode<Download>(reply.body)) == expected
   }
 }
 

@@ -3,6 +3,7 @@
 import format { Flat }
 import json { Json }
 import random
+import server/scenarios { Reply }
 import ./client { connections, Example, SentList, SentTraffic }
 import ./model { allows, deciding_name, matches }
 
@@ -65,5 +66,28 @@ pub fn expect_leaks(leaks_json: Str, banned: [Banned], steps: [Step]) {
       list = named.lists[allower.firewall].meaning()
       expect allows(list, example) and allower.rule == deciding_name(list, example)
     }
+  }
+}
+
+// Takes the reply to a download that isn't superseded, and the batch's own lists `before` and
+// `after`. It has to be refused just if a step opens what was shut before the first.
+pub fn expect_download(
+  reply: Reply,
+  banned: [Banned],
+  current: Lists,
+  before: Lists,
+  after: Lists,
+  order: [Text],
+) {
+  at_first = Map.of(current.keys(), name => (name, before.get(name) else current[name]))
+  (shut, steps) = (banned.filter(it => not it.leaks(at_first)), steps_of(at_first, after, order))
+  if shut.any(it => steps.any(step => it.leaks(step.lists))) {
+    expect reply.status() == 409 and reply.text_at("error") == "leaks"
+    expect not reply.contains(`"firewalls"`)
+    expect_leaks(reply.json_at("leaks"), shut, steps)
+  } else {
+    expect reply.status() == 200 and not reply.contains(`"error"`)
+    expect json.decode<List<SentList>>(reply.json_at("firewalls")) == order.map(name => after[name])
+    expect reply.json_at("superseded") == "[]"
   }
 }

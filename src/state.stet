@@ -73,6 +73,29 @@ pub spec fn State.stays_sealed(self, id: Str, order: [Text]) -> Bool {
   }
 }
 
+// A firewall's list while an accepted batch is installed. The batch's own firewalls begin with the
+// lists that it was rehearsed on, and the others have their current lists throughout.
+pub spec fn State.list_during(self, id: Str, installed: [Text], name: Text) -> Policy? {
+  rehearsal = @rehearsals.row((id, name)) else return @firewalls.row(name)?.policy
+  if installed.has(name) { rehearsal.after } else { rehearsal.before }
+}
+
+pub spec fn State.shuts_during(self, id: Str, installed: [Text], forbidden: Forbidden) -> Bool {
+  forbidden.is_shut(hop => @list_during(id, installed, hop))
+}
+
+// If it's shut before an accepted batch's first step, it's shut after every step.
+pub spec fn State.never_opens(self, id: Str, order: [Text], forbidden: Forbidden) -> Bool {
+  not @shuts_during(id, [], forbidden)
+    or every step in 0..order.size { @shuts_during(id, order[..step + 1], forbidden) }
+}
+
+pub spec fn State.is_safe_to_install(self, id: Str, order: [Text]) -> Bool {
+  every name: Text {
+    if @forbidden.row(name) is some(forbidden) { @never_opens(id, order, forbidden) }
+  }
+}
+
 spec fn accepts_no_leak(before: State, after: State) -> Bool {
   every id: Text {
     if before.batches.row(id) is some(pending)
