@@ -17,6 +17,7 @@ Should the owner be able to retire a firewall that a forbidden connection needs 
 11. A batch's `install_order` names each of its firewalls once and never changes. It's the order that's checked, and the order of the download.
 12. A firewall is retired whole or not at all, even across a crash. A refusal changes nothing.
 13. Retiring loses no required or forbidden connection, and changes no other firewall's list.
+14. No batch downloads if one of its steps would open a forbidden connection that's shut before the first, and no other download is refused for leaking.
 
 ## Other rules
 - Every administrator sees every firewall, required or forbidden connection, and batch.
@@ -42,4 +43,4 @@ Should the owner be able to retire a firewall that a forbidden connection needs 
 - Where earlier data has several owners, the one added last is the owner. That goes by the machine's clock when each was added, since the data keeps no other order.
 - A list has at most 5,000 rules, even between two edits. A batch has at most 32 firewalls, a route 16, and an upload 4 MiB. There can be 2,000 required connections, and 2,000 forbidden ones.
 - A batch whose rehearsal needs over two minutes of CPU time or 128 MiB is refused as `too_complex`. One whose findings are too large to save gets 413 `over_memory`. That takes about 1.6 million changes, or 700,000 on 32 of the longest lists.
-- Accepting a batch gets 10 s of CPU time, and requiring or forbidding a connection 1 s, or else 422 `over_cpu`. A batch's checks or a page of hidden rules get 30 s, or else 504. No analysis gives a partial or approximate answer.
+- Accepting a batch gets 10 s of CPU time, and requiring or forbidding a connection 1 s, or else 422 `over_cpu`. A batch's checks, its download or a page of hidden rules get 30 s, or else 504. No analysis gives a partial or approximate answer.

@@ -100,6 +100,16 @@ Each firewall in the order is a step. After a step, those installed so far have 
 
 The example gets through after the step that's named. `allowed_by` follows the route, with the rule that allows the example at each firewall, or null for the default.
 
+### A download that would leak
+A firewall may be retired, or a connection forbidden, after a batch is accepted. So each download is checked against the forbidden connections and routes as they are now. The batch's firewalls begin with the lists that it was rehearsed on, and each step gives one of them the batch's list. Other firewalls have their current lists throughout.
+
+If a connection is shut before the first step and leaks after any step, the download gets 409 `leaks` and no list, and each entry names the earliest step that leaks. A connection that already leaks before the first step is left out, so that the batch that shuts it still downloads. `not_accepted` and `superseded` come first. A refusal changes nothing, and the download works again once its cause is gone.
+
+The service can't know what's installed. So a later batch on another firewall can cause this refusal too, even if the refused batch was installed long ago, and then there's nothing to do. If it isn't installed yet, do one of these:
+- Accept a batch that puts the block on a firewall of the route that isn't in the refused batch, and install that first. The refused batch then downloads.
+- Take each list from `GET /firewalls/:name`, and install them so that new blocks go in before old ones come out. The service doesn't check that order.
+- If the leak can be tolerated for a while, have the owner remove the forbidden connection, and add it again after the download.
+
 ## Retiring a firewall
 When a firewall leaves the network, the owner retires it. That takes it off the route of every required and forbidden connection and removes it, all in one change. Each connection keeps its name, its traffic and the rest of its route. Going on from above:
 
@@ -149,7 +159,7 @@ As after any removal, the firewall's open batches are stale and its accepted one
 ## Limits
 - It's IPv4 only, and an IPv6 address is refused.
 - It assumes that no firewall translates addresses, so a connection has the same addresses and ports all along its route. Only a connection's opening direction is checked, and not its replies.
-- Batches are assumed to be installed in the order that they were accepted, each in its own `install_order`. A forbidden connection that's added after a batch was accepted doesn't affect its download. Nor does retiring a firewall that isn't in the batch, and a retirement is checked against the current lists, so install every accepted batch before taking a firewall out of the network.
+- Batches are assumed to be installed in the order that they were accepted, each in its own `install_order`. A retirement is checked against the current lists, so install every accepted batch before taking a firewall out of the network.
 - Accepting a batch gets ten seconds of CPU time, and other writes wait meanwhile. If it gets 422 `over_cpu`, split it into batches with fewer firewalls each. 200 forbidden connections across three lists of 1,500 rules take a second or two. But one can take a tenth of a second for each step, if it's only stopped by thousands of crossing rules together.
 - Retiring a firewall searches each forbidden connection that it might deny again, and other writes wait meanwhile. With 2,000 of each kind across 16 lists of 5,000 rules, that takes about two seconds. It's slower if the remaining lists only stop them together: about 5 s for 2,000 across three lists of 1,500 rules. It gets 503, and changes nothing, if it keeps another write waiting for ten seconds or takes five minutes in all. Then try again at a quiet time, or remove the slowest forbidden connections first and add them again.
 - There's no password reset. The owner disables someone who forgets theirs and invites them under another name, and their open batches have to be uploaded again. An owner who forgets theirs hands over to a new name.
@@ -159,7 +169,7 @@ NOTES.md has the limits on sizes.
 ## What's proved
 Two limits apply throughout:
 - **Time and memory aren't proved.** An upload, an acceptance or a retirement that meets every condition below can still be refused as too slow or too large.
-- **The proofs are about the lists saved here, and not what's installed.** A batch's steps are proved safe for the connections and routes as they are when it's accepted. If a firewall is retired or a connection is forbidden after that, the batch may still download, and leak partway through its installation.
+- **The proofs are about the lists saved here, and not what's installed.** A batch's steps are proved safe as it's accepted, and again at each download, supposing that every other firewall has its current list. A download that's kept isn't checked again, so download just before installing.
 
 **The analysis,** for all lists and all connections:
 - The first matching rule decides, and the default decides if none matches (src/policy.stet).
@@ -193,10 +203,10 @@ Two limits apply throughout:
 - A protocol, port or address that the service writes reads back as the same range (src/notation.stet).
 - A change's `traffic` less its `except` is exactly its connections. Its "opens" or "closes" and its two rules are right for each of them, and the pages have each change once and leave out no hidden rule. In each list of hidden rules, only the last entry may take a page over its size (src/report.stet).
 - Examples, hidden rules, blockages, leaks and a batch's summary are shown as they were found or saved. A required connection is said to pass if, and only if, all of it would (src/report.stet, src/wire.stet).
-- A batch can be downloaded if, and only if, it was accepted and each of its firewalls has its resulting list. The download then has every one of those lists, in the batch's order, and no other. If an accepted batch is refused, just the firewalls that are gone or differ are named (src/download.stet).
+- A batch can be downloaded if, and only if, it was accepted, each of its firewalls has its resulting list, and none of its steps would open a forbidden connection that's shut before the first. The download then has every one of those lists, in the batch's order, and no other. If it's superseded, just the firewalls that are gone or differ are named. If it's refused for leaking, just the connections that it would open are named, each with the earliest step that leaks and an example that gets through then (src/download.stet, src/leaks.stet).
 
 ### Where the proofs stop
-They trust the library's store, sign-in and JSON. They don't show that a request never panics. What they say of saved data holds for an empty store and is kept by every write, but rows that are already on the disk aren't checked again. A batch's checks rely on that: they search only its own firewalls, since no saved list blocks a required connection, and only the steps that change a rule for a forbidden connection's traffic, since none leaks on the saved lists. For the same reason, retiring a firewall searches only the forbidden connections that it might deny.
+They trust the library's store, sign-in and JSON. They don't show that a request never panics. What they say of saved data holds for an empty store and is kept by every write, but rows that are already on the disk aren't checked again. A batch's checks rely on that: they search only its own firewalls, since no saved list blocks a required connection, and only the steps that change a rule for a forbidden connection's traffic, since none leaks on the saved lists. For the same reason, a download doesn't search a step that leaves a route with its current lists, and retiring a firewall searches only the forbidden connections that it might deny.
 
 **Checked at run time:** each write is also tested against the rules on deciding a batch, altering a rehearsal, changing a list and what only the owner removes, and saves nothing if it breaks one. That no write gives an existing account the owner's role is checked in the same way, and isn't proved. That only `tcp` and `udp` have ports is checked whenever traffic is read or shown, and isn't proved.
 

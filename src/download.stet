@@ -2,6 +2,9 @@
 import error
 import json { Json }
 import server/http
+import ./checks { Proposed }
+import ./forbidden { Leak }
+import ./leaks
 import ./state { State }
 import ./wire { ListJson }
 
@@ -9,7 +12,7 @@ import ./wire { ListJson }
 pub data Download { batch: Text, firewalls: List<ListJson>, superseded: List<Text> }
 pub Download is Json
 
-pub type Outcome = whole(Download) | superseded(List<Text>)
+pub type Outcome = whole(Download) | superseded(List<Text>) | leaking(List<Leak>)
 
 // The list is the batch's rehearsed one, and is still its firewall's current one.
 spec fn is_current(sent: ListJson, state: State, id: Str) -> Bool {
@@ -28,7 +31,8 @@ spec fn Download.has(self, name: Str) -> Bool {
 }
 
 // Only a firewall's current list is known to allow today's required connections, and part of a
-// batch doesn't do what was rehearsed. So if one list has been replaced, none is handed out.
+// batch doesn't do what was rehearsed. So if one list has been replaced, none is handed out. Its
+// steps are checked again too, since a route or a forbidden connection may have changed.
 pub fn prepare(state: State, id: Str) -> Outcome {
   claim succeeds == (state.batches.row(id)?.status is some(:accepted(_)))
 
@@ -56,12 +60,23 @@ pub fn prepare(state: State, id: Str) -> Outcome {
     not names.is_empty() and every name: Text { names.has(name) == is_superseded(name, state, id) }
   }
 
+  // It's refused for leaking only if it isn't superseded, and with just the leaks that it opens.
+  claim if succeeds and result is :leaking(found) and state.batches.row(id) is some(saved) {
+    not found.is_empty()
+      and (every name: Text { not is_superseded(name, state, id) })
+      and leaks.are_opened(found, state, id, saved.install_order())
+      and if state.is_sealed() {
+        leaks.name_all_opened(found, state, id, saved.install_order())
+      }
+  }
+
   wanted = error.found(state.batches.get(id))
   if wanted.status is not :accepted(_) {
     fail error.conflict("The batch hasn't been accepted.", code: "not_accepted")
   }
 
   var lists = Download { batch: id, firewalls: [], superseded: [] }, superseded = List<Text>()
+  var replaced = Proposed()
   for row in state.rehearsals.all().under(id) {
     invariant every sent in lists.firewalls { is_current(sent, state, id) }
     invariant every name in superseded { is_superseded(name, state, id) }
@@ -71,19 +86,24 @@ pub fn prepare(state: State, id: Str) -> Outcome {
       }
     }
 
-    (name, accepted) = (row.key().1, row.value().after)
-    if state.firewalls.get(name)?.policy == accepted {
-      lists.firewalls.push(ListJson(name, accepted))
+    invariant every name: Text {
+      replaced.get(name)
+        == if lists.has(name) { state.rehearsals.row((id, name))?.before } else { none }
+    }
+
+    (name, rehearsal) = (row.key().1, row.value())
+    if state.firewalls.get(name)?.policy == rehearsal.after {
+      lists.firewalls.push(ListJson(name, rehearsal.after))
+      replaced[name] = rehearsal.before
     } else {
       superseded.push(name)
     }
   }
 
-  if superseded.is_empty() {
-    :whole(lists.in_order(wanted.install_order()))
-  } else {
-    :superseded(superseded)
-  }
+  if not superseded.is_empty() { return :superseded(superseded) }
+  found = leaks.in_download(state, id, replaced, wanted.install_order())
+  if not found.is_empty() { return :leaking(found) }
+  :whole(lists.in_order(wanted.install_order()))
 }
 
 fn Download.in_order(take self, order: [Text]) -> Download {
@@ -114,5 +134,6 @@ pub fn Outcome.to_response(self) -> http.Response {
       refusal = SupersededError { error: "superseded", message, superseded: names }
       http.json(409, json.encode(refusal))
     }
+    :leaking(found) => wire.refuse_as_leaking(found)
   }
 }

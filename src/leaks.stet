@@ -139,8 +139,152 @@ fn while_installing(
   none
 }
 
+// It's shut before an accepted batch's first step. The leak names the earliest step after which it
+// isn't, and its example gets through then.
+spec fn is_opened(leak: Leak, state: State, id: Str, order: [Text], forbidden: Forbidden) -> Bool {
+  leak.is_temporary and any step in 0..order.size {
+    leak.after_installing == order[step]
+      and leak.passage.is_real(forbidden, hop => state.list_during(id, order[..step + 1], hop))
+      and if state.shuts(forbidden) {
+        state.shuts_during(id, [], forbidden)
+          and every earlier in 0..step { state.shuts_during(id, order[..earlier + 1], forbidden) }
+      }
+  }
+}
+
+pub spec fn are_opened(found: [Leak], state: State, id: Str, order: [Text]) -> Bool {
+  every leak in found {
+    state.forbidden.row(leak.name) is some(forbidden)
+      and is_opened(leak, state, id, order, forbidden)
+  }
+}
+
+pub spec fn name_all_opened(found: [Leak], state: State, id: Str, order: [Text]) -> Bool {
+  every name: Text {
+    if state.forbidden.row(name) is some(forbidden) {
+      (any leak in found { leak.name == name }) or state.never_opens(id, order, forbidden)
+    }
+  }
+}
+
+// The batch's lists are all current, and `replaced` has the ones that it was rehearsed on.
+spec fn undo_batch(replaced: Proposed, state: State, id: Str) -> Bool {
+  every name: Text {
+    replaced.get(name) == state.rehearsals.row((id, name))?.before
+      and if state.rehearsals.row((id, name)) is some(rehearsal) {
+        state.firewalls.row(name)?.policy == rehearsal.after
+      }
+  }
+}
+
+// Returns a leak for each forbidden connection that an accepted batch would open partway through
+// its installation, in order of name.
+pub fn in_download(state: State, id: Str, replaced: Proposed, order: [Text]) -> List<Leak> {
+  proved require undo_batch(replaced, state, id)
+  claim are_opened(result, state, id, order)
+  claim if state.is_sealed() { name_all_opened(result, state, id, order) }
+  claim if state.is_sealed() { result.is_empty() == state.is_safe_to_install(id, order) }
+
+  var found = List<Leak>()
+  rows = state.forbidden.all().to_list()
+  for done, (name, forbidden) in rows {
+    invariant if state.is_sealed() {
+      every i in 0..done {
+        state.never_opens(id, order, rows[i].1) or any leak in found { leak.name == rows[i].0 }
+      }
+    }
+
+    if opened_partway(state, id, replaced, order, name, forbidden) is some(leak) {
+      found.push(leak)
+    }
+  }
+
+  prove if state.is_sealed() and found.first() is some(leak) {
+    state.forbidden.row(leak.name) is some(forbidden)
+      and not state.never_opens(id, order, forbidden)
+  }
+
+  found
+}
+
+fn opened_partway(
+  state: State,
+  id: Str,
+  replaced: Proposed,
+  order: [Text],
+  name: Str,
+  forbidden: Forbidden,
+) -> Leak? {
+  proved require undo_batch(replaced, state, id)
+  claim if result is some(leak) {
+    leak.name == name and is_opened(leak, state, id, order, forbidden)
+  }
+
+  claim if result is none and state.shuts(forbidden) { state.never_opens(id, order, forbidden) }
+
+  // A route with just one of the batch's firewalls goes straight to its current lists.
+  first = try forbidden.route.first_where(hop => replaced.has(hop))
+  if forbidden.route.all(hop => hop == first or not replaced.has(hop)) {
+    prove every step in 0..order.size {
+      if state.shuts(forbidden) and state.shuts_during(id, [], forbidden) {
+        state.shuts_during(id, order[..step + 1], forbidden)
+      }
+    } by {
+      cases order[..step + 1].has(first)
+    }
+
+    return none
+  }
+
+  hops = forbidden.route.map(hop => Hop(state, replaced, hop, forbidden.traffic))
+  for step, firewall in order {
+    invariant if state.shuts(forbidden) and state.shuts_during(id, [], forbidden) {
+      state.shuts_during(id, order[..step], forbidden)
+        and every earlier in 0..step { state.shuts_during(id, order[..earlier + 1], forbidden) }
+    }
+
+    if not changes_at(hops, firewall) { continue }
+    passage = passage_during(state, id, replaced, order[..step + 1], forbidden, hops) else continue
+
+    // If it leaked all along, the batch is needed to shut it.
+    if passage_during(state, id, replaced, [], forbidden, hops) is not none { return none }
+    return Leak { name, is_temporary: true, after_installing: firewall, passage }
+  }
+
+  none
+}
+
+// The batch's lists are already current, so this puts the replaced ones back on the firewalls that
+// are still waiting.
+fn passage_during(
+  state: State,
+  id: Str,
+  replaced: Proposed,
+  installed: [Text],
+  forbidden: Forbidden,
+  hops: [Hop],
+) -> Passage? {
+  proved require undo_batch(replaced, state, id) and are_true(hops, state, replaced, forbidden)
+  claim if result is some(passage) {
+    passage.is_real(forbidden, hop => state.list_during(id, installed, hop))
+  }
+
+  claim if result is none and state.shuts(forbidden) {
+    state.shuts_during(id, installed, forbidden)
+  }
+
+  waiting = replaced.keys().filter(firewall => not installed.has(firewall))
+  prove every hop: Text {
+    list_at(state, replaced, hop, waiting.has(hop)) == state.list_during(id, installed, hop)
+  }
+
+  // state.stet proves that the current lists leak nothing.
+  if not waiting.any(firewall => changes_at(hops, firewall)) { return none }
+  find_passage(state, replaced, waiting, forbidden, hops)
+}
+
 fn changes_at(hops: [Hop], firewall: Str) -> Bool {
-  hops.any(hop => hop.firewall == firewall and hop.before != hop.after)
+  hops.any(hop => hop.firewall == firewall and hop.current != hop.proposed)
 }
 
 // A firewall's list, before or after the proposed one is installed.
@@ -165,14 +309,14 @@ inline fn read_list<T: Owned>(
     else panic("every firewall on a route is registered")
 }
 
-// What a firewall does with a forbidden connection's traffic, before and after it's installed.
-data Hop { firewall: Text, before: Filter, after: Filter }
+// What a firewall does with a forbidden connection's traffic, now and with any proposed list.
+data Hop { firewall: Text, current: Filter, proposed: Filter }
 
 spec fn Hop.is_true(self, state: State, proposed: Proposed, part: Traffic) -> Bool {
   list_at(state, proposed, @firewall, false) is some(current)
     and list_at(state, proposed, @firewall, true) is some(installed)
-    and @before.agrees_with(current, part)
-    and @after.agrees_with(installed, part)
+    and @current.agrees_with(current, part)
+    and @proposed.agrees_with(installed, part)
 }
 
 spec fn are_true(hops: [Hop], state: State, proposed: Proposed, forbidden: Forbidden) -> Bool {
@@ -186,8 +330,8 @@ fn Hop.new(state: State, proposed: Proposed, firewall: Text, part: Traffic) -> H
 
   Hop {
     firewall,
-    before: read_list(state, proposed, firewall, is_installed: false, list => Filter(list, part)),
-    after: read_list(state, proposed, firewall, is_installed: true, list => Filter(list, part)),
+    current: read_list(state, proposed, firewall, is_installed: false, list => Filter(list, part)),
+    proposed: read_list(state, proposed, firewall, is_installed: true, list => Filter(list, part)),
   }
 }
 
@@ -206,7 +350,7 @@ fn find_passage(
     forbidden.is_shut(hop => list_at(state, proposed, hop, installed.has(hop)))
   }
 
-  route = hops.map(hop => if installed.has(hop.firewall) { hop.after } else { hop.before })
+  route = hops.map(hop => if installed.has(hop.firewall) { hop.proposed } else { hop.current })
   example = try filters.find_allowed(forbidden.traffic, route)
   allowed_by = forbidden.route.map(
     hop => read_list(state, proposed, hop, installed.has(hop), list => {
