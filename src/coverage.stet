@@ -1,6 +1,6 @@
 // Whether some traffic is wholly covered by other traffic. Hidden rules, changes and blocked
 // connections all come down to this question.
-import ./traffic { Connection, Traffic }
+import ./traffic { Connection, Field, Traffic }
 
 pub type Coverage =
   | gap(Connection)      // None of the covers has this connection.
@@ -36,6 +36,11 @@ pub fn search(target: Traffic, covers: [Traffic]) -> Coverage {
     }
 
     best = piece.best_cover(covers) else return :gap(piece.traffic.example())
+    if not piece.is_broad(covers[best]) and piece.covering_bands(covers) is some(bands) {
+      used.extend(bands)
+      continue
+    }
+
     used.add(best)
     pending.append(piece.without(covers[best], covers))
   }
@@ -75,12 +80,69 @@ fn Piece.without(self, hole: Traffic, covers: [Traffic]) -> List<Piece> {
 // Any cover that overlaps would give the right answer, so this choice is only for speed.
 // - The largest overlap is best, since narrow covers can cut the piece into a vast number of
 //   fragments that one broad cover would have taken at once.
+// - Narrow bands come last. Cutting along those of two fields would make a piece for every pair,
+//   and `covering_bands` needs no cuts.
 // - Ties go by a hash of the position, like a quicksort's pivot. Taking a sorted list of hosts in
 //   order would leave all the others in one piece every time.
 fn Piece.best_cover(self, covers: [Traffic]) -> Size? {
   claim if result is some(i) { @overlapping.has(i) } else { @overlapping.is_empty() }
 
-  @overlapping.first_where(i => covers[i].contains(@traffic)) else @overlapping.max_by(
-    i => (@traffic.intersection(covers[i]).volume(), u32.wrap(i) *% 0x9e37_79b9)
-  )
+  @overlapping.first_where(i => covers[i].contains(@traffic)) else @overlapping.max_by(i => {
+    is_worth_a_cut = @is_broad(covers[i]) or covers[i].band_field(@traffic) is none
+    (is_worth_a_cut, @traffic.intersection(covers[i]).volume(), u32.wrap(i) *% 0x9e37_79b9)
+  })
+}
+
+// A few broad covers make a shorter answer than many bands would, so they're cut out first.
+fn Piece.is_broad(self, cover: Traffic) -> Bool {
+  @traffic.intersection(cover).volume() >= @traffic.volume() / 8.0
+}
+
+spec fn Piece.is_covered_by(self, positions: [Size], covers: [Traffic]) -> Bool {
+  (every i in positions { i < covers.size }) and every c: Connection {
+    if @traffic.has(c) {
+      any i in positions { covers[i].has(c) }
+    }
+  }
+}
+
+// Returns bands of one field that cover the piece between them, if there are any.
+fn Piece.covering_bands(self, covers: [Traffic]) -> List<Size>? {
+  claim if result is some(found) { @is_covered_by(found, covers) }
+
+  bands = @overlapping.filter(i => covers[i].band_field(@traffic) is not none)
+  for field in Field.all {
+    along = bands.filter(i => covers[i].band_field(@traffic) == field)
+    if @join_bands(along, field, covers) is some(used) { return used }
+  }
+
+  none
+}
+
+fn Piece.join_bands(self, take bands: List<Size>, field: Field, covers: [Traffic]) -> List<Size>? {
+  proved require every i in bands { i < covers.size and covers[i].band_field(@traffic) == field }
+  claim if result is some(found) { @is_covered_by(found, covers) }
+
+  // A network comes before the hosts in it, so that they aren't named as well.
+  bands.sort_by_int(i => -Int(covers[i].span(field).last))
+  bands.sort_by_int(i => covers[i].span(field).first)
+
+  whole = @traffic.span(field)
+  var used = List<Size>(), next = whole.first
+  for i in bands {
+    invariant every j in used { j < covers.size }
+    invariant every c: Connection {
+      if @traffic.has(c) and c.value(field) < next {
+        any j in used { covers[j].has(c) }
+      }
+    }
+
+    span = covers[i].span(field)
+    if not span.has(next) { continue }
+    used.push(i)
+    if span.last >= whole.last { return used }
+    next = span.last + 1
+  }
+
+  none
 }

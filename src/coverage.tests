@@ -24,3 +24,9 @@ test "the search agrees with trying every connection" (seed: u32) {
       expect small_world.all(c => not matches(target, c) or used.any(i => matches(covers[i], c)))
   }
 }
+
+test "narrow ranges that cover it are named without the ports inside them" {
+  covers = List.filled_by(100, i => ports(u32(i), u32(i)))
+    + List.filled_by(20, i => ports(u32(5 * i), u32(5 * i + 4)))
+  expect search(ports(0, 99), covers) is :covered(used) and used == List.filled_by(20, i => 100 + i)
+}

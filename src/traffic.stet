@@ -196,15 +196,50 @@ pub spec fn Traffic.is_made_of(self, parts: [Traffic]) -> Bool {
   }
 }
 
-type Field = protocol | source_port | source | destination | destination_port
+pub type Field = protocol | source_port | source | destination | destination_port
 
-fn Traffic.span(self, field: Field) -> Span {
+pub spec fn Connection.value(self, field: Field) -> u32 {
   match field {
     :protocol => @protocol
     :source_port => @source_port
     :source => @source
     :destination => @destination
     :destination_port => @destination_port
+  }
+}
+
+pub fn Traffic.span(self, field: Field) -> Span {
+  match field {
+    :protocol => @protocol
+    :source_port => @source_port
+    :source => @source
+    :destination => @destination
+    :destination_port => @destination_port
+  }
+}
+
+// A band runs right across the part, so that one field says which of the part's connections it has.
+// Returns that field, or none if it takes several, or this has all of the part.
+pub fn Traffic.band_field(self, part: Traffic) -> Field? {
+  claim if result is some(field) {
+    every c: Connection {
+      if part.has(c) { @has(c) == @span(field).has(c.value(field)) }
+    }
+  }
+
+  match (
+    @protocol.contains(part.protocol),
+    @source_port.contains(part.source_port),
+    @source.contains(part.source),
+    @destination.contains(part.destination),
+    @destination_port.contains(part.destination_port),
+  ) {
+    (false, true, true, true, true) => :protocol
+    (true, false, true, true, true) => :source_port
+    (true, true, false, true, true) => :source
+    (true, true, true, false, true) => :destination
+    (true, true, true, true, false) => :destination_port
+    else => none
   }
 }
 

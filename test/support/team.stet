@@ -48,8 +48,15 @@ pub fn Team.stop(take self) {
   if exec.stop(@server, :term, 30s) is not :exited(0) { panic("the server didn't stop cleanly") }
 }
 
-// Makes a call that has to get this status in time, and returns the reply. With a body, it's a POST.
-pub fn call(api: web.Client, path: Url, body: Str?, status: Int, limit: Duration = 10s) -> List<u8> {
+// Makes a call that has to get this status in time, and returns the reply. With a body, it's a
+// POST.
+pub fn call(
+  api: web.Client,
+  path: Url,
+  body: Str?,
+  status: Int,
+  limit: Duration = 10s,
+) -> List<u8> {
   request = if body is some(text) {
     web.Request { method: "POST", body: :json(text) }
   } else {
