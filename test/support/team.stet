@@ -97,3 +97,18 @@ pub fn Team.upload(self, firewall: Str, step: Str) -> Batch {
 }
 
 pub fn Team.accept(self, batch: Batch) { _ = call(@bo, "/batches/{batch.id}/accept", "\{}", 200) }
+
+data Blockage { rule: Text, example: Example }
+data Refusal is Json { error: Text, blocked: List<Blockage> }
+
+// Accepting has to be refused, since this rule blocks `count` connections. Returns the examples.
+pub fn Team.expect_blocked(self, batch: Batch, rule: Str, count: Int) -> List<Example> {
+  refusal = json.decode<Refusal>(call(@bo, "/batches/{batch.id}/accept", "\{}", 409))
+  if refusal.error != "blocked"
+      or refusal.blocked.size != count
+      or refusal.blocked.any(blockage => blockage.rule != rule) {
+    panic("every connection should be blocked by {rule}")
+  }
+
+  refusal.blocked.map(blockage => blockage.example)
+}
