@@ -18,6 +18,17 @@ pub Rule is Json
 
 pub const dns = Rule { name: "dns", protocol: "udp", destination_port: "53" }
 
+// A field that a list may go through a value at a time.
+pub type Axis = source | destination | port
+
+pub fn Axis.limit(self, rule: Rule, value: Int) -> Rule {
+  match self {
+    :source => Rule { ..rule, source: harness.host("10.50", value) }
+    :destination => Rule { ..rule, destination: harness.host("10.9", value) }
+    :port => Rule { ..rule, destination_port: "{value}" }
+  }
+}
+
 // A required or a forbidden connection.
 pub data Routed {
   name: Text,
