@@ -31,6 +31,14 @@ pub fn Filter.may_deny(self) -> Bool {
   @default_action == :deny or @rules.any(rule => rule.action == :deny)
 }
 
+// Allows what this denies, and denies what it allows.
+pub fn Filter.opposite(self) -> Filter {
+  claim every c: Connection { result.allows(c) != @allows(c) }
+
+  rules = @rules.map(rule => Clause { ..rule, action: rule.action.opposite() })
+  Filter { rules, default_action: @default_action.opposite() }
+}
+
 // A rule that matches all of the part becomes the default.
 fn Filter.within(self, part: Traffic) -> Filter {
   claim every c: Connection {

@@ -14,6 +14,10 @@ pub type Name = Text
 pub type Action = allow | deny
 pub Action is Json
 
+pub fn Action.opposite(self) -> Action {
+  if self == :allow { :deny } else { :allow }
+}
+
 pub data Rule { name: Name, action: Action, traffic: Traffic }
 
 // What every stored list is like. Edits and reports name rules, so no two may share a name.

@@ -1,5 +1,7 @@
 // The connections that the hospitals can't do without, and whether a firewall lets them through.
+import ./bands
 import ./coverage
+import ./filters { Filter }
 import ./policy { Name, Policy }
 import ./traffic { Connection, Traffic }
 
@@ -15,6 +17,9 @@ pub spec fn is_allowed(needed: Traffic, list: Policy) -> Bool {
   }
 }
 
+// Each denial is searched against all the rules above it, so after this many a sweep is cheaper.
+const many_denials = 16
+
 // Returns a needed connection that the list denies, if there's any.
 pub fn find_blocked(needed: Traffic, list: Policy) -> Connection? {
   claim if result is some(c) {
@@ -23,7 +28,7 @@ pub fn find_blocked(needed: Traffic, list: Policy) -> Connection? {
     is_allowed(needed, list)
   }
 
-  var earlier = List<Traffic>()
+  var earlier = List<Traffic>(), denials = 0
   for position in 0..list.rules.size + 1 {
     invariant every c: Connection {
       if needed.has(c) {
@@ -37,9 +42,13 @@ pub fn find_blocked(needed: Traffic, list: Policy) -> Connection? {
 
     matched = list.traffic_at(position)
     if not matched.overlaps(needed) { continue }
-    if list.action_at(position) == :deny
-        and coverage.search(needed.intersection(matched), earlier) is :gap(blocked) {
-      return blocked
+    if list.action_at(position) == :deny {
+      if coverage.search(needed.intersection(matched), earlier) is :gap(blocked) { return blocked }
+      denials += 1
+      if denials == many_denials {
+        guess = try bands.guess(needed, [Filter(list, needed).opposite()])
+        if list.decide(guess) == :deny { return guess }
+      }
     }
 
     if matched.contains(needed) { break }

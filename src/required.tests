@@ -1,5 +1,6 @@
 import random
 import ./model { allows, matches }
+import ./policy { Action }
 import ./samples { policy_of, ports, random_policy, random_traffic, small_world }
 
 test "several rules may allow a required range between them" {
@@ -21,6 +22,20 @@ test "an empty list leaves it to the default" {
 test "the check agrees with trying every connection" (seed: u32) {
   var rng = random.new(seed)
   (needed, list) = (random_traffic(edit rng), random_policy(edit rng))
+  match find_blocked(needed, list) {
+    some(c) => expect matches(needed, c) and not allows(list, c)
+    none => expect small_world.all(c => not matches(needed, c) or allows(list, c))
+  }
+}
+
+test "a blockage is found below any number of denials that never apply" (seed: u32) {
+  var rng = random.new(seed)
+  (needed, rest) = (random_traffic(edit rng), random_policy(edit rng))
+  shielded = random_traffic(edit rng)
+  rules = List.filled(1, (Action.allow, shielded))
+    + List.filled(rng.below(3 * many_denials), (Action.deny, shielded))
+    + rest.rules.map(rule => (rule.action, rule.traffic))
+  list = policy_of(rules, rest.default_action)
   match find_blocked(needed, list) {
     some(c) => expect matches(needed, c) and not allows(list, c)
     none => expect small_world.all(c => not matches(needed, c) or allows(list, c))

@@ -24,7 +24,7 @@ pub fn Span.has(self, value: u32) -> Bool { @first <= value <= @last }
 
 fn Span.overlaps(self, other: Span) -> Bool { @first <= other.last and other.first <= @last }
 
-fn Span.contains(self, other: Span) -> Bool { @first <= other.first and other.last <= @last }
+pub fn Span.contains(self, other: Span) -> Bool { @first <= other.first and other.last <= @last }
 
 fn Span.intersection(self, other: Span) -> Span {
   require @overlaps(other)
@@ -243,7 +243,7 @@ pub fn Traffic.band_field(self, part: Traffic) -> Field? {
   }
 }
 
-fn Traffic.narrowed(self, field: Field, span: Span) -> Traffic {
+pub fn Traffic.narrowed(self, field: Field, span: Span) -> Traffic {
   require @span(field).contains(span)
 
   match field {
