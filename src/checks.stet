@@ -1,7 +1,9 @@
 // Checks required connections through each firewall on their routes.
+import ./filters { Filter }
 import ./policy { Policy }
 import ./required { Blockage, Requirement }
 import ./state { State }
+import ./traffic { Traffic }
 
 // Lists to try in place of the current ones, by the firewall's name.
 pub type Proposed = Map<Text, Policy>
@@ -86,10 +88,17 @@ pub fn route_blockages(state: State, name: Str, requirement: Requirement) -> Lis
 }
 
 // Returns a blockage for each proposed list on the route that denies any of the traffic.
-fn proposed_blockages(proposed: Proposed, name: Str, requirement: Requirement) -> List<Blockage> {
-  claim every hop in requirement.route {
-    if proposed.get(hop) is some(list) and not required.is_allowed(requirement.traffic, list) {
-      any blockage in result { blockage.requirement == name and blockage.firewall == hop }
+fn proposed_blockages(
+  state: State,
+  proposed: Proposed,
+  name: Str,
+  requirement: Requirement,
+) -> List<Blockage> {
+  claim if state.lets_through(requirement) {
+    every hop in requirement.route {
+      if proposed.get(hop) is some(list) and not required.is_allowed(requirement.traffic, list) {
+        any blockage in result { blockage.requirement == name and blockage.firewall == hop }
+      }
     }
   }
 
@@ -103,14 +112,26 @@ fn proposed_blockages(proposed: Proposed, name: Str, requirement: Requirement) -
   var found = List<Blockage>()
   for hop in requirement.route {
     list = proposed.get(hop) else continue
+    if stays_open(state, hop, list, requirement.traffic) { continue }
     if requirement.blockage(name, hop, list) is some(blocked) { found.push(blocked) }
   }
 
   found
 }
 
-// Only the proposed lists are searched, since state.stet proves that the current ones block
-// nothing.
+// Whether the list plainly allows as much of the traffic as the firewall does now.
+fn stays_open(state: State, firewall: Text, list: Policy, needed: Traffic) -> Bool {
+  claim if result and state.firewalls.row(firewall) is some(current) {
+    if required.is_allowed(needed, current.policy) { required.is_allowed(needed, list) }
+  }
+
+  now = state.firewalls.read(firewall, row => Filter(row.policy, needed))
+    else panic("every firewall on a route is registered")
+  now.plainly_keeps(:allow, Filter(list, needed))
+}
+
+// Only the proposed lists that may deny more are searched, since state.stet proves that the current
+// ones block nothing.
 fn all_blockages(state: State, proposed: Proposed) -> List<Blockage> {
   claim are_real(result, state, proposed)
   claim if state.is_connected() { are_exact(result, state, proposed) }
@@ -124,7 +145,7 @@ fn all_blockages(state: State, proposed: Proposed) -> List<Blockage> {
       }
     }
 
-    found.append(proposed_blockages(proposed, name, requirement))
+    found.append(proposed_blockages(state, proposed, name, requirement))
   }
 
   found

@@ -18,8 +18,12 @@ pub spec fn Filter.agrees_with(self, list: Policy, part: Traffic) -> Bool {
 pub fn Filter.new(list: Policy, part: Traffic) -> Filter {
   claim result.agrees_with(list, part)
 
-  rules = list.rules.map(rule => Clause { action: rule.action, traffic: rule.traffic })
-  Filter { rules, default_action: list.default_action }.within(part)
+  trimmed(
+    list.rules,
+    rule => Clause { action: rule.action, traffic: rule.traffic },
+    list.default_action,
+    part,
+  )
 }
 
 pub fn Filter.allows(self, c: Connection) -> Bool {
@@ -31,6 +35,42 @@ pub fn Filter.may_deny(self) -> Bool {
   @default_action == :deny or @rules.any(rule => rule.action == :deny)
 }
 
+// Whether it's plain, with no search, that whatever gets this action still gets it from `next`. It
+// is if `next` only adds rules with that action, or only removes rules with the other.
+pub fn Filter.plainly_keeps(self, action: Action, next: Filter) -> Bool {
+  claim if result {
+    every c: Connection {
+      if @allows(c) == (action == :allow) { next.allows(c) == @allows(c) }
+    }
+  }
+
+  @thins_to(next, action.opposite()) or next.thins_to(self, action)
+}
+
+// Whether removing some rules with this action would leave the other filter. The default may stand
+// for such a rule, with any others behind it.
+fn Filter.thins_to(self, other: Filter, removed: Action) -> Bool {
+  claim if result {
+    every c: Connection {
+      if @allows(c) != (removed == :allow) { other.allows(c) == @allows(c) }
+    }
+  }
+
+  var kept = 0
+  for done, rule in @rules {
+    invariant kept <= other.rules.size and every c: Connection {
+      first = @rules[..done].first_where(seen => seen.traffic.has(c))
+      first?.action == removed
+        or first == other.rules[..kept].first_where(seen => seen.traffic.has(c))
+    }
+
+    if other.rules.get(kept) == rule { kept += 1 } else if rule.action != removed { return false }
+  }
+
+  @default_action == removed
+    or (kept == other.rules.size and @default_action == other.default_action)
+}
+
 // Allows what this denies, and denies what it allows.
 pub fn Filter.opposite(self) -> Filter {
   claim every c: Connection { result.allows(c) != @allows(c) }
@@ -39,27 +79,39 @@ pub fn Filter.opposite(self) -> Filter {
   Filter { rules, default_action: @default_action.opposite() }
 }
 
-// A rule that matches all of the part becomes the default.
 fn Filter.within(self, part: Traffic) -> Filter {
   claim every c: Connection {
     if part.has(c) { result.allows(c) == @allows(c) }
   }
 
-  var rules = List<Clause>()
-  for done, rule in @rules {
+  trimmed(@rules, rule => rule, @default_action, part)
+}
+
+// Copies just the rules that overlap the part. One that matches all of it becomes the default.
+inline fn trimmed<T>(
+  rules: [T],
+  clause_of: fn(T) -> Clause,
+  default_action: Action,
+  part: Traffic,
+) -> Filter {
+  var kept = List<Clause>()
+  for done, rule in rules {
     invariant every c: Connection {
       if part.has(c) {
-        rules.first_where(kept => kept.traffic.has(c))
-          == @rules[..done].first_where(seen => seen.traffic.has(c))
+        kept.first_where(clause => clause.traffic.has(c))
+          == rules[..done]
+            .first_where(seen => clause_of(seen).traffic.has(c))
+            .map(seen => clause_of(seen))
       }
     }
 
-    if not rule.traffic.overlaps(part) { continue }
-    if rule.traffic.contains(part) { return Filter { rules, default_action: rule.action } }
-    rules.push(rule)
+    next = clause_of(rule)
+    if not next.traffic.overlaps(part) { continue }
+    if next.traffic.contains(part) { return Filter { rules: kept, default_action: next.action } }
+    kept.push(next)
   }
 
-  Filter { rules, default_action: @default_action }
+  Filter { rules: kept, default_action }
 }
 
 // How many of its rules may allow some of the part, counting the default.
