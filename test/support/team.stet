@@ -123,3 +123,26 @@ pub fn Team.expect_blocked(self, batch: Batch, rule: Str, count: Int) -> List<Ex
 
   refusal.blocked.map(blockage => blockage.example)
 }
+
+// Registers "old", which denies everything, and forbids `count` connections from the guests through
+// it and then the rest of the route. So they're quick to add, and slow to search once it's retired.
+pub fn Team.forbid_behind_old(self, rest: [Text], count: Int = 2_000) {
+  @register("old", [])
+  for i in 0..count {
+    @forbid(Routed {
+      name: "guests-{i}",
+      route: List.filled<Text>(1, "old") + rest,
+      source: "10.50.0.0/16",
+      destination: "10.9.0.0-{harness.host("10.9", 65_535 - i)}",
+    })
+  }
+}
+
+data Shortened is Json { forbidden_connections: List<Text> }
+
+// Returns the forbidden connections whose routes were shortened.
+pub fn Team.retire_old(self) -> List<Text> {
+  reply = call(@olga, "/firewalls/old/retire", "\{}", 200, limit: 5m)
+  _ = call(@olga, "/firewalls/old", none, 404)
+  json.decode<Shortened>(reply).forbidden_connections
+}
