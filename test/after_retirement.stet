@@ -1,10 +1,6 @@
 // A batch of one edit is decided in time, once a retirement has left 2,000 forbidden connections
 // to three long lists that only stop them together.
-import json { Json }
 import ./support/team { append, Axis, call, Example, remove, Rule, Team }
-
-data Leak { example: Example }
-data Checks is Json { leaks: List<Leak> }
 
 fn every_other(axis: Axis, first: Int) -> List<Rule> {
   List.filled_by(4_999, i => axis.limit(Rule { name: "r{i}" }, first + 2 * i))
@@ -23,8 +19,8 @@ fn main() {
 
   leaking = staff.upload("core", append(Rule { name: "one", destination_port: "1" }))
   checks = call(staff.bo, "/batches/{leaking.id}/checks", none, 200, limit: 30s)
-  leaks = json.decode<Checks>(checks).leaks
-  if leaks.size != 2_000 or leaks.any(leak => leak.example.destination_port != 1) {
+  examples = team.leak_examples(checks)
+  if examples.size != 2_000 or examples.any(example => example.destination_port != 1) {
     panic("every connection should leak on port 1")
   }
 

@@ -39,5 +39,9 @@ fn main() {
   staff.register("ward", slow_list("allow", "deny"))
   add_connections("ward", connection => staff.need(connection))
   accept_harmless(staff, "ward", "allow")
+
+  staff.register("core", slow_list("deny", "allow"), default_action: "allow")
+  add_connections("core", connection => staff.forbid(connection))
+  accept_harmless(staff, "core", "deny")
   staff.stop()
 }

@@ -124,6 +124,13 @@ pub fn Team.expect_blocked(self, batch: Batch, rule: Str, count: Int) -> List<Ex
   refusal.blocked.map(blockage => blockage.example)
 }
 
+data Leak { example: Example }
+data Leaks is Json { leaks: List<Leak> }
+
+pub fn leak_examples(reply: [u8]) -> List<Example> {
+  json.decode<Leaks>(reply).leaks.map(leak => leak.example)
+}
+
 // Registers "old", which denies everything, and forbids `count` connections from the guests through
 // it and then the rest of the route. So they're quick to add, and slow to search once it's retired.
 pub fn Team.forbid_behind_old(self, rest: [Text], count: Int = 2_000) {
