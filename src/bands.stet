@@ -79,6 +79,7 @@ fn marks_along(filter: Filter, target: Traffic, field: Field) -> List<Mark> {
 
   whole = target.span(field)
   var marks = List<Mark>()
+  marks.reserve(filter.rules.size + 1)
   for position, rule in filter.rules {
     invariant every mark in marks { mark.position < position }
     invariant every c: Connection {

@@ -1,5 +1,6 @@
 // Whether any of some traffic gets through several lists in a row. Different lists may stop
 // different parts of it, so they have to be searched together.
+import ./bands
 import ./coverage
 import ./policy { Action, Policy }
 import ./traffic { Connection, everything, Traffic }
@@ -95,6 +96,7 @@ inline fn trimmed<T>(
   part: Traffic,
 ) -> Filter {
   var kept = List<Clause>()
+  kept.reserve(min(rules.size, 32))
   for done, rule in rules {
     invariant every c: Connection {
       if part.has(c) {
@@ -180,12 +182,13 @@ pub fn find_allowed(target: Traffic, route: [Filter]) -> Connection? {
   guess
 }
 
-// Returns one of the target's connections that no filter denies outright.
+// Returns one of the target's connections that's likely to get through.
 fn first_guess(target: Traffic, route: [Filter]) -> Connection? {
   claim if result is some(c) { target.has(c) } else { is_stopped(target, route) }
 
   denied = route.flat_map(filter => filter.outright_denials())
-  if coverage.search(target, denied) is :gap(guess) { guess } else { none }
+  :gap(guess) = coverage.search(target, denied) else return none
+  if route.all(filter => filter.allows(guess)) { guess } else { bands.guess(target, route) }
 }
 
 // Cuts the target up until each piece is stopped, or has a guess that gets through.

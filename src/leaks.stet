@@ -96,7 +96,7 @@ pub fn in_batch(state: State, id: Str, proposed: Proposed, order: [Text]) -> Lis
   found
 }
 
-// Only the steps that change a rule for this traffic are searched, since state.stet proves that the
+// Only the steps that may allow more of this traffic are searched, since state.stet proves that the
 // current lists leak nothing.
 fn while_installing(
   state: State,
@@ -115,7 +115,7 @@ fn while_installing(
 
   if not forbidden.route.any(hop => proposed.has(hop)) { return none }
   hops = forbidden.route.map(hop => Hop(state, proposed, hop, forbidden.traffic))
-  if not order.any(firewall => changes_at(hops, firewall)) { return none }
+  if not order.any(firewall => may_open_at(hops, firewall)) { return none }
 
   if find_passage(state, proposed, order, forbidden, hops) is some(passage) {
     return Leak { name, is_temporary: false, after_installing: order.last(), passage }
@@ -128,7 +128,7 @@ fn while_installing(
         and every earlier in 0..step { state.shuts_after(id, order[..earlier + 1], forbidden) }
     }
 
-    if not changes_at(hops, firewall) { continue }
+    if not may_open_at(hops, firewall) { continue }
     if find_passage(state, proposed, order[..step + 1], forbidden, hops) is some(passage) {
       leak = Leak { name, is_temporary: true, after_installing: firewall, passage }
       prove happens_at(leak, step, state, id, order, forbidden)
@@ -243,7 +243,8 @@ fn opened_partway(
         and every earlier in 0..step { state.shuts_during(id, order[..earlier + 1], forbidden) }
     }
 
-    if not changes_at(hops, firewall) { continue }
+    // A step can only open what undoing it would shut.
+    if not may_shut_at(hops, firewall) { continue }
     passage = passage_during(state, id, replaced, order[..step + 1], forbidden, hops) else continue
 
     // If it leaked all along, the batch is needed to shut it.
@@ -279,12 +280,17 @@ fn passage_during(
   }
 
   // state.stet proves that the current lists leak nothing.
-  if not waiting.any(firewall => changes_at(hops, firewall)) { return none }
+  if not waiting.any(firewall => may_open_at(hops, firewall)) { return none }
   find_passage(state, replaced, waiting, forbidden, hops)
 }
 
-fn changes_at(hops: [Hop], firewall: Str) -> Bool {
-  hops.any(hop => hop.firewall == firewall and hop.current != hop.proposed)
+// Whether the firewall's proposed list may allow some traffic that its current one denies.
+fn may_open_at(hops: [Hop], firewall: Str) -> Bool {
+  hops.any(hop => hop.firewall == firewall and not hop.current.plainly_keeps(:deny, hop.proposed))
+}
+
+fn may_shut_at(hops: [Hop], firewall: Str) -> Bool {
+  hops.any(hop => hop.firewall == firewall and not hop.current.plainly_keeps(:allow, hop.proposed))
 }
 
 // A firewall's list, before or after the proposed one is installed.
