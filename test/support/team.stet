@@ -153,3 +153,23 @@ pub fn Team.retire_old(self) -> List<Text> {
   _ = call(@olga, "/firewalls/old", none, 404)
   json.decode<Shortened>(reply).forbidden_connections
 }
+
+// Registers three lists that no single field tells apart, and returns their names. Each allows two
+// fields to have the same value, and they take the values in turn, so nothing gets through any two.
+pub fn Team.register_interlocked(self) -> List<Text> {
+  names: List<Text> = ["ward", "core", "edge"]
+  for k, name in names {
+    var rules = List<Rule>()
+    for i in 0..1_600 {
+      n = 3 * i + k
+      (source, destination) = (harness.host("10.50", n), harness.host("10.9", n))
+      rules.push(Rule { name: "a{i}", source, destination })
+      rules.push(Rule { name: "b{i}", source, destination_port: "{n}" })
+      rules.push(Rule { name: "c{i}", destination, destination_port: "{n}" })
+    }
+
+    @register(name, rules)
+  }
+
+  names
+}
