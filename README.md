@@ -161,7 +161,10 @@ As after any removal, the firewall's open batches are stale and its accepted one
 - It assumes that no firewall translates addresses, so a connection has the same addresses and ports all along its route. Only a connection's opening direction is checked, and not its replies.
 - Batches are assumed to be installed in the order that they were accepted, each in its own `install_order`. A retirement is checked against the current lists, so install every accepted batch before taking a firewall out of the network.
 - Accepting a batch gets ten seconds of CPU time, and other writes wait meanwhile. If it gets 422 `over_cpu`, split it into batches with fewer firewalls each. 200 forbidden connections across three lists of 1,500 rules take a second or two. But one can take a tenth of a second for each step, if it's only stopped by thousands of crossing rules together.
-- Retiring a firewall searches each forbidden connection that it might deny again, and other writes wait meanwhile. With 2,000 of each kind across 16 lists of 5,000 rules, that takes about two seconds. It's slower if the remaining lists only stop them together: about 5 s for 2,000 across three lists of 1,500 rules. It gets 503, and changes nothing, if it keeps another write waiting for ten seconds or takes five minutes in all. Then try again at a quiet time, or remove the slowest forbidden connections first and add them again.
+- Retiring a firewall searches each forbidden connection that it might deny again, while other writes carry on. With 2,000 of each kind across 16 lists of 5,000 rules, that takes about a second. It can take a minute or two if the remaining lists only stop them by thousands of crossing rules together. It gets 503, and changes nothing, in these cases:
+  - It takes five minutes in all. Remove the slowest forbidden connections first, and add them again afterwards.
+  - Someone changes a list on those routes meanwhile, or forbids more connections through the firewall. Those connections are then searched again while other writes wait, and that may be given up after ten seconds. Try again when nobody is changing them.
+  - The server is overloaded or stopping. Try again later.
 - There's no password reset. The owner disables someone who forgets theirs and invites them under another name, and their open batches have to be uploaded again. An owner who forgets theirs hands over to a new name.
 
 NOTES.md has the limits on sizes.

@@ -87,7 +87,9 @@ fn remove(owner: Staff<Text>, request: Request, name: Name) -> Response {
 }
 
 fn retire(owner: Staff<Text>, request: Request, name: Name) -> Response {
-  database.write(request, owner, (state, _) => match retirement.retire(edit state, name) {
+  seen = database.state()
+  survey = request.compute(() => retirement.prepare(seen, name))
+  database.write(request, owner, (state, _) => match retirement.retire(edit state, name, survey) {
     :retired(shortened) => http.json_of(200, shortened)
     :leaking(found) => wire.refuse_as_leaking(found)
   })

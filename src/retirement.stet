@@ -8,6 +8,7 @@ import ./leaks
 import ./policy { Name, Policy }
 import ./required { Requirement, Route }
 import ./state { State }
+import ./survey { Survey }
 
 // The connections whose routes were shortened, in order of name.
 pub data Shortened { required_connections: List<Text>, forbidden_connections: List<Text> }
@@ -45,8 +46,23 @@ spec fn would_happen(leak: Leak, state: State, firewall: Name) -> Bool {
     }
 }
 
-// A shorter route can't block a required connection, but it can let a forbidden one through.
-pub fn retire(edit state: State, firewall: Name) -> Outcome {
+// Searches what retiring the firewall would need to. If it would be refused before any search,
+// that's left for `retire` to say, since the request may be the retry of one that succeeded.
+pub fn prepare(take state: Frozen<State>, firewall: Name) -> Survey {
+  connections = {
+    list = error.found(state.firewalls.get(firewall)).policy
+    _ = rerouted_requirements(state, firewall)
+    at_risk(list, rerouted_forbidden(state, firewall))
+  } catch _ {
+    Map<Text, Forbidden>()
+  }
+
+  Survey(state, connections)
+}
+
+// A shorter route can't block a required connection, but it can let a forbidden one through. The
+// survey only saves time, so these claims hold however old it is.
+pub fn retire(edit state: State, firewall: Name, surveyed: Survey) -> Outcome {
   claim succeeds == can_be_taken_off(old state, firewall)
   claim if succeeds and (old state).is_sealed() {
     (result is :retired(_)) == is_sealed_without(old state, firewall)
@@ -101,7 +117,11 @@ pub fn retire(edit state: State, firewall: Name) -> Outcome {
   list = error.found(state.firewalls.get(firewall)).policy
   requirements = rerouted_requirements(state, firewall)
   forbidden = rerouted_forbidden(state, firewall)
-  found = leaks_without(state, list, forbidden)
+  found = leaks_without(state, list, forbidden, surveyed)
+  prove if found.first() is some(leak) {
+    would_happen(leak, state, firewall) and not is_sealed_without(state, firewall)
+  }
+
   if not found.is_empty() { return :leaking(found) }
 
   put_all(edit state.requirements, requirements)
@@ -202,9 +222,12 @@ fn without(route: Route, firewall: Name) -> Route {
     else fail error.conflict("It's the only firewall on a connection's route.", code: "on_route")
 }
 
-// Only the connections that the retiring list may deny are searched. state.stet proves that none
-// leaks now, so the others are stopped by the rest of their routes.
-fn leaks_without(state: State, retiring: Policy, rerouted: Map<Text, Forbidden>) -> List<Leak> {
+fn leaks_without(
+  state: State,
+  retiring: Policy,
+  rerouted: Map<Text, Forbidden>,
+  surveyed: Survey,
+) -> List<Leak> {
   claim every leak in result {
     rerouted.get(leak.name) is some(row)
       and leak.passage.is_real(row, hop => state.firewalls.row(hop)?.policy)
@@ -216,13 +239,19 @@ fn leaks_without(state: State, retiring: Policy, rerouted: Map<Text, Forbidden>)
     }
   }
 
-  var found = List<Leak>()
-  for name, row in rerouted {
-    if not Filter(retiring, row.traffic).may_deny() { continue }
-    if leaks.on_current_lists(state, name, row) is some(leak) { found.push(leak) }
+  surveyed.leaks_now(state, at_risk(retiring, rerouted))
+}
+
+// Only the connections that the retiring list may deny are searched. state.stet proves that none
+// leaks now, so the others are stopped by the rest of their routes.
+fn at_risk(retiring: Policy, take rerouted: Map<Text, Forbidden>) -> Map<Text, Forbidden> {
+  claim every name, row in result { (old rerouted).get(name) == row }
+  claim every name, row in old rerouted {
+    result.get(name) == row or required.is_allowed(row.traffic, retiring)
   }
 
-  found
+  rerouted.retain((_, row) => Filter(retiring, row.traffic).may_deny())
+  rerouted
 }
 
 fn put_all<V: Copy + Owned + Equal + store.Row>(
