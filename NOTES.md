@@ -1,8 +1,5 @@
 # Notes
 
-## Open question
-Should the owner be able to retire a firewall that a forbidden connection needs to stay shut? The ticket for retiring doesn't refuse that, but it would break rule 9. So it gets 409 `leaks`, and changes nothing. The owner first has a batch put the block on another firewall of the route, or removes the forbidden connection.
-
 ## Rules that must always hold
 1. The first rule that matches a connection decides it.
 2. A batch that blocks any part of a required connection, at any firewall on its route, is never committed.
@@ -24,7 +21,8 @@ Should the owner be able to retire a firewall that a forbidden connection needs 
 - One administrator can register a firewall. After that its rules change only by batch, and its default action doesn't change.
 - A blocked connection can't be made required. Open it with a batch first. Likewise, one that leaks has to be shut before it's forbidden.
 - A firewall can't be removed while it's on a required or a forbidden connection's route, except by retiring it, which takes it off them all.
-- A retirement that would both empty a route and leak gets `on_route`.
+- A retirement that would let a forbidden connection leak gets 409 `leaks`. One that would also empty a route gets `on_route`.
+- A firewall that's registered again is on no route. If it has the same list, its open batches are no longer stale.
 - The name of a firewall, a rule, or a required or forbidden connection is 1 to 64 ASCII letters, digits, hyphens or underscores, and case matters. A rule's name is unique in its list.
 - A network with host bits set, such as 10.1.2.3/16, is refused and not rounded.
 - A rule is hidden whether or not the rules that cover it have the same action. Hidden rules never stop a batch.
@@ -38,9 +36,10 @@ Should the owner be able to retire a firewall that a forbidden connection needs 
 - Any administrator may reject an open batch, including its author. Batches are kept for good.
 - Accepting makes the lists current at once. The service doesn't know when they're installed.
 - A batch's list counts as current if its firewall has the same rules, names, order and default action, however it came by them. Superseded firewalls are named in ASCII order, so capitals come first, whatever the `install_order`.
+- A batch may download although an earlier one that it relies on is superseded.
 - An invitation works once, within a week. Disabling an account is final.
 - An invited or a disabled account has its name too, and case doesn't matter, so starting with that `OWNER_NAME` hands nothing over.
 - Where earlier data has several owners, the one added last is the owner. That goes by the machine's clock when each was added, since the data keeps no other order.
 - A list has at most 5,000 rules, even between two edits. A batch has at most 32 firewalls, a route 16, and an upload 4 MiB. There can be 2,000 required connections, and 2,000 forbidden ones.
 - A batch whose rehearsal needs over two minutes of CPU time or 128 MiB is refused as `too_complex`. One whose findings are too large to save gets 413 `over_memory`. That takes about 1.6 million changes, or 700,000 on 32 of the longest lists.
-- Accepting a batch gets 10 s of CPU time, and requiring or forbidding a connection 1 s, or else 422 `over_cpu`. A batch's checks, its download or a page of hidden rules get 30 s, or else 504. No analysis gives a partial or approximate answer.
+- Accepting a batch gets 10 s of CPU time, and requiring or forbidding a connection 1 s, or else 422 `over_cpu`. A batch's checks, its download or a page of hidden rules get 30 s, or else 504, and a retirement five minutes, or else 503. No analysis gives a partial or approximate answer.

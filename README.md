@@ -127,6 +127,8 @@ As after any removal, the firewall's open batches are stale and its accepted one
 - `on_route`: a route would be left with no firewall. Remove that connection first.
 - `leaks`: a forbidden connection would get through the rest of its route, as `guests` would if `core` were retired instead. `leaks` has an entry for each, in order of name, with a null `after_installing` and the shortened route in `allowed_by`. First have a batch put the block on another of the route's firewalls, or remove the connection.
 
+A firewall that's registered again is on no route, and if it has the same list, its open batches are no longer stale. So after a mistaken retirement, restore the routes before any batch is accepted: register the firewall, remove each connection that the reply named, and add it again with its whole route.
+
 ## The API
 
 | Route | What it does |
@@ -159,8 +161,10 @@ As after any removal, the firewall's open batches are stale and its accepted one
 ## Limits
 - It's IPv4 only, and an IPv6 address is refused.
 - It assumes that no firewall translates addresses, so a connection has the same addresses and ports all along its route. Only a connection's opening direction is checked, and not its replies.
-- Batches are assumed to be installed in the order that they were accepted, each in its own `install_order`. A retirement is checked against the current lists, so install every accepted batch before taking a firewall out of the network.
-- Accepting a batch gets ten seconds of CPU time, and other writes wait meanwhile. If it gets 422 `over_cpu`, split it into batches with fewer firewalls each. 200 forbidden connections across three lists of 1,500 rules take a second or two. But one can take a tenth of a second for each step, if it's only stopped by thousands of crossing rules together.
+- Batches are assumed to be installed in the order that they were accepted, each in its own `install_order`. A batch may download although an earlier one that it relies on is superseded. Then first install the current lists of that earlier batch's firewalls, from `GET /firewalls/:name`. A retirement is checked against the current lists, so install every accepted batch before taking a firewall out of the network.
+- Accepting a batch gets ten seconds of CPU time, and other writes wait meanwhile. A required connection isn't searched at a firewall that only gains allowing rules for its traffic, or only loses denials, and the reverse goes for a forbidden one. 2,000 connections through lists of 5,000 hosts or ports take a second or two. But one can take a tenth of a second or more for each step, if it depends on thousands of rules that each limit several fields.
+- If accepting gets 422 `over_cpu`, split the batch into ones with fewer firewalls each. If it has just one, split its edits, so that each batch touches the traffic of fewer connections, and keep insertions apart from removals. If even one edit is refused, the owner removes some of the connections that it touches, and someone adds them again once it's accepted. Do that before installing the batch, and if one is refused, undo the edit with another batch.
+- A download gets 30 s, or else 504. That can happen if slow connections have been forbidden or rerouted since the acceptance. The owner then removes some of them, and they're added again afterwards, though the batch's steps go unchecked for those.
 - Retiring a firewall searches each forbidden connection that it might deny again, while other writes carry on. With 2,000 of each kind across 16 lists of 5,000 rules, that takes about a second. It can take a minute or two if the remaining lists only stop them by thousands of crossing rules together. It gets 503, and changes nothing, in these cases:
   - It takes five minutes in all. Remove the slowest forbidden connections first, and add them again afterwards.
   - Someone changes a list on those routes meanwhile, or forbids more connections through the firewall. Those connections are then searched again while other writes wait, and that may be given up after ten seconds. Try again when nobody is changing them.
@@ -188,7 +192,7 @@ Two limits apply throughout:
 - Any open batch can be rejected, and that changes no list.
 
 **Retiring a firewall** (src/retirement.stet):
-- A firewall is retired if, and only if, it's registered, no route would be left empty, and the other firewalls still stop every forbidden connection. If it's refused for leaking, each example is part of the forbidden connection that's named, and gets through the rest of its route.
+- A firewall is retired if, and only if, it's registered, no route would be left empty, and the other firewalls still stop every forbidden connection. If it's refused for leaking, each example is part of the forbidden connection that's named, and gets through the rest of its route. That goes by the lists and connections when it's saved, whatever changed during its search (src/survey.stet).
 - After a retirement, every required and forbidden connection keeps its name, its traffic and the rest of its route in order. The reply names just those whose routes had the firewall. The firewall is gone, and no other firewall and no batch changes. A refusal changes nothing.
 
 **Every call that saves anything,** including any that's added later (src/state.stet):
@@ -209,7 +213,7 @@ Two limits apply throughout:
 - A batch can be downloaded if, and only if, it was accepted, each of its firewalls has its resulting list, and none of its steps would open a forbidden connection that's shut before the first. The download then has every one of those lists, in the batch's order, and no other. If it's superseded, just the firewalls that are gone or differ are named. If it's refused for leaking, just the connections that it would open are named, each with the earliest step that leaks and an example that gets through then (src/download.stet, src/leaks.stet).
 
 ### Where the proofs stop
-They trust the library's store, sign-in and JSON. They don't show that a request never panics. What they say of saved data holds for an empty store and is kept by every write, but rows that are already on the disk aren't checked again. A batch's checks rely on that: they search only its own firewalls, since no saved list blocks a required connection, and only the steps that change a rule for a forbidden connection's traffic, since none leaks on the saved lists. For the same reason, a download doesn't search a step that leaves a route with its current lists, and retiring a firewall searches only the forbidden connections that it might deny.
+They trust the library's store, sign-in and JSON. They don't show that a request never panics. What they say of saved data holds for an empty store and is kept by every write, but rows that are already on the disk aren't checked again. A batch's checks rely on that: they search only those of its lists that may deny more of a required connection, since no saved list blocks one, and only the steps that may allow more of a forbidden connection, since none leaks on the saved lists. For the same reason, a download doesn't search a step that leaves a route with its current lists, and retiring a firewall searches only the forbidden connections that it might deny.
 
 **Checked at run time:** each write is also tested against the rules on deciding a batch, altering a rehearsal, changing a list and what only the owner removes, and saves nothing if it breaks one. That no write gives an existing account the owner's role is checked in the same way, and isn't proved. That only `tcp` and `udp` have ports is checked whenever traffic is read or shown, and isn't proved.
 
@@ -222,4 +226,6 @@ They trust the library's store, sign-in and JSON. They don't show that a request
 - That a start leaves exactly one owner, and which one. Generated histories of starts are compared with a model, and a handover is tried with crashes and a failing disk (src/handover.tests).
 - Races, crashes and retries, including that a crash leaves a firewall wholly retired or not at all.
 
-Generated lists, edits and whole histories go through the API, and are compared with a model that tries a connection from every region that their rules can tell apart (src/report.tests, src/leaks.tests, src/history.tests). The scripts in test/ take the largest batch, one that has ten seconds for 200 forbidden connections, one that's too complex, a small one in a slow network, the largest retirement, and the longest lists of hidden rules through the built server.
+Generated lists, edits and whole histories go through the API, and are compared with a model that tries a connection from every region that their rules can tell apart (src/report.tests, src/leaks.tests, src/history.tests). The scripts in test/ take the largest batch, one that has ten seconds for 200 forbidden connections, one that's too complex, a small one in a slow network, the largest retirement, and the longest lists of hidden rules through the built server. Others time small batches on lists that are hard to search, under 2,000 connections, and a slow retirement among other writes. The one in slow/ takes a minute or two, so run it by hand, after `stet build`:
+
+    DATA=$(mktemp -d) PROGRAM=$PWD/tmp/main PORT=8090 URL=http://127.0.0.1:8090 stet run slow/idle_retirement.stet
