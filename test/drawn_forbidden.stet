@@ -45,7 +45,10 @@ fn main() {
     }
 
     staff.accept(staff.upload(across, harmless))
-    refusal = call(staff.bo, "/batches/{staff.upload(even, leaking).id}/accept", "\{}", 409)
+
+    // The server itself holds this to 10 s of CPU time, and other scripts share the machine.
+    batch = staff.upload(even, leaking)
+    refusal = call(staff.bo, "/batches/{batch.id}/accept", "\{}", 409, limit: 30s)
     if team.leak_examples(refusal).size != forbidden_count { panic("every connection should leak") }
 
     for i in 0..forbidden_count {
