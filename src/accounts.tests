@@ -3,7 +3,7 @@ import ./scenes { administrator, owner, with_server }
 
 test "only the owner invites, and a code works once" with scenarios {
   with_server(() => {
-    code = scenes.invite("ann").text_at("code")
+    code = scenes.invite(owner(), "ann").text_at("code")
     expect scenes.join("made-up", "ann password").status() == 403
     expect scenes.join(code, "ann password").status() == 204
     expect scenes.join(code, "a thief's password").status() == 403
@@ -13,7 +13,7 @@ test "only the owner invites, and a code works once" with scenarios {
 
 test "a disabled administrator is shut out" with scenarios {
   with_server(() => {
-    invited = scenes.invite("ann")
+    invited = scenes.invite(owner(), "ann")
     _ = scenes.join(invited.text_at("code"), "ann password")
     (ann, path) = (scenes.log_in("ann"), "/administrators/{invited.text_at("id")}")
     expect administrator("bo").delete(path).status() == 403
@@ -35,7 +35,8 @@ test "a new password ends the old sessions" with scenarios {
 
 test "an invitation lasts a week" with scenarios {
   with_server(() => {
-    (prompt, late) = (scenes.invite("ann").text_at("code"), scenes.invite("bo").text_at("code"))
+    (prompt, late) =
+      (scenes.invite(owner(), "ann").text_at("code"), scenes.invite(owner(), "bo").text_at("code"))
     scenarios.wait(7 * 24h - 1m)
     expect scenes.join(prompt, "ann password").status() == 204
     scenarios.wait(2m)
@@ -46,7 +47,7 @@ test "an invitation lasts a week" with scenarios {
 test "inviting an administrator again doesn't hand over their account" with scenarios {
   with_server(() => {
     ann = administrator("ann")
-    expect scenes.invite(each("ann", "Ann", "olga")).status() == 409
+    expect scenes.invite(owner(), each("ann", "Ann", "olga")).status() == 409
     expect ann.get("/administrators").int_at("administrators.size") == 2
   })
 }
@@ -54,7 +55,7 @@ test "inviting an administrator again doesn't hand over their account" with scen
 test "a disabled account doesn't come back by a login, its code or a new invitation"
     with scenarios {
   with_server(() => {
-    invited = scenes.invite("ann")
+    invited = scenes.invite(owner(), "ann")
     has_joined = each(true, false)
     if has_joined {
       expect scenes.join(invited.text_at("code"), "ann password").status() == 204
@@ -63,7 +64,7 @@ test "a disabled account doesn't come back by a login, its code or a new invitat
     expect owner().delete("/administrators/{invited.text_at("id")}").status() == 204
 
     expect scenes.join(invited.text_at("code"), "ann password").status() == 403
-    expect scenes.invite("ann").status() == 409
+    expect scenes.invite(owner(), "ann").status() == 409
     login = scenarios.anonymous().post("/login", `{"name":"ann","password":"ann password"}`)
     expect login.status() == if has_joined { 403 } else { 401 }
   })

@@ -1,5 +1,5 @@
 import server/scenarios { kill, Reply, start, TestClient }
-import ./guests { expect_leak, forbid, move_block, no_guests, with_rules }
+import ./guests { expect_leak, forbid, move_block, no_guests, whole_route, with_whole_route }
 import ./scenes { append, send_accept, send_retire, upload, upload_hl7, with_empty_firewalls }
 
 fn upload_web(client: TestClient) -> Reply {
@@ -95,16 +95,7 @@ test "the lists come in the batch's order, and superseded names in ASCII" with s
   })
 }
 
-const whole_route: [Str] = ["ward", "old", "core"]
 const dns = "dns allow udp any any 53"
-
-// "ward" has no rules, and each firewall allows by default.
-fn with_old(old_rules: [Str], core: [Str], scene: fn(TestClient, TestClient, TestClient)) {
-  with_rules(ward: [], core, (olga, ann, bo) => {
-    expect scenes.register(ann, "old", old_rules, default_action: "allow").status() == 201
-    scene(olga, ann, bo)
-  })
-}
 
 // Once "core" is installed, the guests get through by each firewall's default.
 fn expect_leaking(client: TestClient, id: Str, route: [Str]) {
@@ -117,7 +108,7 @@ fn expect_leaking(client: TestClient, id: Str, route: [Str]) {
 }
 
 test "a batch can't be downloaded once a retirement makes its order leak" with scenarios {
-  with_old(old_rules: [no_guests], core: [no_guests], (olga, ann, bo) => {
+  with_whole_route(old_rules: [no_guests], core: [no_guests], (olga, ann, bo) => {
     expect forbid(ann, "guests", whole_route).status() == 201
     moved = accept(bo, move_block(ann, ["core", "ward"]))
     expect_whole(bo, moved, ["core", "ward"])
@@ -135,7 +126,7 @@ test "a batch can't be downloaded once a retirement makes its order leak" with s
 }
 
 test "a batch that installs its new block first still downloads after a retirement" with scenarios {
-  with_old(old_rules: [no_guests], core: [no_guests], (olga, ann, bo) => {
+  with_whole_route(old_rules: [no_guests], core: [no_guests], (olga, ann, bo) => {
     expect forbid(ann, "guests", whole_route).status() == 201
     moved = accept(bo, move_block(ann, ["ward", "core"]))
     expect_whole(bo, moved, ["ward", "core"])
@@ -145,7 +136,7 @@ test "a batch that installs its new block first still downloads after a retireme
 }
 
 test "a download goes by what's forbidden now, and by the other firewalls' lists" with scenarios {
-  with_old(old_rules: [], core: [no_guests], (_, ann, bo) => {
+  with_whole_route(old_rules: [], core: [no_guests], (_, ann, bo) => {
     moved = accept(bo, move_block(ann, ["core", "ward"]))
     expect forbid(ann, "guests", whole_route).status() == 201
     expect_leaking(bo, moved, whole_route)
@@ -164,7 +155,7 @@ test "a download goes by what's forbidden now, and by the other firewalls' lists
 
 test "the batch that shuts a connection downloads, even if that takes its last step"
     with scenarios {
-  with_old(old_rules: [], core: [], (_, ann, bo) => {
+  with_whole_route(old_rules: [], core: [], (_, ann, bo) => {
     shutting = upload(ann, [("core", append(dns)), ("ward", append(no_guests))], ["core", "ward"])
     id = accept(bo, shutting)
     expect forbid(ann, "guests", whole_route).status() == 201

@@ -17,6 +17,20 @@ pub fn with_rules(ward: [Str], core: [Str], scene: fn(TestClient, TestClient, Te
   })
 }
 
+pub const whole_route: [Str] = ["ward", "old", "core"]
+
+// Like `with_rules`, with no rules in "ward", and a third firewall, "old", that allows by default.
+pub fn with_whole_route(
+  old_rules: [Str],
+  core: [Str],
+  scene: fn(TestClient, TestClient, TestClient),
+) {
+  with_rules(ward: [], core, (olga, ann, bo) => {
+    expect register(ann, "old", old_rules, default_action: "allow").status() == 201
+    scene(olga, ann, bo)
+  })
+}
+
 pub fn forbid(client: TestClient, name: Str = "guests", route: [Str] = ["ward", "core"]) -> Reply {
   body = json.object()
     .put("name", name)

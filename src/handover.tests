@@ -3,7 +3,7 @@ import random
 import server/saved_state_disk
 import server/scenarios { anonymous, Reply, start, TestClient }
 import ./main
-import ./scenes { log_in, send_accept, upload_hl7, with_empty_firewalls }
+import ./scenes { invite, log_in, send_accept, upload_hl7, with_empty_firewalls }
 
 data Listed is Json { id: Text, name: Text }
 data Standing is Json { name: Text, is_owner: Bool }
@@ -20,10 +20,6 @@ fn owners(caller: TestClient) -> List<Text> {
 fn disable(caller: TestClient, name: Str) -> Reply {
   id = listed(caller).first_where(it => it.name == name)?.id else panic("nobody has that name")
   caller.delete("/administrators/{id}")
-}
-
-fn invite(caller: TestClient, name: Str) -> Reply {
-  caller.post("/administrators", json.object().put("name", name).finish())
 }
 
 fn login_status(name: Str, password: Str) -> Int {
@@ -97,7 +93,7 @@ test "a former owner's batch is still theirs" with scenarios {
 
 test "an invitation outlasts the owner who made it" with scenarios {
   scenes.with_server(() => {
-    code = scenes.invite("ann").text_at("code")
+    code = invite(scenes.owner(), "ann").text_at("code")
     restart_with("pia")
     if each(true, false) { expect disable(log_in("pia"), "olga").status() == 204 }
 

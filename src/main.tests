@@ -170,7 +170,7 @@ fn set_up_colleagues(name: Str) -> Customer {
   }
 }
 
-test "guests are kept out, and only the owner uses the owner's routes" with scenarios {
+test "strangers are kept out, and only the owner uses the owner's routes" with scenarios {
   set_time_limit(5m)
   access_test.run(with_server, set_up_colleagues, [:shared("/*")])
 }

@@ -1,20 +1,20 @@
 import json
 import tasks
 import server/scenarios { anonymous, checkpoint, kill, start, TestClient }
-import ./guests { expect_leak, forbid, high, leaking_half, low, no_guests, with_rules }
+import ./guests {
+  expect_leak, forbid, high, leaking_half, low, no_guests, whole_route, with_whole_route,
+}
 import ./scenes { append, register, remove, require_port, send_accept, send_retire, upload }
 
-const whole_route: [Str] = ["ward", "old", "core"]
 const both_shortened = `{"required_connections":["lab"],"forbidden_connections":["guests"]}`
 
-// "lab" is required and "guests" is forbidden on the whole route. Each firewall allows by default.
-fn with_old(
+// "lab" is required and "guests" is forbidden on the whole route.
+fn with_lab_and_guests(
   scene: fn(TestClient, TestClient, TestClient),
   old_rules: [Str] = [],
   core: [Str] = [no_guests],
 ) {
-  with_rules(ward: [], core, (olga, ann, bo) => {
-    expect register(ann, "old", old_rules, default_action: "allow").status() == 201
+  with_whole_route(old_rules, core, (olga, ann, bo) => {
     expect require_port(ann, "lab", 2575, whole_route).status() == 201
     expect forbid(ann, "guests", whole_route).status() == 201
     scene(olga, ann, bo)
@@ -32,7 +32,7 @@ fn network(caller: TestClient) -> List<Text> {
 }
 
 test "a retired firewall leaves every route, and all else is kept" with scenarios {
-  with_old((olga, ann, _) => {
+  with_lab_and_guests((olga, ann, _) => {
     expect require_port(ann, "Pager", 2575, ["old", "core", "old"]).status() == 201
     expect require_port(ann, "near", 2575, ["ward"]).status() == 201
     expected = network(ann)[..4].map(
@@ -55,7 +55,7 @@ test "a retired firewall leaves every route, and all else is kept" with scenario
 
 test "only the owner retires a firewall, and removing one on a route is still refused"
     with scenarios {
-  with_old((olga, ann, _) => {
+  with_lab_and_guests((olga, ann, _) => {
     before = network(ann)
     expect send_retire(ann, "old").status() == 403 and send_retire(ann, "edge").status() == 403
     expect send_retire(anonymous(), "old").status() == 401
@@ -67,7 +67,7 @@ test "only the owner retires a firewall, and removing one on a route is still re
 }
 
 test "a firewall isn't retired while it's all of a required connection's route" with scenarios {
-  with_old((olga, ann, _) => {
+  with_lab_and_guests((olga, ann, _) => {
     expect require_port(ann, "solo", 2575, ["old", "old"]).status() == 201
     before = network(ann)
     refused = send_retire(olga, "old")
@@ -81,7 +81,7 @@ test "a firewall isn't retired while it's all of a required connection's route" 
 
 test "a forbidden connection's route isn't emptied either, and that comes before any leak"
     with scenarios {
-  with_old((olga, ann, _) => {
+  with_lab_and_guests((olga, ann, _) => {
     expect forbid(ann, "solo", ["core"]).status() == 201
     before = network(ann)
     refused = send_retire(olga, "core")
@@ -92,7 +92,7 @@ test "a forbidden connection's route isn't emptied either, and that comes before
 
 test "a firewall isn't retired while it's needed to stop any of a forbidden connection"
     with scenarios {
-  with_old(old_rules: [each(high, no_guests)], core: [low], scene: (olga, ann, bo) => {
+  with_lab_and_guests(old_rules: [each(high, no_guests)], core: [low], scene: (olga, ann, bo) => {
     before = network(ann)
     refused = send_retire(olga, "old")
     expect_leak(refused, is_temporary: false, after: none)
@@ -108,7 +108,7 @@ test "a firewall isn't retired while it's needed to stop any of a forbidden conn
 }
 
 test "a firewall on no route is just removed, and a retry gets the first reply" with scenarios {
-  with_old((olga, ann, _) => {
+  with_lab_and_guests((olga, ann, _) => {
     expect register(ann, "spare", []).status() == 201
     for _ in 0..2 {
       reply = send_retire(olga.with_header("idempotency-key", "k"), "spare")
@@ -121,7 +121,7 @@ test "a firewall on no route is just removed, and a retry gets the first reply" 
 }
 
 test "a retired firewall's batches are stale or superseded, and can still be read" with scenarios {
-  with_old((olga, ann, bo) => {
+  with_lab_and_guests((olga, ann, bo) => {
     web = append("web allow tcp 10.1.0.0/16 10.9.0.5 443")
     accepted = upload(ann, [("old", web), ("ward", web)])
     expect send_accept(bo, accepted).status() == 200
@@ -146,7 +146,7 @@ test "a retired firewall's batches are stale or superseded, and can still be rea
 
 test "shortened routes are still checked, and a new firewall of that name is on none"
     with scenarios {
-  with_old((olga, ann, bo) => {
+  with_lab_and_guests((olga, ann, bo) => {
     expect send_retire(olga, "old").status() == 200
     cut = append("cut deny tcp 10.1.0.0/16 10.9.0.5 2575")
     refused = send_accept(bo, upload(ann, [("ward", cut)]))
@@ -173,7 +173,7 @@ fn routes_of(caller: TestClient, kind: Str) -> List<Text> {
 
 test "a firewall is retired from 2,000 connections of each kind" with scenarios {
   set_time_limit(5m)
-  with_old((olga, ann, _) => {
+  with_lab_and_guests((olga, ann, _) => {
     more = List.filled_by(1_999, i => "c{i}")
     for name in more {
       expect require_port(ann, name, 2575, whole_route).status() == 201
@@ -190,7 +190,7 @@ test "a firewall is retired from 2,000 connections of each kind" with scenarios 
 }
 
 test "the log records a retirement as it does a removal" with scenarios {
-  with_old((olga, ann, _) => {
+  with_lab_and_guests((olga, ann, _) => {
     expect register(ann, "spare", []).status() == 201
     since = checkpoint()
     expect olga.delete("/firewalls/spare").status() == 204
@@ -204,7 +204,7 @@ test "the log records a retirement as it does a removal" with scenarios {
 
 test "whatever fails, a firewall is retired whole or not at all" with scenarios {
   set_time_limit(5m)
-  with_old((olga, ann, _) => {
+  with_lab_and_guests((olga, ann, _) => {
     (before, retrying) = (network(ann), olga.with_header("idempotency-key", "k"))
     reply = simulate(() => send_retire(retrying, "old"))
     found = network(ann)
@@ -218,7 +218,7 @@ test "whatever fails, a firewall is retired whole or not at all" with scenarios 
 
 // Either is safe alone, since the other firewall still stops the guests.
 test "a firewall can't be retired as the only other block is removed" with scenarios {
-  with_old(old_rules: [no_guests], scene: (olga, ann, bo) => {
+  with_lab_and_guests(old_rules: [no_guests], scene: (olga, ann, bo) => {
     tidy = upload(ann, [("core", remove("no-guests"))])
     statuses = simulate(
       only: [],
@@ -234,7 +234,7 @@ test "a firewall can't be retired as the only other block is removed" with scena
 }
 
 test "a connection that's added during a retirement is shortened or refused" with scenarios {
-  with_old((olga, ann, _) => {
+  with_lab_and_guests((olga, ann, _) => {
     (retired, added) = simulate(
       only: [],
       () => tasks.all(

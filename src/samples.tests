@@ -26,8 +26,8 @@ pub fn policy_of(rules: [(Action, Traffic)], default_action: Action = :deny) -> 
   }
 }
 
-// In the small world, each field has just three bands: up to 9, 10 alone, and from 11 up. Random
-// traffic is made of whole bands, so trying the 243 connections below is as good as trying them
+// In the small world, each field has just three ranges: up to 9, 10 alone, and from 11 up. Random
+// traffic is made of whole ranges, so trying the 243 connections below is as good as trying them
 // all.
 pub const small_world: List<Connection> = List.filled_by(243, n => Connection {
   protocol: u32(9 + n % 3),

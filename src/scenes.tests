@@ -14,8 +14,8 @@ pub fn log_in(name: Str) -> TestClient {
 
 pub fn owner() -> TestClient { log_in("olga") }
 
-pub fn invite(name: Str) -> Reply {
-  owner().post("/administrators", json.object().put("name", name).finish())
+pub fn invite(client: TestClient, name: Str) -> Reply {
+  client.post("/administrators", json.object().put("name", name).finish())
 }
 
 pub fn join(code: Str, password: Str) -> Reply {
@@ -24,7 +24,7 @@ pub fn join(code: Str, password: Str) -> Reply {
 
 // Invites an administrator, who joins and logs in.
 pub fn administrator(name: Str) -> TestClient {
-  expect join(invite(name).text_at("code"), "{name} password").status() == 204
+  expect join(invite(owner(), name).text_at("code"), "{name} password").status() == 204
   log_in(name)
 }
 
