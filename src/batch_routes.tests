@@ -1,59 +1,5 @@
 import server/scenarios
-import ./scenes { insert, remove, send_accept, upload, with_hospital }
-
-test "the lists can be downloaded once they're accepted, and until they're replaced"
-    with scenarios {
-  with_hospital((ann, bo) => {
-    ping = insert("ping allow icmp any any", before: "inbound")
-    tidy = upload(ann, [("lab", ping), ("ward", remove("telnet"))])
-    path = "/batches/{tidy.text_at("id")}/lists"
-    expect bo.get(path).text_at("error") == "not_accepted"
-
-    _ = send_accept(bo, tidy)
-    lists = bo.get(path)
-    expect lists.header("content-disposition").starts_with("attachment")
-    expect lists.text_at("firewalls.0.rules.0.name") == "ping"
-    expect lists.json_at("firewalls.0") == bo.get("/firewalls/lab").body
-    expect lists.json_at("firewalls.1") == bo.get("/firewalls/ward").body
-    expect lists.json_at("superseded") == "[]" and not lists.contains("telnet")
-
-    _ = send_accept(ann, upload(bo, [("lab", remove("ping"))]))
-    later = bo.get(path)
-    expect later.status() == 409 and not later.contains(`"firewalls"`)
-    expect later.json_at("superseded") == `["lab"]`
-  })
-}
-
-test "a rejected batch has nothing to download" with scenarios {
-  with_hospital((ann, bo) => {
-    id = upload(ann, [("ward", remove("results"))]).text_at("id")
-    expect bo.post("/batches/{id}/reject", "").status() == 200
-    expect bo.get("/batches/{id}/lists").text_at("error") == "not_accepted"
-  })
-}
-
-test "a download has the default and every field that was sent" with scenarios {
-  with_hospital((ann, bo) => {
-    default_action = each("allow", "deny")
-    _ = scenes.register(
-      ann,
-      "edge",
-      ["ntp deny udp 10.1.0.0/16 10.9.0.5 123 1024-2047"],
-      default_action,
-    )
-    pager = insert("pager allow tcp 10.2.0.9-10.2.1.2 10.8.0.0/24 444-445 7000", before: "ntp")
-    tidy = upload(ann, [("edge", pager)])
-    expect send_accept(bo, tidy).status() == 200
-
-    lists = bo.get("/batches/{tidy.text_at("id")}/lists")
-    expect lists.text_at("firewalls.0.default_action") == default_action
-    expect lists.json_at("firewalls.0.rules")
-      == `[{"name":"pager","action":"allow","protocol":"tcp","source":"10.2.0.9-10.2.1.2",`
-        + `"source_port":"7000","destination":"10.8.0.0/24","destination_port":"444-445"},`
-        + `{"name":"ntp","action":"deny","protocol":"udp","source":"10.1.0.0/16",`
-        + `"source_port":"1024-2047","destination":"10.9.0.5","destination_port":"123"}]`
-  })
-}
+import ./scenes { remove, send_accept, upload, with_hospital }
 
 test "the pages of each listing have every row once" with scenarios {
   with_hospital((ann, _) => {

@@ -1,6 +1,14 @@
+import random
 import server/scenarios { kill, Reply, start, TestClient }
-import ./guests { expect_leak, forbid, move_block, no_guests, whole_route, with_whole_route }
-import ./scenes { append, send_accept, send_retire, upload, upload_hl7, with_empty_firewalls }
+import ./guests {
+  expect_leak, forbid, move_block, no_guests, whole_route, with_rules, with_whole_route,
+}
+import ./leak_model
+import ./scenes {
+  append, insert, register, remove, send_accept, send_retire, upload, upload_hl7,
+  with_empty_firewalls, with_hospital,
+}
+import ./trades { five_firewalls, forbid_many, Trade }
 
 fn upload_web(client: TestClient) -> Reply {
   upload(client, [("ward", append("web allow tcp 10.1.0.0/16 10.9.0.5 443"))])
@@ -28,6 +36,55 @@ fn expect_superseded(client: TestClient, id: Str, names: [Text]) {
   expect not reply.contains("attachment")
 }
 
+test "the lists can be downloaded once they're accepted, and until they're replaced"
+    with scenarios {
+  with_hospital((ann, bo) => {
+    ping = insert("ping allow icmp any any", before: "inbound")
+    tidy = upload(ann, [("lab", ping), ("ward", remove("telnet"))])
+    path = "/batches/{tidy.text_at("id")}/lists"
+    expect bo.get(path).text_at("error") == "not_accepted"
+
+    _ = send_accept(bo, tidy)
+    lists = bo.get(path)
+    expect lists.header("content-disposition").starts_with("attachment")
+    expect lists.text_at("firewalls.0.rules.0.name") == "ping"
+    expect lists.json_at("firewalls.0") == bo.get("/firewalls/lab").body
+    expect lists.json_at("firewalls.1") == bo.get("/firewalls/ward").body
+    expect lists.json_at("superseded") == "[]" and not lists.contains("telnet")
+
+    _ = send_accept(ann, upload(bo, [("lab", remove("ping"))]))
+    later = bo.get(path)
+    expect later.status() == 409 and not later.contains(`"firewalls"`)
+    expect later.json_at("superseded") == `["lab"]`
+  })
+}
+
+test "a rejected batch has nothing to download" with scenarios {
+  with_hospital((ann, bo) => {
+    id = upload(ann, [("ward", remove("results"))]).text_at("id")
+    expect bo.post("/batches/{id}/reject", "").status() == 200
+    expect bo.get("/batches/{id}/lists").text_at("error") == "not_accepted"
+  })
+}
+
+test "a download has the default and every field that was sent" with scenarios {
+  with_hospital((ann, bo) => {
+    default_action = each("allow", "deny")
+    _ = register(ann, "edge", ["ntp deny udp 10.1.0.0/16 10.9.0.5 123 1024-2047"], default_action)
+    pager = insert("pager allow tcp 10.2.0.9-10.2.1.2 10.8.0.0/24 444-445 7000", before: "ntp")
+    tidy = upload(ann, [("edge", pager)])
+    expect send_accept(bo, tidy).status() == 200
+
+    lists = bo.get("/batches/{tidy.text_at("id")}/lists")
+    expect lists.text_at("firewalls.0.default_action") == default_action
+    expect lists.json_at("firewalls.0.rules")
+      == `[{"name":"pager","action":"allow","protocol":"tcp","source":"10.2.0.9-10.2.1.2",`
+        + `"source_port":"7000","destination":"10.8.0.0/24","destination_port":"444-445"},`
+        + `{"name":"ntp","action":"deny","protocol":"udp","source":"10.1.0.0/16",`
+        + `"source_port":"1024-2047","destination":"10.9.0.5","destination_port":"123"}]`
+  })
+}
+
 test "a batch can't be downloaded while a later one has changed any of its lists" with scenarios {
   with_empty_firewalls((_, ann, bo) => {
     hl7 = accept(bo, upload_hl7(ann))
@@ -39,7 +96,7 @@ test "a batch can't be downloaded while a later one has changed any of its lists
     ward = bo.get("/batches/{web}/lists")
     expect [0, 1].map(at => ward.text_at("firewalls.0.rules.{at}.name")) == ["hl7", "web"]
 
-    _ = accept(bo, upload(ann, [("ward", scenes.remove("web"))]))
+    _ = accept(bo, upload(ann, [("ward", remove("web"))]))
     expect_whole(bo, hl7, ["core", "ward"])
     expect_superseded(bo, web, ["ward"])
   })
@@ -76,22 +133,33 @@ test "a firewall that's registered again needs the batch's rules and its default
 test "superseded firewalls are named in order" with scenarios {
   with_empty_firewalls((_, ann, bo) => {
     names: [Str] = ["b", "a_2", "a", "Z", "a-10"]
-    for name in names { expect scenes.register(ann, name, []).status() == 201 }
+    for name in names { expect register(ann, name, []).status() == 201 }
     ping = accept(bo, upload(ann, names.map(name => (name, append("ping allow icmp any any")))))
-    _ = accept(bo, upload(ann, names.map(name => (name, scenes.remove("ping")))))
+    _ = accept(bo, upload(ann, names.map(name => (name, remove("ping")))))
     expect_superseded(bo, ping, ["Z", "a", "a-10", "a_2", "b"])
   })
 }
 
 test "the lists come in the batch's order, and superseded names in ASCII" with scenarios {
   with_empty_firewalls((olga, ann, bo) => {
-    expect scenes.register(ann, "edge", []).status() == 201
+    expect register(ann, "edge", []).status() == 201
     edits = ["core", "ward", "edge"].map(name => (name, append("ping allow icmp any any")))
     ping = accept(bo, upload(ann, edits, ["edge", "ward", "core"]))
     expect_whole(bo, ping, ["edge", "ward", "core"])
 
     for name in ["ward", "core"] { expect olga.delete("/firewalls/{name}").status() == 204 }
     expect_superseded(bo, ping, ["core", "ward"])
+  })
+}
+
+test "a batch that moves a block downloads in its safe order, even after a crash" with scenarios {
+  with_rules(ward: [], core: [no_guests], (_, ann, bo) => {
+    expect forbid(ann).status() == 201
+    moved = accept(bo, move_block(ann, ["ward", "core"]))
+    expect_whole(bo, moved, ["ward", "core"])
+    kill()
+    start([])
+    expect_whole(bo, moved, ["ward", "core"])
   })
 }
 
@@ -144,7 +212,7 @@ test "a download goes by what's forbidden now, and by the other firewalls' lists
     _ = accept(bo, upload(ann, [("old", append(no_guests))]))
     expect_whole(bo, moved, ["core", "ward"])
 
-    uncovered = accept(bo, upload(ann, [("old", scenes.remove("no-guests"))]))
+    uncovered = accept(bo, upload(ann, [("old", remove("no-guests"))]))
     expect_whole(bo, uncovered, ["old"])
     expect_leaking(bo, moved, whole_route)
 
@@ -160,5 +228,22 @@ test "the batch that shuts a connection downloads, even if that takes its last s
     id = accept(bo, shutting)
     expect forbid(ann, "guests", whole_route).status() == 201
     expect_whole(bo, id, ["core", "ward"])
+  })
+}
+
+test "a download's leaks agree with trying every connection after every step" (seed: u32)
+    with scenarios {
+  set_time_limit(5m)
+  scenes.with_server(() => {
+    var rng = random.new(seed), order = copy five_firewalls[..4]
+    (olga, ann) = (scenes.owner(), scenes.administrator("ann"))
+    trade = Trade(edit rng, ann)
+    rng.shuffle(edit order)
+    uploaded = trade.send(ann, order)
+    expect send_accept(olga, uploaded).status() == 200
+
+    banned = forbid_many(edit rng, ann, trade.after)
+    reply = olga.get("/batches/{uploaded.text_at("id")}/lists")
+    leak_model.expect_download(reply, banned, trade.after, trade.before, trade.after, order)
   })
 }

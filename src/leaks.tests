@@ -1,18 +1,12 @@
-import json
 import random
-import server/scenarios { kill, Reply, start, TestClient }
-import ./client
+import server/scenarios { Reply, TestClient }
 import ./guests { expect_leak, forbid, high, leaking_half, low, move_block, no_guests, with_rules }
-import ./leak_model { Banned, Lists }
+import ./leak_model
 import ./scenes { append, insert, register, remove, send_accept, upload }
+import ./trades { five_firewalls, forbid_many, Trade }
 
 fn checks_of(caller: TestClient, uploaded: Reply) -> Reply {
   caller.get("/batches/{uploaded.text_at("id")}/checks")
-}
-
-fn downloaded_names(caller: TestClient, uploaded: Reply) -> List<Text> {
-  lists = caller.get("/batches/{uploaded.text_at("id")}/lists")
-  List.filled_by(lists.int_at("firewalls.size"), at => lists.text_at("firewalls.{at}.name"))
 }
 
 fn allow_printer(caller: TestClient, source: Str) -> Reply {
@@ -69,12 +63,7 @@ test "a block can be moved only if its new firewall is installed first" with sce
     expect refused.json_at("leaks.0.allowed_by")
       == `[{"firewall":"ward","rule":null},{"firewall":"core","rule":null}]`
 
-    reordered = move_block(ann, ["ward", "core"])
-    expect send_accept(bo, reordered).status() == 200
-    expect downloaded_names(bo, reordered) == ["ward", "core"]
-    kill()
-    start([])
-    expect downloaded_names(bo, reordered) == ["ward", "core"]
+    expect send_accept(bo, move_block(ann, ["ward", "core"])).status() == 200
   })
 }
 
@@ -143,56 +132,6 @@ test "a firewall that's off the route is a step too, even once it's gone" with s
   })
 }
 
-const five_firewalls: List<Text> = ["a", "b", "c", "d", "e"]
-
-// Small edits seldom leak for just a while, so here four of the firewalls trade their whole lists.
-data Trade { before: Lists, after: Lists, edits: List<(Text, Text)> }
-
-// Registers the firewalls with the lists `before`.
-fn Trade.new(edit rng: random.Rng, caller: TestClient) -> Trade {
-  before = Map.of(
-    five_firewalls,
-    name => (
-      name,
-      client.SentList { ..client.random_list(edit rng, name), default_action: :allow },
-    ),
-  )
-  for _, list in before {
-    expect caller.post("/firewalls", json.encode(list)).status() == 201
-  }
-
-  var after = copy before, edits = List<(Text, Text)>()
-  for at, name in five_firewalls[..4] {
-    edit list = after[name]
-    removals = list.rules.map(rule => remove(rule.name))
-    list.rules = before[five_firewalls[(at + 1) % 4]].rules
-    insertions =
-      list.rules.map(rule => json.object().put("op", "insert").put("rule", rule).finish())
-    edits.push((name, (removals + insertions).join(",")))
-  }
-
-  Trade { before, after, edits }
-}
-
-fn Trade.send(self, caller: TestClient, order: [Text]) -> Reply {
-  edits = @edits.map<(Str, Text)>(((name, steps)) => (name, steps))
-  upload(caller, edits, order.map(name => name[..]))
-}
-
-// Forbids random connections that the current lists shut.
-fn forbid_many(edit rng: random.Rng, caller: TestClient, current: Lists) -> List<Banned> {
-  var banned = List<Banned>()
-  for _ in 0..60 {
-    route = rng.sample(five_firewalls, rng.between(2, 5))
-    ban = leak_model.random_ban(edit rng, route)
-    if ban.leaks(current) { continue }
-    expect caller.post("/forbidden-connections", json.encode(ban)).status() == 201
-    banned.push(ban)
-  }
-
-  banned
-}
-
 test "a batch's leaks agree with trying every connection after every step" (seed: u32)
     with scenarios {
   set_time_limit(5m)
@@ -207,22 +146,5 @@ test "a batch's leaks agree with trying every connection after every step" (seed
       steps = leak_model.steps_of(trade.before, trade.after, order)
       leak_model.expect_leaks(shown.json_at("leaks"), banned, steps)
     }
-  })
-}
-
-test "a download's leaks agree with trying every connection after every step" (seed: u32)
-    with scenarios {
-  set_time_limit(5m)
-  scenes.with_server(() => {
-    var rng = random.new(seed), order = copy five_firewalls[..4]
-    (olga, ann) = (scenes.owner(), scenes.administrator("ann"))
-    trade = Trade(edit rng, ann)
-    rng.shuffle(edit order)
-    uploaded = trade.send(ann, order)
-    expect send_accept(olga, uploaded).status() == 200
-
-    banned = forbid_many(edit rng, ann, trade.after)
-    reply = olga.get("/batches/{uploaded.text_at("id")}/lists")
-    leak_model.expect_download(reply, banned, trade.after, trade.before, trade.after, order)
   })
 }
