@@ -1,7 +1,8 @@
 import random
 import server/scenarios { kill, Reply, start, TestClient }
 import ./guests {
-  expect_leak, forbid, move_block, no_guests, whole_route, with_rules, with_whole_route,
+  expect_leaks_by_default, forbid, high, high_half, low, low_half, move_block, no_guests,
+  whole_route, with_rules, with_whole_route,
 }
 import ./leak_model
 import ./scenes {
@@ -168,10 +169,7 @@ const dns = "dns allow udp any any 53"
 // Once "core" is installed, the guests get through by each firewall's default.
 fn expect_leaking(client: TestClient, id: Str, route: [Str]) {
   reply = client.get("/batches/{id}/lists")
-  expect_leak(reply, is_temporary: true, after: "core")
-  expect reply.text_at("leaks.0.forbidden_connection") == "guests"
-  defaults = route.map(hop => "\{\"firewall\":\"{hop}\",\"rule\":null}")
-  expect reply.json_at("leaks.0.allowed_by") == "[{defaults.join(",")}]"
+  expect_leaks_by_default(reply, route, [("guests", "core")])
   expect not reply.contains(`"firewalls"`) and not reply.contains("attachment")
 }
 
@@ -228,6 +226,35 @@ test "the batch that shuts a connection downloads, even if that takes its last s
     id = accept(bo, shutting)
     expect forbid(ann, "guests", whole_route).status() == 201
     expect_whole(bo, id, ["core", "ward"])
+  })
+}
+
+test "a refused download has each leak in order of name, with its own earliest step"
+    with scenarios {
+  with_whole_route(old_rules: [high], core: [low], (_, ann, bo) => {
+    edits: [(Str, Text)] = [
+      ("core", remove("low")),
+      ("old", remove("high")),
+      ("ward", append(no_guests)),
+    ]
+    merged = accept(bo, upload(ann, edits, ["core", "old", "ward"]))
+    expect forbid(ann, "low", whole_route, low_half).status() == 201
+    expect forbid(ann, "high", whole_route, high_half).status() == 201
+    expect forbid(ann, "guests", whole_route).status() == 201
+
+    leaks: [(Str, Str?)] = [("guests", "core"), ("high", "old"), ("low", "core")]
+    expect_leaks_by_default(bo.get("/batches/{merged}/lists"), whole_route, leaks)
+  })
+}
+
+test "a batch downloads although an earlier one that it relies on is superseded" with scenarios {
+  with_whole_route(old_rules: [], core: [no_guests], (olga, ann, bo) => {
+    expect forbid(ann, "guests", whole_route).status() == 201
+    adding = accept(bo, upload(ann, [("ward", append(no_guests)), ("old", append(no_guests))]))
+    removing = accept(bo, upload(ann, [("core", remove("no-guests"))]))
+    expect send_retire(olga, "old").status() == 200
+    expect_superseded(bo, adding, ["old"])
+    expect_whole(bo, removing, ["core"])
   })
 }
 

@@ -1,6 +1,9 @@
 import server/scenarios { kill, start }
-import ./guests { expect_leak, forbid, high, leaking_half, low, no_guests, with_rules }
-import ./scenes
+import ./guests {
+  expect_leak, forbid, high, leaking_half, low, no_guests, whole_route, with_rules,
+  with_whole_route,
+}
+import ./scenes { refusal, require_port }
 
 test "a connection can be forbidden only if its route stops all of it" with scenarios {
   with_rules(ward: [low], core: [high], (_, ann, _) => {
@@ -34,7 +37,7 @@ test "only the owner drops a forbidden connection, and its firewalls stay until 
 
 test "forbidden connections have their own names, and the errors of required ones" with scenarios {
   with_rules(ward: [], core: [no_guests], (_, ann, _) => {
-    expect scenes.require_port(ann, "guests", 2575, ["ward"]).status() == 201
+    expect require_port(ann, "guests", 2575, ["ward"]).status() == 201
     expect forbid(ann).status() == 201
     expect forbid(ann).text_at("error") == "taken"
 
@@ -54,5 +57,25 @@ test "forbidden connections are paged in order of name" with scenarios {
     expect first.json_at("forbidden_connections") == "[{a.body}]"
     expect second.json_at("forbidden_connections") == "[{b.body}]"
       and second.json_at("next") == "null"
+  })
+}
+
+fn expect_conflict(reply: scenarios.Reply, code: Text, message: Str) {
+  expect refusal(reply) == (409, code) and reply.text_at("message") == message
+}
+
+test "a required and a forbidden connection of one name are told apart" with scenarios {
+  with_whole_route(old_rules: [], core: [no_guests], (olga, ann, _) => {
+    expect require_port(ann, "x", 2575, whole_route).status() == 201
+    expect forbid(ann, "x", whole_route).status() == 201
+    again = require_port(ann, "x", 2575, ["typo"])
+    expect_conflict(again, "taken", "A required connection has that name.")
+    expect_conflict(forbid(ann, "x", ["typo"]), "taken", "A forbidden connection has that name.")
+
+    path = "/firewalls/old"
+    expect_conflict(olga.delete(path), "on_route", "A required connection passes through it.")
+    expect olga.delete("/required-connections/x").status() == 204
+    expect olga.delete("/required-connections/x").status() == 404
+    expect_conflict(olga.delete(path), "on_route", "It's on a forbidden connection's route.")
   })
 }

@@ -2,9 +2,12 @@ import json
 import tasks
 import server/scenarios { anonymous, checkpoint, kill, start, TestClient }
 import ./guests {
-  expect_leak, forbid, high, leaking_half, low, no_guests, whole_route, with_whole_route,
+  expect_leak, expect_leaks_by_default, forbid, high, high_half, leaking_half, low, low_half,
+  no_guests, whole_route, with_whole_route,
 }
-import ./scenes { append, register, remove, require_port, send_accept, send_retire, upload }
+import ./scenes {
+  append, refusal, register, remove, require_port, send_accept, send_retire, upload,
+}
 
 const both_shortened = `{"required_connections":["lab"],"forbidden_connections":["guests"]}`
 
@@ -107,6 +110,19 @@ test "a firewall isn't retired while it's needed to stop any of a forbidden conn
   })
 }
 
+test "a refused retirement has every leak, in ASCII order" with scenarios {
+  with_whole_route(old_rules: [no_guests], core: [], (olga, ann, _) => {
+    expect forbid(ann, "low", whole_route, low_half).status() == 201
+    expect forbid(ann, "guests", whole_route).status() == 201
+    expect forbid(ann, "High", whole_route, high_half).status() == 201
+    before = network(ann)
+
+    leaks: [(Str, Str?)] = [("High", none), ("guests", none), ("low", none)]
+    expect_leaks_by_default(send_retire(olga, "old"), ["ward", "core"], leaks)
+    expect network(ann) == before
+  })
+}
+
 test "a firewall on no route is just removed, and a retry gets the first reply" with scenarios {
   with_lab_and_guests((olga, ann, _) => {
     expect register(ann, "spare", []).status() == 201
@@ -156,6 +172,25 @@ test "shortened routes are still checked, and a new firewall of that name is on 
 
     expect register(ann, "old", []).status() == 201
     expect olga.delete("/firewalls/old").status() == 204
+  })
+}
+
+test "registering a retired firewall again revives its open batches, but not its routes"
+    with scenarios {
+  with_whole_route(old_rules: [], core: [], (olga, ann, bo) => {
+    expect require_port(ann, "lab", 2575, whole_route).status() == 201
+    cut = upload(ann, [("old", append("cut deny tcp 10.1.0.0/16 10.9.0.5 2575"))])
+    expect refusal(send_accept(bo, cut)) == (409, "blocked")
+    expect send_retire(olga, "old").status() == 200
+    expect refusal(send_accept(bo, cut)) == (409, "stale")
+
+    expect register(ann, "old", [], default_action: "allow").status() == 201
+    checks = bo.get("/batches/{cut.text_at("id")}/checks")
+    expect checks.json_at("stale_firewalls") == "[]" and checks.json_at("blocked") == "[]"
+
+    expect olga.delete("/required-connections/lab").status() == 204
+    expect require_port(ann, "lab", 2575, whole_route).status() == 201
+    expect refusal(send_accept(bo, cut)) == (409, "blocked")
   })
 }
 

@@ -1,7 +1,8 @@
 import server/scenarios
+import ./guests { no_guests, with_whole_route }
 import ./scenes {
-  administrator, insert, move, register_hospital, remove, upload, upload_hl7, with_empty_firewalls,
-  with_server,
+  administrator, insert, move, refusal, register_hospital, remove, upload, upload_hl7,
+  with_empty_firewalls, with_server,
 }
 
 test "an upload is rehearsed and kept, and changes no list" with scenarios {
@@ -91,5 +92,19 @@ test "with no order given, it's by name in ASCII" with scenarios {
     for name in names { expect scenes.register(ann, name, []).status() == 201 }
     created = upload(ann, names.map(name => (name, scenes.append("ping allow icmp any any"))))
     expect created.json_at("install_order") == `["Z","a","a-10","a_2","b"]`
+  })
+}
+
+test "a null order is no order, and a bad one is refused before an unknown firewall"
+    with scenarios {
+  with_whole_route(old_rules: [], core: [], (_, ann, _) => {
+    block = scenes.append(no_guests)
+    edits = "\{\"ward\":[{block}],\"core\":[{block}]}"
+    created =
+      ann.post("/batches", "\{\"title\":\"Block\",\"edits\":{edits},\"install_order\":null}")
+    expect created.status() == 201 and created.json_at("install_order") == `["core","ward"]`
+
+    expect refusal(upload(ann, [("typo", block)], ["ward"])) == (422, "bad_order")
+    expect refusal(upload(ann, [("typo", block)], ["typo"])) == (422, "unknown_firewall")
   })
 }

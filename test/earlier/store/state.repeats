@@ -1,0 +1,1 @@
+‘#êwð8!bÚ¶®:WÖž¹xtÝéP^5G¸_Zÿh
