@@ -18,10 +18,11 @@ spec fn would_pass_hop(
   requirement: Requirement,
   hop: Text,
 ) -> Bool {
-  list_at(state, proposed, hop) is some(list) and required.is_allowed(requirement.traffic, list)
+  proposed_or_current(state, proposed, hop) is some(list)
+    and required.is_allowed(requirement.traffic, list)
 }
 
-spec fn list_at(state: State, proposed: Proposed, hop: Text) -> Policy? {
+spec fn proposed_or_current(state: State, proposed: Proposed, hop: Text) -> Policy? {
   proposed.get(hop) else state.firewalls.row(hop)?.policy
 }
 
@@ -33,7 +34,7 @@ spec fn is_on_route(
   requirement: Requirement,
 ) -> Bool {
   (any hop in requirement.route { hop == blockage.firewall })
-    and list_at(state, proposed, blockage.firewall) is some(list)
+    and proposed_or_current(state, proposed, blockage.firewall) is some(list)
     and blockage.is_real(requirement.traffic, list)
 }
 

@@ -22,15 +22,16 @@ spec fn may_accept(state: State, tx: Tx, id: Str) -> Bool {
 }
 
 // The list that a firewall would have with the batch installed.
-spec fn list_after(state: State, id: Str, name: Str) -> Policy? {
+spec fn list_once_accepted(state: State, id: Str, name: Str) -> Policy? {
   state.rehearsals.row((id, name))?.after else state.firewalls.row(name)?.policy
 }
 
-spec fn is_safe(state: State, id: Str) -> Bool {
+spec fn blocks_nothing_required(state: State, id: Str) -> Bool {
   every name: Text {
     if state.requirements.row(name) is some(requirement) {
       every hop in requirement.route {
-        list_after(state, id, hop) is some(list) and required.is_allowed(requirement.traffic, list)
+        list_once_accepted(state, id, hop) is some(list)
+          and required.is_allowed(requirement.traffic, list)
       }
     }
   }
@@ -46,7 +47,7 @@ spec fn is_signed(signature: Signature, tx: Tx) -> Bool {
 spec fn would_happen(blockage: Blockage, state: State, id: Str) -> Bool {
   state.requirements.row(blockage.requirement) is some(requirement)
     and (any hop in requirement.route { hop == blockage.firewall })
-    and list_after(state, id, blockage.firewall) is some(list)
+    and list_once_accepted(state, id, blockage.firewall) is some(list)
     and blockage.is_real(requirement.traffic, list)
 }
 
@@ -55,12 +56,13 @@ spec fn would_happen(blockage: Blockage, state: State, id: Str) -> Bool {
 pub fn accept(edit state: State, tx: Tx, id: Str) -> Outcome {
   claim succeeds == may_accept(old state, tx, id)
   claim if succeeds and (old state).is_connected() {
-    (result is not :blocked(_)) == is_safe(old state, id)
+    (result is not :blocked(_)) == blocks_nothing_required(old state, id)
   }
 
   claim if succeeds and (old state).is_connected() and (old state).is_sealed() {
     (result is :committed(_))
-      == (is_safe(old state, id) and (old state).stays_sealed(id, order_of(old state, id)))
+      == (blocks_nothing_required(old state, id)
+        and (old state).acceptance_leaks_nothing(id, order_of(old state, id)))
   }
 
   claim if succeeds {
@@ -76,7 +78,7 @@ pub fn accept(edit state: State, tx: Tx, id: Str) -> Outcome {
   // Each of the batch's firewalls gets its rehearsed list, and no other list changes.
   claim if succeeds and result is :committed(accepted) {
     state.batches.row(id) == accepted and accepted.status is :accepted(_) and every name: Text {
-      state.firewalls.row(name)?.policy == list_after(old state, id, name)
+      state.firewalls.row(name)?.policy == list_once_accepted(old state, id, name)
     }
   } else {
     identical(state, old state)
@@ -114,20 +116,22 @@ pub fn accept(edit state: State, tx: Tx, id: Str) -> Outcome {
 
 // The order has all of the batch's firewalls, so its last step leaves the lists that are committed.
 proof fn last_step_is_whole(state: State, id: Str) {
-  claim if state.is_valid() and state.is_sealed() and state.stays_sealed(id, order_of(state, id)) {
+  claim if state.is_valid()
+      and state.is_sealed()
+      and state.acceptance_leaks_nothing(id, order_of(state, id)) {
     every name: Text {
       if state.forbidden.row(name) is some(forbidden) {
-        forbidden.is_shut(hop => list_after(state, id, hop))
+        forbidden.is_shut(hop => list_once_accepted(state, id, hop))
       }
     }
   }
 
   order = order_of(state, id)
   last = order.size - 1
-  prove if state.is_sealed() and state.stays_sealed(id, order) {
+  prove if state.is_sealed() and state.acceptance_leaks_nothing(id, order) {
     every name: Text {
       if state.forbidden.row(name) is some(forbidden) {
-        state.shuts_after(id, order[..last + 1], forbidden)
+        state.acceptance_shuts(id, order[..last + 1], forbidden)
       }
     }
   }

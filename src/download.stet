@@ -53,7 +53,7 @@ pub fn prepare(state: State, id: Str) -> Outcome {
 
   // Whoever installs them in that order opens no forbidden connection, even for a moment.
   claim if succeeds and result is :whole(_) and state.batches.row(id) is some(saved) {
-    if state.is_sealed() { state.is_safe_to_install(id, saved.install_order()) }
+    if state.is_sealed() { state.download_opens_nothing(id, saved.install_order()) }
   }
 
   claim if succeeds and result is :superseded(names) {

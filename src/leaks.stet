@@ -32,7 +32,7 @@ spec fn happens_at(
   0 <= step < order.size
     and leak.after_installing == order[step]
     and leak.is_temporary == (step < order.size - 1)
-    and leak.passage.is_real(forbidden, hop => state.list_after(id, order[..step + 1], hop))
+    and leak.passage.is_real(forbidden, hop => state.acceptance_list(id, order[..step + 1], hop))
 }
 
 // It's also true that a temporary leak is shut again in the end, and that no earlier step leaks.
@@ -40,8 +40,9 @@ spec fn is_exact(leak: Leak, state: State, id: Str, order: [Text], forbidden: Fo
   any step in 0..order.size {
     happens_at(leak, step, state, id, order, forbidden)
       and if leak.is_temporary and state.shuts(forbidden) {
-        state.shuts_after(id, order, forbidden)
-          and every earlier in 0..step { state.shuts_after(id, order[..earlier + 1], forbidden) }
+        state.acceptance_shuts(id, order, forbidden) and every earlier in 0..step {
+          state.acceptance_shuts(id, order[..earlier + 1], forbidden)
+        }
       }
   }
 }
@@ -68,19 +69,23 @@ pub fn in_batch(state: State, id: Str, proposed: Proposed, order: [Text]) -> Lis
   claim if state.is_sealed() {
     every name: Text {
       if state.forbidden.row(name) is some(forbidden) {
-        (any leak in result { leak.name == name }) or state.keeps_shut(id, order, forbidden)
+        (any leak in result { leak.name == name })
+          or state.acceptance_never_leaks(id, order, forbidden)
       }
     }
   }
 
-  claim if state.is_sealed() { result.is_empty() == state.stays_sealed(id, order) }
+  claim if state.is_sealed() {
+    result.is_empty() == state.acceptance_leaks_nothing(id, order)
+  }
 
   var found = List<Leak>()
   rows = state.forbidden.all().to_list()
   for done, (name, forbidden) in rows {
     invariant if state.is_sealed() {
       every i in 0..done {
-        state.keeps_shut(id, order, rows[i].1) or any leak in found { leak.name == rows[i].0 }
+        state.acceptance_never_leaks(id, order, rows[i].1)
+          or any leak in found { leak.name == rows[i].0 }
       }
     }
 
@@ -90,7 +95,8 @@ pub fn in_batch(state: State, id: Str, proposed: Proposed, order: [Text]) -> Lis
   }
 
   prove if found.first() is some(leak) {
-    state.forbidden.row(leak.name) is some(forbidden) and not state.keeps_shut(id, order, forbidden)
+    state.forbidden.row(leak.name) is some(forbidden)
+      and not state.acceptance_never_leaks(id, order, forbidden)
   }
 
   found
@@ -111,7 +117,9 @@ fn while_installing(
     leak.name == name and is_exact(leak, state, id, order, forbidden)
   }
 
-  claim if result is none and state.shuts(forbidden) { state.keeps_shut(id, order, forbidden) }
+  claim if result is none and state.shuts(forbidden) {
+    state.acceptance_never_leaks(id, order, forbidden)
+  }
 
   if not forbidden.route.any(hop => proposed.has(hop)) { return none }
   hops = forbidden.route.map(hop => Hop(state, proposed, hop, forbidden.traffic))
@@ -121,11 +129,11 @@ fn while_installing(
     return Leak { name, is_temporary: false, after_installing: order.last(), passage }
   }
 
-  prove state.shuts_after(id, order, forbidden)
+  prove state.acceptance_shuts(id, order, forbidden)
   for step, firewall in order[..order.size - 1] {
     invariant if state.shuts(forbidden) {
-      state.shuts_after(id, order[..step], forbidden)
-        and every earlier in 0..step { state.shuts_after(id, order[..earlier + 1], forbidden) }
+      state.acceptance_shuts(id, order[..step], forbidden)
+        and every earlier in 0..step { state.acceptance_shuts(id, order[..earlier + 1], forbidden) }
     }
 
     if not may_open_at(hops, firewall) { continue }
@@ -144,10 +152,10 @@ fn while_installing(
 spec fn is_opened(leak: Leak, state: State, id: Str, order: [Text], forbidden: Forbidden) -> Bool {
   leak.is_temporary and any step in 0..order.size {
     leak.after_installing == order[step]
-      and leak.passage.is_real(forbidden, hop => state.list_during(id, order[..step + 1], hop))
+      and leak.passage.is_real(forbidden, hop => state.download_list(id, order[..step + 1], hop))
       and if state.shuts(forbidden) {
-        state.shuts_during(id, [], forbidden)
-          and every earlier in 0..step { state.shuts_during(id, order[..earlier + 1], forbidden) }
+        state.download_shuts(id, [], forbidden)
+          and every earlier in 0..step { state.download_shuts(id, order[..earlier + 1], forbidden) }
       }
   }
 }
@@ -162,13 +170,13 @@ pub spec fn are_opened(found: [Leak], state: State, id: Str, order: [Text]) -> B
 pub spec fn name_all_opened(found: [Leak], state: State, id: Str, order: [Text]) -> Bool {
   every name: Text {
     if state.forbidden.row(name) is some(forbidden) {
-      (any leak in found { leak.name == name }) or state.never_opens(id, order, forbidden)
+      (any leak in found { leak.name == name }) or state.download_never_opens(id, order, forbidden)
     }
   }
 }
 
 // The batch's lists are all current, and `replaced` has the ones that it was rehearsed on.
-spec fn undo_batch(replaced: Proposed, state: State, id: Str) -> Bool {
+spec fn were_replaced_by_batch(replaced: Proposed, state: State, id: Str) -> Bool {
   every name: Text {
     replaced.get(name) == state.rehearsals.row((id, name))?.before
       and if state.rehearsals.row((id, name)) is some(rehearsal) {
@@ -180,17 +188,18 @@ spec fn undo_batch(replaced: Proposed, state: State, id: Str) -> Bool {
 // Returns a leak for each forbidden connection that an accepted batch would open partway through
 // its installation, in order of name.
 pub fn in_download(state: State, id: Str, replaced: Proposed, order: [Text]) -> List<Leak> {
-  proved require undo_batch(replaced, state, id)
+  proved require were_replaced_by_batch(replaced, state, id)
   claim are_opened(result, state, id, order)
   claim if state.is_sealed() { name_all_opened(result, state, id, order) }
-  claim if state.is_sealed() { result.is_empty() == state.is_safe_to_install(id, order) }
+  claim if state.is_sealed() { result.is_empty() == state.download_opens_nothing(id, order) }
 
   var found = List<Leak>()
   rows = state.forbidden.all().to_list()
   for done, (name, forbidden) in rows {
     invariant if state.is_sealed() {
       every i in 0..done {
-        state.never_opens(id, order, rows[i].1) or any leak in found { leak.name == rows[i].0 }
+        state.download_never_opens(id, order, rows[i].1)
+          or any leak in found { leak.name == rows[i].0 }
       }
     }
 
@@ -201,7 +210,7 @@ pub fn in_download(state: State, id: Str, replaced: Proposed, order: [Text]) -> 
 
   prove if state.is_sealed() and found.first() is some(leak) {
     state.forbidden.row(leak.name) is some(forbidden)
-      and not state.never_opens(id, order, forbidden)
+      and not state.download_never_opens(id, order, forbidden)
   }
 
   found
@@ -215,19 +224,21 @@ fn opened_partway(
   name: Str,
   forbidden: Forbidden,
 ) -> Leak? {
-  proved require undo_batch(replaced, state, id)
+  proved require were_replaced_by_batch(replaced, state, id)
   claim if result is some(leak) {
     leak.name == name and is_opened(leak, state, id, order, forbidden)
   }
 
-  claim if result is none and state.shuts(forbidden) { state.never_opens(id, order, forbidden) }
+  claim if result is none and state.shuts(forbidden) {
+    state.download_never_opens(id, order, forbidden)
+  }
 
   // A route with just one of the batch's firewalls goes straight to its current lists.
   first = try forbidden.route.first_where(hop => replaced.has(hop))
   if forbidden.route.all(hop => hop == first or not replaced.has(hop)) {
     prove every step in 0..order.size {
-      if state.shuts(forbidden) and state.shuts_during(id, [], forbidden) {
-        state.shuts_during(id, order[..step + 1], forbidden)
+      if state.shuts(forbidden) and state.download_shuts(id, [], forbidden) {
+        state.download_shuts(id, order[..step + 1], forbidden)
       }
     } by {
       cases order[..step + 1].has(first)
@@ -238,9 +249,9 @@ fn opened_partway(
 
   hops = forbidden.route.map(hop => Hop(state, replaced, hop, forbidden.traffic))
   for step, firewall in order {
-    invariant if state.shuts(forbidden) and state.shuts_during(id, [], forbidden) {
-      state.shuts_during(id, order[..step], forbidden)
-        and every earlier in 0..step { state.shuts_during(id, order[..earlier + 1], forbidden) }
+    invariant if state.shuts(forbidden) and state.download_shuts(id, [], forbidden) {
+      state.download_shuts(id, order[..step], forbidden)
+        and every earlier in 0..step { state.download_shuts(id, order[..earlier + 1], forbidden) }
     }
 
     // A step can only open what undoing it would shut.
@@ -265,18 +276,19 @@ fn passage_during(
   forbidden: Forbidden,
   hops: [Hop],
 ) -> Passage? {
-  proved require undo_batch(replaced, state, id) and are_true(hops, state, replaced, forbidden)
+  proved require were_replaced_by_batch(replaced, state, id)
+    and are_true(hops, state, replaced, forbidden)
   claim if result is some(passage) {
-    passage.is_real(forbidden, hop => state.list_during(id, installed, hop))
+    passage.is_real(forbidden, hop => state.download_list(id, installed, hop))
   }
 
   claim if result is none and state.shuts(forbidden) {
-    state.shuts_during(id, installed, forbidden)
+    state.download_shuts(id, installed, forbidden)
   }
 
   waiting = replaced.keys().filter(firewall => not installed.has(firewall))
   prove every hop: Text {
-    list_at(state, replaced, hop, waiting.has(hop)) == state.list_during(id, installed, hop)
+    list_at(state, replaced, hop, waiting.has(hop)) == state.download_list(id, installed, hop)
   }
 
   // state.stet proves that the current lists leak nothing.

@@ -52,47 +52,53 @@ pub spec fn State.is_sealed(self) -> Bool {
   }
 }
 
-// A firewall's list, once the `installed` ones have been given the batch's.
-pub spec fn State.list_after(self, id: Str, installed: [Text], name: Text) -> Policy? {
+// A firewall's list as an open batch is checked for acceptance. The `installed` firewalls have the
+// batch's lists, and the others their current ones.
+pub spec fn State.acceptance_list(self, id: Str, installed: [Text], name: Text) -> Policy? {
   current = @firewalls.row(name)?.policy
   if installed.has(name) { @rehearsals.row((id, name))?.after else current } else { current }
 }
 
-pub spec fn State.shuts_after(self, id: Str, installed: [Text], forbidden: Forbidden) -> Bool {
-  forbidden.is_shut(hop => @list_after(id, installed, hop))
+pub spec fn State.acceptance_shuts(self, id: Str, installed: [Text], forbidden: Forbidden) -> Bool {
+  forbidden.is_shut(hop => @acceptance_list(id, installed, hop))
 }
 
 // It wouldn't leak after any step, if the batch were installed in this order.
-pub spec fn State.keeps_shut(self, id: Str, order: [Text], forbidden: Forbidden) -> Bool {
-  every step in 0..order.size { @shuts_after(id, order[..step + 1], forbidden) }
+pub spec fn State.acceptance_never_leaks(
+  self,
+  id: Str,
+  order: [Text],
+  forbidden: Forbidden,
+) -> Bool {
+  every step in 0..order.size { @acceptance_shuts(id, order[..step + 1], forbidden) }
 }
 
-pub spec fn State.stays_sealed(self, id: Str, order: [Text]) -> Bool {
+pub spec fn State.acceptance_leaks_nothing(self, id: Str, order: [Text]) -> Bool {
   every name: Text {
-    if @forbidden.row(name) is some(forbidden) { @keeps_shut(id, order, forbidden) }
+    if @forbidden.row(name) is some(forbidden) { @acceptance_never_leaks(id, order, forbidden) }
   }
 }
 
-// A firewall's list while an accepted batch is installed. The batch's own firewalls begin with the
-// lists that it was rehearsed on, and the others have their current lists throughout.
-pub spec fn State.list_during(self, id: Str, installed: [Text], name: Text) -> Policy? {
+// A firewall's list as an accepted batch is checked for download. The batch's own firewalls begin
+// with the lists that it was rehearsed on, and the others have their current lists throughout.
+pub spec fn State.download_list(self, id: Str, installed: [Text], name: Text) -> Policy? {
   rehearsal = @rehearsals.row((id, name)) else return @firewalls.row(name)?.policy
   if installed.has(name) { rehearsal.after } else { rehearsal.before }
 }
 
-pub spec fn State.shuts_during(self, id: Str, installed: [Text], forbidden: Forbidden) -> Bool {
-  forbidden.is_shut(hop => @list_during(id, installed, hop))
+pub spec fn State.download_shuts(self, id: Str, installed: [Text], forbidden: Forbidden) -> Bool {
+  forbidden.is_shut(hop => @download_list(id, installed, hop))
 }
 
 // If it's shut before an accepted batch's first step, it's shut after every step.
-pub spec fn State.never_opens(self, id: Str, order: [Text], forbidden: Forbidden) -> Bool {
-  not @shuts_during(id, [], forbidden)
-    or every step in 0..order.size { @shuts_during(id, order[..step + 1], forbidden) }
+pub spec fn State.download_never_opens(self, id: Str, order: [Text], forbidden: Forbidden) -> Bool {
+  not @download_shuts(id, [], forbidden)
+    or every step in 0..order.size { @download_shuts(id, order[..step + 1], forbidden) }
 }
 
-pub spec fn State.is_safe_to_install(self, id: Str, order: [Text]) -> Bool {
+pub spec fn State.download_opens_nothing(self, id: Str, order: [Text]) -> Bool {
   every name: Text {
-    if @forbidden.row(name) is some(forbidden) { @never_opens(id, order, forbidden) }
+    if @forbidden.row(name) is some(forbidden) { @download_never_opens(id, order, forbidden) }
   }
 }
 
@@ -101,7 +107,7 @@ spec fn accepts_no_leak(before: State, after: State) -> Bool {
     if before.batches.row(id) is some(pending)
         and pending.status is :open
         and after.batches.row(id)?.status is some(:accepted(_)) {
-      before.stays_sealed(id, pending.install_order())
+      before.acceptance_leaks_nothing(id, pending.install_order())
     }
   }
 }
