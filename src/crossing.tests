@@ -9,6 +9,7 @@ import ./policy { Action, Policy }
 import ./required
 import ./samples { policy_of, ports }
 import ./traffic { Span, Traffic }
+import ./route_search
 
 const host_count = 256
 const stripe_count = 50
@@ -63,7 +64,7 @@ test "each analysis sees through rules that cross a cover" (seed: u32) {
   examples = [
     changes.find(untidy, allowing).first()?.example,
     required.find_blocked(target, allowing),
-    filters.find_allowed(target, [Filter(crossing.list(:deny, :allow), target)]),
+    route_search.find_allowed(target, [Filter(crossing.list(:deny, :allow), target)]),
   ]
   for example in examples {
     expect match crossing.missing {

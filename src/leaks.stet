@@ -5,6 +5,7 @@ import ./forbidden { Allowance, Forbidden, Leak, Passage }
 import ./policy { Policy }
 import ./state { State }
 import ./traffic { Connection, Traffic }
+import ./route_search
 
 pub fn on_current_lists(state: State, name: Str, forbidden: Forbidden) -> Leak? {
   claim (result is none) == state.shuts(forbidden)
@@ -369,7 +370,7 @@ fn find_passage(
   }
 
   route = hops.map(hop => if installed.has(hop.firewall) { hop.proposed } else { hop.current })
-  example = try filters.find_allowed(forbidden.traffic, route)
+  example = try route_search.find_allowed(forbidden.traffic, route)
   allowed_by = forbidden.route.map(
     hop => read_list(state, proposed, hop, installed.has(hop), list => {
       Allowance { firewall: hop, rule: list.name_at(list.first_match(example)) }
