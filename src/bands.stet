@@ -3,20 +3,33 @@
 import ./filters { all_allow, Filter, is_stopped }
 import ./traffic { Connection, Field, Span, Traffic }
 
-// Returns one of the target's connections that isn't stopped by any one of its fields. It may still
-// be stopped by several together.
-pub fn guess(target: Traffic, route: [Filter]) -> Connection? {
-  claim if result is some(c) { target.has(c) } else { is_stopped(target, route) }
+// What a partial search makes of some traffic.
+pub type Guess =
+  | all_stopped            // This settles it: none of the traffic gets through.
+  | candidate(Connection)  // This part of it may get through, and has still to be tried.
+
+pub spec fn Guess.is_sound(self, target: Traffic, route: [Filter]) -> Bool {
+  match self {
+    :all_stopped => is_stopped(target, route)
+    :candidate(c) => target.has(c)
+  }
+}
+
+// Looks for one of the target's connections that isn't stopped by any one of its fields. It may
+// still be stopped by several together.
+pub fn guess(target: Traffic, route: [Filter]) -> Guess {
+  claim result.is_sound(target, route)
 
   var open = target
   for field in Field.all {
     invariant target.contains(open)
 
-    open =
-      open.narrowed(field, try first_gap(target.span(field), stopped_spans(target, route, field)))
+    stopped = stopped_spans(target, route, field)
+    gap = first_gap(target.span(field), stopped) else return :all_stopped
+    open = open.narrowed(field, gap)
   }
 
-  open.example()
+  :candidate(open.example())
 }
 
 // The values of the field at which some filter denies all of the target.

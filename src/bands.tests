@@ -15,8 +15,8 @@ test "lists that go by one field are settled without a cut" (seed: u32) {
 
   target = ports(10, 29)
   match guess(target, lists.map(list => Filter(list, target))) {
-    some(c) => expect 10 <= c.destination_port <= 29 and lists.all(list => allows(list, c))
-    none => for port in 10..30 {
+    :candidate(c) => expect 10 <= c.destination_port <= 29 and lists.all(list => allows(list, c))
+    :all_stopped => for port in 10..30 {
       expect lists.any(list => not allows(list, to_port(u32(port))))
     }
   }

@@ -93,9 +93,13 @@ fn Piece.best_cover(self, covers: [Traffic]) -> Size? {
   })
 }
 
+// A cover is broad if this many of its size could make up the piece. That's few enough to name in
+// an answer, and to cut along without making many fragments.
+const few_covers = 8.0
+
 // A few broad covers make a shorter answer than many bands would, so they're cut out first.
 fn Piece.is_broad(self, cover: Traffic) -> Bool {
-  @traffic.intersection(cover).volume() >= @traffic.volume() / 8.0
+  @traffic.intersection(cover).volume() >= @traffic.volume() / few_covers
 }
 
 spec fn Piece.is_covered_by(self, positions: [Size], covers: [Traffic]) -> Bool {

@@ -46,8 +46,11 @@ pub fn find_blocked(needed: Traffic, list: Policy) -> Connection? {
       if coverage.search(needed.intersection(matched), earlier) is :gap(blocked) { return blocked }
       denials += 1
       if denials == many_denials {
-        guess = try bands.guess(needed, [Filter(list, needed).opposite()])
-        if list.decide(guess) == :deny { return guess }
+        // The opposite list lets through just what this one blocks.
+        match bands.guess(needed, [Filter(list, needed).opposite()]) {
+          :all_stopped => return none
+          :candidate(guess) => if list.decide(guess) == :deny { return guess }
+        }
       }
     }
 

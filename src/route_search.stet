@@ -1,6 +1,6 @@
 // Whether any of some traffic gets through several lists in a row. Different lists may stop
 // different parts of it, so they have to be searched together.
-import ./bands
+import ./bands { Guess }
 import ./coverage
 import ./filters { all_allow, Filter, is_stopped }
 import ./traffic { Connection, Traffic }
@@ -15,35 +15,42 @@ pub fn find_allowed(target: Traffic, route: [Filter]) -> Connection? {
 
   // Each filter can multiply the work, and one or two usually do all the stopping. So a filter
   // joins the search only once it has denied a guess, and is tried in pairs first.
-  var guess = try first_guess(target, route), joined = List<Filter>()
+  :candidate(first) = first_guess(target, route) else return none
+  var guess = first, joined = List<Filter>()
   while route.first_where(filter => not filter.allows(guess)) is some(denier) {
     invariant every c: Connection {
       if all_allow(route, c) { all_allow(joined, c) }
     }
 
     if joined.size > 1 {
-      for other in joined { _ = try search(target, [other, copy denier]) }
+      for other in joined {
+        if search(target, [other, copy denier]) is :all_stopped { return none }
+      }
     }
 
     joined.push(denier)
-    guess = try search(target, joined)
+    match search(target, joined) {
+      :all_stopped => return none
+      :candidate(next) => guess = next
+    }
   }
 
   guess
 }
 
-// Returns one of the target's connections that's likely to get through.
-fn first_guess(target: Traffic, route: [Filter]) -> Connection? {
-  claim if result is some(c) { target.has(c) } else { is_stopped(target, route) }
+// Looks for one of the target's connections that's likely to get through.
+fn first_guess(target: Traffic, route: [Filter]) -> Guess {
+  claim result.is_sound(target, route)
 
   denied = route.flat_map(filter => filter.outright_denials())
-  :gap(guess) = coverage.search(target, denied) else return none
-  if route.all(filter => filter.allows(guess)) { guess } else { bands.guess(target, route) }
+  :gap(guess) = coverage.search(target, denied) else return :all_stopped
+  if route.all(filter => filter.allows(guess)) { return :candidate(guess) }
+  bands.guess(target, route)
 }
 
 // Cuts the target up until each piece is stopped, or has a guess that gets through.
-fn search(target: Traffic, route: [Filter]) -> Connection? {
-  claim if result is some(c) { target.has(c) } else { is_stopped(target, route) }
+fn search(target: Traffic, route: [Filter]) -> Guess {
+  claim result.is_sound(target, route)
 
   var pending: List<Piece> = [Piece(target, route)]
   while pending.pop() is some(piece) {
@@ -54,16 +61,17 @@ fn search(target: Traffic, route: [Filter]) -> Connection? {
       }
     }
 
-    guess = first_guess(piece.traffic, piece.route) else continue
+    :candidate(guess) = first_guess(piece.traffic, piece.route) else continue
     if piece.route.all(filter => filter.allows(guess)) {
-      set_aside = route.first_where(filter => not filter.allows(guess)) else return guess
+      set_aside =
+        route.first_where(filter => not filter.allows(guess)) else return :candidate(guess)
       pending.push(Piece(piece.traffic, piece.route + [set_aside.within(piece.traffic)]))
     } else {
       pending.append(piece.best_cut(guess).map(part => Piece(part, piece.route).lightened()))
     }
   }
 
-  none
+  :all_stopped
 }
 
 // Traffic that isn't known to be stopped yet, and what each list does with it.
@@ -80,6 +88,13 @@ fn Piece.new(part: Traffic, route: [Filter]) -> Piece {
   Piece { traffic: part, route: route.map(filter => filter.within(part)) }
 }
 
+// Bringing a filter back means searching its piece again, so it's set aside only if it's most of
+// the work: it has this many times the rules of the others together.
+const long_filter_ratio = 8
+
+// It needs this many rules on top of that, since a short filter costs little to scan.
+const long_filter_margin = 100
+
 // A filter that's far longer than the rest would be scanned for every piece that they're cut into,
 // so it's set aside until it denies a guess.
 fn Piece.lightened(take self) -> Piece {
@@ -89,7 +104,11 @@ fn Piece.lightened(take self) -> Piece {
   }
 
   total = @route.sum(filter => filter.rules.size)
-  @route.retain(filter => filter.rules.size <= 100 + 8 * (total - filter.rules.size))
+  @route.retain(filter => {
+    others = total - filter.rules.size
+    filter.rules.size <= long_filter_margin + long_filter_ratio * others
+  })
+
   self
 }
 
