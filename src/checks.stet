@@ -1,23 +1,19 @@
 // Checks required connections through each firewall on their routes.
 import ./filters { Filter }
 import ./policy { Policy }
-import ./required { Blockage, Requirement }
+import ./required { Blockage }
+import ./routed { Routed }
 import ./state { State }
 import ./traffic { Traffic }
 
 // Lists to try in place of the current ones, by the firewall's name.
 pub type Proposed = Map<Text, Policy>
 
-pub spec fn would_pass(state: State, proposed: Proposed, requirement: Requirement) -> Bool {
+pub spec fn would_pass(state: State, proposed: Proposed, requirement: Routed) -> Bool {
   every hop in requirement.route { would_pass_hop(state, proposed, requirement, hop) }
 }
 
-spec fn would_pass_hop(
-  state: State,
-  proposed: Proposed,
-  requirement: Requirement,
-  hop: Text,
-) -> Bool {
+spec fn would_pass_hop(state: State, proposed: Proposed, requirement: Routed, hop: Text) -> Bool {
   proposed_or_current(state, proposed, hop) is some(list)
     and required.is_allowed(requirement.traffic, list)
 }
@@ -31,7 +27,7 @@ spec fn is_on_route(
   blockage: Blockage,
   state: State,
   proposed: Proposed,
-  requirement: Requirement,
+  requirement: Routed,
 ) -> Bool {
   (any hop in requirement.route { hop == blockage.firewall })
     and proposed_or_current(state, proposed, blockage.firewall) is some(list)
@@ -44,7 +40,7 @@ spec fn name_every_hop(
   state: State,
   proposed: Proposed,
   name: Str,
-  requirement: Requirement,
+  requirement: Routed,
 ) -> Bool {
   every hop in requirement.route {
     would_pass_hop(state, proposed, requirement, hop)
@@ -69,7 +65,7 @@ pub spec fn are_exact(blockages: [Blockage], state: State, proposed: Proposed) -
 }
 
 // Returns a blockage for each firewall on the route that denies any of the traffic now.
-pub fn route_blockages(state: State, name: Str, requirement: Requirement) -> List<Blockage> {
+pub fn route_blockages(state: State, name: Str, requirement: Routed) -> List<Blockage> {
   claim result.is_empty() == state.lets_through(requirement)
   claim name_every_hop(result, state, Proposed(), name, requirement)
   claim every blockage in result {
@@ -80,7 +76,7 @@ pub fn route_blockages(state: State, name: Str, requirement: Requirement) -> Lis
   for hop in requirement.route {
     blockage = state.firewalls.read(
       hop,
-      firewall => requirement.blockage(name, hop, firewall.policy),
+      firewall => required.find_blockage(requirement, name, hop, firewall.policy),
     ) else panic("every firewall on a route is registered")
     if blockage is some(blocked) { found.push(blocked) }
   }
@@ -93,7 +89,7 @@ fn proposed_blockages(
   state: State,
   proposed: Proposed,
   name: Str,
-  requirement: Requirement,
+  requirement: Routed,
 ) -> List<Blockage> {
   claim if state.lets_through(requirement) {
     every hop in requirement.route {
@@ -114,7 +110,7 @@ fn proposed_blockages(
   for hop in requirement.route {
     list = proposed.get(hop) else continue
     if stays_open(state, hop, list, requirement.traffic) { continue }
-    if requirement.blockage(name, hop, list) is some(blocked) { found.push(blocked) }
+    if required.find_blockage(requirement, name, hop, list) is some(blocked) { found.push(blocked) }
   }
 
   found
@@ -174,7 +170,7 @@ pub fn review(state: State, id: Str) -> Review {
   claim if state.is_connected() { are_exact(result.blockages, state, result.proposed) }
 
   // The work depends on the batch's own firewalls, so a slow list elsewhere can't hold it up.
-  claim before Requirement.blockage(_, _, firewall, _) {
+  claim before required.find_blockage(_, _, firewall, _) {
     state.rehearsals.row((id, firewall)) is not none
   }
 

@@ -1,20 +1,8 @@
 // The connections that must stay shut, and what it means for one to leak.
 import json { Json }
 import ./policy { Policy }
-import ./required { Route }
-import ./traffic { Connection, Traffic }
-
-// Each of its connections has to be denied by some firewall on the route.
-pub data Forbidden { traffic: Traffic, route: Route }
-
-// `list_of` gives each firewall's list. A firewall that isn't registered stops nothing.
-pub spec fn Forbidden.is_shut(self, list_of: fn(Text) -> Policy?) -> Bool {
-  every c: Connection {
-    if @traffic.has(c) {
-      any hop in @route { list_of(hop) is some(list) and list.decide(c) == :deny }
-    }
-  }
-}
+import ./routed { Routed }
+import ./traffic { Connection }
 
 // A connection that gets through, and the rule that allows it at each firewall on the way.
 pub data Passage { example: Connection, allowed_by: List<Allowance> }
@@ -24,7 +12,7 @@ pub data Allowance { firewall: Text, rule: Text? }
 pub Allowance is Json { writes_null = true }
 
 // The example is forbidden, and each rule that's named really does allow it.
-pub spec fn Passage.is_real(self, forbidden: Forbidden, list_of: fn(Text) -> Policy?) -> Bool {
+pub spec fn Passage.is_real(self, forbidden: Routed, list_of: fn(Text) -> Policy?) -> Bool {
   forbidden.traffic.has(@example)
     and @allowed_by.size == forbidden.route.size
     and every i, hop in forbidden.route {

@@ -4,9 +4,9 @@ import format { Flat }
 import json { Json }
 import server/http { Created, Reply, Request, Response, SignedIn, Staff }
 import server/verbs { Verbs }
-import ./forbidden { Forbidden }
 import ./leaks
 import ./policy { Name }
+import ./routed { Routed }
 import ./state { database }
 import ./wire { Paging, RoutedTrafficJson, TrafficJson }
 
@@ -33,7 +33,7 @@ fn list(_: SignedIn<Text>, request: Request, paging: Paging) -> Listing {
 }
 
 fn add(caller: SignedIn<Text>, request: Request, new: RoutedTrafficJson) -> Response {
-  forbidden = Forbidden { traffic: new.traffic.value.to_traffic(), route: new.route }
+  forbidden = Routed { traffic: new.traffic.value.to_traffic(), route: new.route }
   database.write(request, caller, (state, _) => {
     if state.forbidden.has(new.name) {
       fail error.conflict("A forbidden connection has that name.", code: "taken")

@@ -1,13 +1,14 @@
 // Looks for leaks of forbidden connections, on the current lists or as a batch is installed.
 import ./checks { Proposed }
 import ./filters { Filter }
-import ./forbidden { Allowance, Forbidden, Leak, Passage }
+import ./forbidden { Allowance, Leak, Passage }
 import ./policy { Policy }
+import ./routed { Routed }
 import ./state { State }
 import ./traffic { Connection, Traffic }
 import ./route_search
 
-pub fn on_current_lists(state: State, name: Str, forbidden: Forbidden) -> Leak? {
+pub fn on_current_lists(state: State, name: Str, forbidden: Routed) -> Leak? {
   claim (result is none) == state.shuts(forbidden)
   claim if result is some(leak) {
     leak.name == name
@@ -28,7 +29,7 @@ spec fn happens_at(
   state: State,
   id: Str,
   order: [Text],
-  forbidden: Forbidden,
+  forbidden: Routed,
 ) -> Bool {
   0 <= step < order.size
     and leak.after_installing == order[step]
@@ -37,7 +38,7 @@ spec fn happens_at(
 }
 
 // It's also true that a temporary leak is shut again in the end, and that no earlier step leaks.
-spec fn is_exact(leak: Leak, state: State, id: Str, order: [Text], forbidden: Forbidden) -> Bool {
+spec fn is_exact(leak: Leak, state: State, id: Str, order: [Text], forbidden: Routed) -> Bool {
   any step in 0..order.size {
     happens_at(leak, step, state, id, order, forbidden)
       and if leak.is_temporary and state.shuts(forbidden) {
@@ -111,7 +112,7 @@ fn while_installing(
   proposed: Proposed,
   order: [Text],
   name: Str,
-  forbidden: Forbidden,
+  forbidden: Routed,
 ) -> Leak? {
   proved require are_from_batch(proposed, state, id)
   claim if result is some(leak) {
@@ -150,7 +151,7 @@ fn while_installing(
 
 // It's shut before an accepted batch's first step. The leak names the earliest step after which it
 // isn't, and its example gets through then.
-spec fn is_opened(leak: Leak, state: State, id: Str, order: [Text], forbidden: Forbidden) -> Bool {
+spec fn is_opened(leak: Leak, state: State, id: Str, order: [Text], forbidden: Routed) -> Bool {
   leak.is_temporary and any step in 0..order.size {
     leak.after_installing == order[step]
       and leak.passage.is_real(forbidden, hop => state.download_list(id, order[..step + 1], hop))
@@ -223,7 +224,7 @@ fn opened_partway(
   replaced: Proposed,
   order: [Text],
   name: Str,
-  forbidden: Forbidden,
+  forbidden: Routed,
 ) -> Leak? {
   proved require were_replaced_by_batch(replaced, state, id)
   claim if result is some(leak) {
@@ -274,7 +275,7 @@ fn passage_during(
   id: Str,
   replaced: Proposed,
   installed: [Text],
-  forbidden: Forbidden,
+  forbidden: Routed,
   hops: [Hop],
 ) -> Passage? {
   proved require were_replaced_by_batch(replaced, state, id)
@@ -338,7 +339,7 @@ spec fn Hop.is_true(self, state: State, proposed: Proposed, part: Traffic) -> Bo
     and @proposed.agrees_with(installed, part)
 }
 
-spec fn are_true(hops: [Hop], state: State, proposed: Proposed, forbidden: Forbidden) -> Bool {
+spec fn are_true(hops: [Hop], state: State, proposed: Proposed, forbidden: Routed) -> Bool {
   hops.size == forbidden.route.size and every i, hop in hops {
     hop.firewall == forbidden.route[i] and hop.is_true(state, proposed, forbidden.traffic)
   }
@@ -359,7 +360,7 @@ fn find_passage(
   state: State,
   proposed: Proposed,
   installed: [Text],
-  forbidden: Forbidden,
+  forbidden: Routed,
   hops: [Hop],
 ) -> Passage? {
   proved require are_true(hops, state, proposed, forbidden)

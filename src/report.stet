@@ -7,7 +7,7 @@ import ./checks { Review }
 import ./forbidden { Leak }
 import ./hidden { HiddenRule }
 import ./policy { Policy }
-import ./required { Route }
+import ./routed { Route }
 import ./state { State }
 import ./traffic { Connection }
 import ./upload { EditJson }

@@ -2,14 +2,9 @@
 import ./bands
 import ./coverage
 import ./filters { Filter }
-import ./policy { Name, Policy }
+import ./policy { Policy }
+import ./routed { Routed }
 import ./traffic { Connection, Traffic }
-
-// The firewalls that a connection passes through.
-pub type Route = List<Name> where 1 <= it.size <= 16
-
-// All of the traffic has to be allowed, by every firewall on the route.
-pub data Requirement { traffic: Traffic, route: Route }
 
 pub spec fn is_allowed(needed: Traffic, list: Policy) -> Bool {
   every c: Connection {
@@ -69,12 +64,14 @@ pub spec fn Blockage.is_real(self, needed: Traffic, list: Policy) -> Bool {
   needed.has(@example) and list.decide(@example) == :deny and @rule == list.deciding_name(@example)
 }
 
-pub fn Requirement.blockage(self, name: Str, firewall: Str, list: Policy) -> Blockage? {
-  claim (result is none) == is_allowed(@traffic, list)
+pub fn find_blockage(requirement: Routed, name: Str, firewall: Str, list: Policy) -> Blockage? {
+  claim (result is none) == is_allowed(requirement.traffic, list)
   claim if result is some(found) {
-    found.requirement == name and found.firewall == firewall and found.is_real(@traffic, list)
+    found.requirement == name
+      and found.firewall == firewall
+      and found.is_real(requirement.traffic, list)
   }
 
-  example = try find_blocked(@traffic, list)
+  example = try find_blocked(requirement.traffic, list)
   Blockage { requirement: name, firewall, rule: list.name_at(list.first_match(example)), example }
 }

@@ -6,7 +6,7 @@ import server/http { Created, Reply, Request, Response, SignedIn, Staff }
 import server/verbs { Verbs }
 import ./checks
 import ./policy { Name }
-import ./required { Blockage, Requirement }
+import ./routed { Routed }
 import ./state { database, State }
 import ./wire { Paging, RoutedTrafficJson, TrafficJson }
 
@@ -33,7 +33,7 @@ fn list(_: SignedIn<Text>, request: Request, paging: Paging) -> Requirements {
 }
 
 fn add(caller: SignedIn<Text>, request: Request, new: RoutedTrafficJson) -> Response {
-  requirement = Requirement { traffic: new.traffic.value.to_traffic(), route: new.route }
+  requirement = Routed { traffic: new.traffic.value.to_traffic(), route: new.route }
   database.write(request, caller, (state, _) => {
     if state.requirements.has(new.name) {
       fail error.conflict("A required connection has that name.", code: "taken")

@@ -1,12 +1,12 @@
 // Retiring a firewall, which takes it off every route and removes it.
 import error
 import json { Json }
-import server/store
 import ./filters { Filter }
-import ./forbidden { Forbidden, Leak }
+import ./forbidden { Leak }
 import ./leaks
 import ./policy { Name, Policy }
-import ./required { Requirement, Route }
+import ./required
+import ./routed { Route, Routed, RoutedTable }
 import ./state { State }
 import ./survey { Survey }
 
@@ -51,10 +51,10 @@ spec fn would_happen(leak: Leak, state: State, firewall: Name) -> Bool {
 pub fn prepare(take state: Frozen<State>, firewall: Name) -> Survey {
   connections = {
     list = error.found(state.firewalls.get(firewall)).policy
-    _ = rerouted_requirements(state, firewall)
-    at_risk(list, rerouted_forbidden(state, firewall))
+    _ = shortened_routes(state.requirements, firewall)
+    at_risk(list, shortened_routes(state.forbidden, firewall))
   } catch _ {
-    Map<Text, Forbidden>()
+    Map<Text, Routed>()
   }
 
   Survey(state, connections)
@@ -115,8 +115,8 @@ pub fn retire(edit state: State, firewall: Name, surveyed: Survey) -> Outcome {
   claim if (old state).is_sealed() { state.is_sealed() }
 
   list = error.found(state.firewalls.get(firewall)).policy
-  requirements = rerouted_requirements(state, firewall)
-  forbidden = rerouted_forbidden(state, firewall)
+  requirements = shortened_routes(state.requirements, firewall)
+  forbidden = shortened_routes(state.forbidden, firewall)
   found = leaks_without(state, list, forbidden, surveyed)
   prove if found.first() is some(leak) {
     would_happen(leak, state, firewall) and not is_sealed_without(state, firewall)
@@ -133,15 +133,15 @@ pub fn retire(edit state: State, firewall: Name, surveyed: Survey) -> Outcome {
   })
 }
 
-// The required connections that pass through the firewall, as they'd be without it.
-fn rerouted_requirements(state: State, firewall: Name) -> Map<Text, Requirement> {
+// The connections that pass through the firewall, as they'd be without it.
+fn shortened_routes(saved: RoutedTable, firewall: Name) -> Map<Text, Routed> {
   claim succeeds == every name: Text {
-    if state.requirements.row(name) is some(row) { rest_of(row.route, firewall).size > 0 }
+    if saved.row(name) is some(row) { rest_of(row.route, firewall).size > 0 }
   }
 
   claim if succeeds {
     every name: Text {
-      if state.requirements.row(name) is some(was) and was.route.has(firewall) {
+      if saved.row(name) is some(was) and was.route.has(firewall) {
         result.get(name) is some(now)
           and now.traffic == was.traffic
           and now.route == rest_of(was.route, firewall)
@@ -151,11 +151,11 @@ fn rerouted_requirements(state: State, firewall: Name) -> Map<Text, Requirement>
     }
   }
 
-  var rerouted = Map<Text, Requirement>()
-  rows = state.requirements.all().to_list()
+  var rerouted = Map<Text, Routed>()
+  rows = saved.all().to_list()
   for done, (name, row) in rows {
     invariant every key, now in rerouted {
-      state.requirements.row(key) is some(was)
+      saved.row(key) is some(was)
         and was.route.has(firewall)
         and now.traffic == was.traffic
         and now.route == rest_of(was.route, firewall)
@@ -165,49 +165,9 @@ fn rerouted_requirements(state: State, firewall: Name) -> Map<Text, Requirement>
       rest_of(was.route, firewall).size > 0 and if was.route.has(firewall) { rerouted.has(key) }
     }
 
-    prove state.requirements.row(name) == row
+    prove saved.row(name) == row
     if row.route.has(firewall) {
-      rerouted[name] = Requirement { ..row, route: without(row.route, firewall) }
-    }
-  }
-
-  rerouted
-}
-
-fn rerouted_forbidden(state: State, firewall: Name) -> Map<Text, Forbidden> {
-  claim succeeds == every name: Text {
-    if state.forbidden.row(name) is some(row) { rest_of(row.route, firewall).size > 0 }
-  }
-
-  claim if succeeds {
-    every name: Text {
-      if state.forbidden.row(name) is some(was) and was.route.has(firewall) {
-        result.get(name) is some(now)
-          and now.traffic == was.traffic
-          and now.route == rest_of(was.route, firewall)
-      } else {
-        not result.has(name)
-      }
-    }
-  }
-
-  var rerouted = Map<Text, Forbidden>()
-  rows = state.forbidden.all().to_list()
-  for done, (name, row) in rows {
-    invariant every key, now in rerouted {
-      state.forbidden.row(key) is some(was)
-        and was.route.has(firewall)
-        and now.traffic == was.traffic
-        and now.route == rest_of(was.route, firewall)
-    }
-
-    invariant every (key, was) in rows[..done] {
-      rest_of(was.route, firewall).size > 0 and if was.route.has(firewall) { rerouted.has(key) }
-    }
-
-    prove state.forbidden.row(name) == row
-    if row.route.has(firewall) {
-      rerouted[name] = Forbidden { ..row, route: without(row.route, firewall) }
+      rerouted[name] = Routed { ..row, route: without(row.route, firewall) }
     }
   }
 
@@ -225,7 +185,7 @@ fn without(route: Route, firewall: Name) -> Route {
 fn leaks_without(
   state: State,
   retiring: Policy,
-  rerouted: Map<Text, Forbidden>,
+  rerouted: Map<Text, Routed>,
   surveyed: Survey,
 ) -> List<Leak> {
   claim every leak in result {
@@ -244,7 +204,7 @@ fn leaks_without(
 
 // Only the connections that the retiring list may deny are searched. state.stet proves that none
 // leaks now, so the others are stopped by the rest of their routes.
-fn at_risk(retiring: Policy, take rerouted: Map<Text, Forbidden>) -> Map<Text, Forbidden> {
+fn at_risk(retiring: Policy, take rerouted: Map<Text, Routed>) -> Map<Text, Routed> {
   claim every name, row in result { (old rerouted).get(name) == row }
   claim every name, row in old rerouted {
     result.get(name) == row or required.is_allowed(row.traffic, retiring)
@@ -254,10 +214,7 @@ fn at_risk(retiring: Policy, take rerouted: Map<Text, Forbidden>) -> Map<Text, F
   rerouted
 }
 
-fn put_all<V: Copy + Owned + Equal + store.Row>(
-  edit saved: store.Table<Text, V>,
-  rows: Map<Text, V>,
-) {
+fn put_all(edit saved: RoutedTable, rows: Map<Text, Routed>) {
   claim every name: Text {
     saved.row(name) == (rows.get(name) else (old saved).row(name))
   }

@@ -2,9 +2,9 @@
 import server/saved_state { Tx }
 import server/store
 import ./batch { Batch, Rehearsal }
-import ./forbidden { Forbidden }
 import ./policy { is_well_formed, Policy }
-import ./required { Requirement }
+import ./required
+import ./routed { Routed }
 
 // Every member is an administrator. The owner also has this role, which `Staff` routes need.
 pub const owner_role = 1
@@ -14,8 +14,8 @@ pub data Firewall { policy: Policy, last_batch: Text? = none }
 
 pub type State {
   pub firewalls: store.Table<Text, Firewall> = store.Table(),
-  pub requirements: store.Table<Text, Requirement> = store.Table(),
-  pub forbidden: store.Table<Text, Forbidden> = store.Table(),
+  pub requirements: store.Table<Text, Routed> = store.Table(),
+  pub forbidden: store.Table<Text, Routed> = store.Table(),
   pub batches: store.Table<Text, Batch> = store.Table(),
 
   // The key is a batch's id and a firewall's name. These are large, and are kept for good.
@@ -26,7 +26,7 @@ pub State is store.Tables
 
 pub const database = saved_state.Database<State>.new()
 
-pub spec fn State.lets_through(self, requirement: Requirement) -> Bool {
+pub spec fn State.lets_through(self, requirement: Routed) -> Bool {
   every hop in requirement.route {
     @firewalls.row(hop) is some(firewall)
       and required.is_allowed(requirement.traffic, firewall.policy)
@@ -40,7 +40,7 @@ pub spec fn State.is_connected(self) -> Bool {
   }
 }
 
-pub spec fn State.shuts(self, forbidden: Forbidden) -> Bool {
+pub spec fn State.shuts(self, forbidden: Routed) -> Bool {
   (every hop in forbidden.route { @firewalls.row(hop) is not none })
     and forbidden.is_shut(hop => @firewalls.row(hop)?.policy)
 }
@@ -59,17 +59,12 @@ pub spec fn State.acceptance_list(self, id: Str, installed: [Text], name: Text) 
   if installed.has(name) { @rehearsals.row((id, name))?.after else current } else { current }
 }
 
-pub spec fn State.acceptance_shuts(self, id: Str, installed: [Text], forbidden: Forbidden) -> Bool {
+pub spec fn State.acceptance_shuts(self, id: Str, installed: [Text], forbidden: Routed) -> Bool {
   forbidden.is_shut(hop => @acceptance_list(id, installed, hop))
 }
 
 // It wouldn't leak after any step, if the batch were installed in this order.
-pub spec fn State.acceptance_never_leaks(
-  self,
-  id: Str,
-  order: [Text],
-  forbidden: Forbidden,
-) -> Bool {
+pub spec fn State.acceptance_never_leaks(self, id: Str, order: [Text], forbidden: Routed) -> Bool {
   every step in 0..order.size { @acceptance_shuts(id, order[..step + 1], forbidden) }
 }
 
@@ -86,12 +81,12 @@ pub spec fn State.download_list(self, id: Str, installed: [Text], name: Text) ->
   if installed.has(name) { rehearsal.after } else { rehearsal.before }
 }
 
-pub spec fn State.download_shuts(self, id: Str, installed: [Text], forbidden: Forbidden) -> Bool {
+pub spec fn State.download_shuts(self, id: Str, installed: [Text], forbidden: Routed) -> Bool {
   forbidden.is_shut(hop => @download_list(id, installed, hop))
 }
 
 // If it's shut before an accepted batch's first step, it's shut after every step.
-pub spec fn State.download_never_opens(self, id: Str, order: [Text], forbidden: Forbidden) -> Bool {
+pub spec fn State.download_never_opens(self, id: Str, order: [Text], forbidden: Routed) -> Bool {
   not @download_shuts(id, [], forbidden)
     or every step in 0..order.size { @download_shuts(id, order[..step + 1], forbidden) }
 }

@@ -21,7 +21,7 @@ fn hospital() -> State {
   state.batches.put("b", anns_batch(:open))
   state.rehearsals.put(("b", "ward"), rehearsed())
   state.firewalls.put("edge", Firewall { policy: policy_of([], :allow) })
-  state.requirements.put("paging", Requirement { traffic: ports(444, 444), route: ["edge"] })
+  state.requirements.put("paging", Routed { traffic: ports(444, 444), route: ["edge"] })
   state
 }
 
@@ -111,7 +111,7 @@ test "an accepted batch changes all of its firewalls" {
 test "an ordinary administrator can't remove a required connection" {
   expect not may("bo", state => state.requirements.remove("paging"))
   expect may("olga", state => state.requirements.remove("paging"))
-  narrowed = Requirement { traffic: ports(1, 1), route: ["edge"] }
+  narrowed = Routed { traffic: ports(1, 1), route: ["edge"] }
   expect not may("bo", state => state.requirements.put("paging", narrowed))
 }
 
@@ -131,9 +131,9 @@ test "nobody gives an existing account the owner's role" {
 
 test "an ordinary administrator can't alter or remove a forbidden connection" {
   var before = hospital()
-  before.forbidden.put("shell", Forbidden { traffic: ports(21, 22), route: ["ward"] })
+  before.forbidden.put("shell", Routed { traffic: ports(21, 22), route: ["ward"] })
   expect not may_in(before, "bo", state => state.forbidden.remove("shell"))
   expect may_in(before, "olga", state => state.forbidden.remove("shell"))
-  narrowed = Forbidden { traffic: ports(22, 22), route: ["ward"] }
+  narrowed = Routed { traffic: ports(22, 22), route: ["ward"] }
   expect not may_in(before, "bo", state => state.forbidden.put("shell", narrowed))
 }

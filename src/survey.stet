@@ -1,13 +1,14 @@
 // The searches that a retirement needs, made before its write. They can take minutes, and the store
 // drops a write that goes on so long, even if no caller is waiting for it.
-import ./forbidden { Forbidden, Leak }
+import ./forbidden { Leak }
 import ./leaks
+import ./routed { Routed }
 import ./state { State }
 
-data Finding { searched: Forbidden, leak: Leak? }
+data Finding { searched: Routed, leak: Leak? }
 
 // The connection is shut on the current lists, or else this is a real leak of it.
-pub spec fn is_answer(leak: Leak?, state: State, name: Str, forbidden: Forbidden) -> Bool {
+pub spec fn is_answer(leak: Leak?, state: State, name: Str, forbidden: Routed) -> Bool {
   found = leak else return state.shuts(forbidden)
   found.name == name and found.passage.is_real(forbidden, hop => state.firewalls.row(hop)?.policy)
 }
@@ -15,7 +16,7 @@ pub spec fn is_answer(leak: Leak?, state: State, name: Str, forbidden: Forbidden
 pub type Survey { seen: Frozen<State>, findings: Map<Text, Finding> }
   claim every name, finding in @findings { is_answer(finding.leak, @seen, name, finding.searched) }
 
-pub fn Survey.new(take seen: Frozen<State>, connections: Map<Text, Forbidden>) -> Survey {
+pub fn Survey.new(take seen: Frozen<State>, connections: Map<Text, Routed>) -> Survey {
   var findings = Map<Text, Finding>()
   for name, searched in connections {
     findings[name] = Finding { leak: leaks.on_current_lists(seen, name, searched), searched }
@@ -26,7 +27,7 @@ pub fn Survey.new(take seen: Frozen<State>, connections: Map<Text, Forbidden>) -
 
 // Returns the connections' leaks on the current lists. One is searched again only if it, or a list
 // on its route, has changed since the survey.
-pub fn Survey.leaks_now(self, state: State, connections: Map<Text, Forbidden>) -> List<Leak> {
+pub fn Survey.leaks_now(self, state: State, connections: Map<Text, Routed>) -> List<Leak> {
   claim every leak in result {
     connections.get(leak.name) is some(row) and is_answer(leak, state, leak.name, row)
   }

@@ -6,8 +6,8 @@ import ./state { Firewall }
 
 const names: List<Name> = ["a", "b", "c", "d"]
 
-fn random_forbidden(edit rng: random.Rng) -> Forbidden {
-  Forbidden { traffic: random_traffic(edit rng), route: rng.sample(names, rng.between(1, 3)) }
+fn random_forbidden(edit rng: random.Rng) -> Routed {
+  Routed { traffic: random_traffic(edit rng), route: rng.sample(names, rng.between(1, 3)) }
 }
 
 test "a survey gives today's leaks, whatever has changed since it was made" (seed: u32) {

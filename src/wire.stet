@@ -7,7 +7,8 @@ import ./forbidden { Allowance, Leak }
 import ./hidden { HiddenRule }
 import ./notation { Addresses, Ports, Protocols }
 import ./policy { Action, max_rules, Name, Policy, Rule }
-import ./required { Blockage, Route }
+import ./required { Blockage }
+import ./routed { Route }
 import ./traffic { all_ports, Connection, Span, tcp, Traffic, udp }
 
 // Ports only narrow TCP or UDP. If they could narrow a protocol that has none, the analysis would
