@@ -12,17 +12,15 @@ import server/saved_state
 import server/saved_state_disk
 import ./accounts
 import ./batch_routes
+import ./connection_routes
 import ./firewall_routes
-import ./forbidden_routes
 import ./handover
-import ./required_routes
 import ./state { database, owner_role }
 
 fn add_routes(edit router: http.Router<Text>) {
   accounts.add_routes(edit router)
   firewall_routes.add_routes(edit router)
-  required_routes.add_routes(edit router)
-  forbidden_routes.add_routes(edit router)
+  connection_routes.add_routes(edit router)
   batch_routes.add_routes(edit router)
   router.health("/healthz", () => true)
 }

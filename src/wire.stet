@@ -8,7 +8,7 @@ import ./hidden { HiddenRule }
 import ./notation { Addresses, Ports, Protocols }
 import ./policy { Action, max_rules, Name, Policy, Rule }
 import ./required { Blockage }
-import ./routed { Route }
+import ./routed { Route, Routed }
 import ./traffic { all_ports, Connection, Span, tcp, Traffic, udp }
 
 // Ports only narrow TCP or UDP. If they could narrow a protocol that has none, the analysis would
@@ -160,6 +160,10 @@ pub fn ListJson.to_policy(self) -> Policy {
 // A required or a forbidden connection.
 pub data RoutedTrafficJson { name: Name, route: Route, traffic: Flat<TrafficJson> }
 pub RoutedTrafficJson is Json
+
+pub fn RoutedTrafficJson.to_routed(self) -> Routed {
+  Routed { traffic: @traffic.value.to_traffic(), route: @route }
+}
 
 pub data HiddenJson { rule: Text, covered_by: List<Text> }
 pub HiddenJson is Json
