@@ -24,6 +24,10 @@ pub SentRule is Json
 pub data SentList { name: Text, default_action: Action, rules: List<SentRule> }
 pub SentList is Json
 
+// A required or a forbidden connection.
+pub data SentRouted { name: Text, route: List<Text>, traffic: Flat<SentTraffic> }
+pub SentRouted is Json
+
 pub data Example {
   protocol: Text,
   source: Text,
@@ -82,6 +86,10 @@ pub fn SentList.meaning(self) -> Policy {
   Policy { rules, default_action: @default_action }
 }
 
+pub fn SentRouted.meaning(self) -> (Text, List<Text>, Traffic) {
+  (@name, @route, @traffic.value.meaning())
+}
+
 pub fn Example.meaning(self) -> Connection {
   Connection {
     protocol: number_of(@protocol),
@@ -134,6 +142,10 @@ pub fn random_rule(edit rng: random.Rng, name: Name) -> SentRule {
 pub fn random_list(edit rng: random.Rng, name: Str) -> SentList {
   rules = List.filled_by(rng.below(7), i => random_rule(edit rng, "r{i}"))
   SentList { name, default_action: samples.random_action(edit rng), rules }
+}
+
+pub fn random_routed(edit rng: random.Rng, take route: List<Text>) -> SentRouted {
+  SentRouted { name: "c{rng.next()}", route, traffic: Flat(random_traffic(edit rng)) }
 }
 
 pub data SentEdit { op: Text, rule: json.RawJson, before: Text? }

@@ -1,15 +1,11 @@
 // Takes the server and a plain model of NOTES.md through the same generated history.
-import format { Flat }
 import json { Json }
 import random
 import server/scenarios { power_loss, start, TestClient }
-import ./client { connections, Example, SentList, SentTraffic }
-import ./leak_model { Banned, expect_leaks, Lists, Step, steps_of }
+import ./client { connections, Example, SentList, SentRouted }
+import ./leak_model { expect_leaks, is_leaking, Lists, Step, steps_of }
 import ./model { allows, deciding_name, matches }
 import ./scenes { administrator, owner, with_server }
-import ./traffic { Traffic }
-
-data Needed is Json { name: Text, route: List<Text>, traffic: Flat<SentTraffic> }
 
 data Proposal {
   id: Text,
@@ -22,8 +18,8 @@ data Proposal {
 
 type Network {
   lists: Lists = Lists(),
-  needed: List<Needed> = [],
-  banned: List<Banned> = [],
+  needed: List<SentRouted> = [],
+  banned: List<SentRouted> = [],
   batches: List<Proposal> = [],
 }
 
@@ -47,17 +43,17 @@ fn random_firewalls(edit rng: random.Rng) -> List<Text> {
   rng.sample<Text>(["lab", "ward"], rng.between(1, 2))
 }
 
-fn Needed.blocking_hops(self, lists: Lists) -> List<Text> {
-  traffic = @traffic.value.meaning()
-  @route.filter(hop => {
+fn blocking_hops(needed: SentRouted, lists: Lists) -> List<Text> {
+  traffic = needed.traffic.value.meaning()
+  needed.route.filter(hop => {
     list = lists[hop].meaning()
     connections.any(c => matches(traffic, c) and not allows(list, c))
   })
 }
 
 // The blockages that were shown are just the model's, and each has a real example.
-fn expect_blockages(shown: [Blocked], needed: [Needed], lists: Lists) {
-  expected = needed.flat_map(it => it.blocking_hops(lists).map(hop => (it.name, hop)))
+fn expect_blockages(shown: [Blocked], needed: [SentRouted], lists: Lists) {
+  expected = needed.flat_map(it => blocking_hops(it, lists).map(hop => (it.name, hop)))
   expect shown.map(blocked => (blocked.required_connection, blocked.firewall)).sorted()
     == expected.sorted()
   for blocked in shown {
@@ -81,23 +77,23 @@ fn Network.replace_firewall(edit self, edit rng: random.Rng, olga: TestClient) {
   if not is_on_route { @register(edit rng, olga, name) }
 }
 
-// What a listing says of a required or a forbidden connection.
-fn Needed.meaning(self) -> (Text, List<Text>, Traffic) { (@name, @route, @traffic.value.meaning()) }
-
-fn expect_listed(caller: TestClient, kind: Str, expected: [Needed]) {
+fn expect_listed(caller: TestClient, kind: Str, expected: [SentRouted]) {
   listing = caller.get("/{kind}-connections").json_at("{kind}_connections")
-  expect json.decode<List<Needed>>(listing).map(it => it.meaning())
+  expect json.decode<List<SentRouted>>(listing).map(it => it.meaning())
     == expected.sorted_by(it => it.name[..]).map(it => it.meaning())
+}
+
+fn taken_off(all: [SentRouted], firewall: Str) -> List<SentRouted> {
+  all.map(it => SentRouted { ..it, route: it.route.filter(hop => hop != firewall) })
 }
 
 // A firewall that's retired is registered again with a new list, on no route.
 fn Network.retire(edit self, edit rng: random.Rng, olga: TestClient, name: Str) {
-  needed = @needed.map(it => Needed { ..it, route: it.route.filter(hop => hop != name) })
-  banned = @banned.map(it => Banned { ..it, route: it.route.filter(hop => hop != name) })
+  (needed, banned) = (taken_off(@needed, name), taken_off(@banned, name))
   reply = scenes.send_retire(olga, name)
   if needed.any(it => it.route.is_empty()) or banned.any(it => it.route.is_empty()) {
     expect reply.status() == 409 and reply.text_at("error") == "on_route"
-  } else if banned.any(it => it.leaks(@lists)) {
+  } else if banned.any(it => is_leaking(it, @lists)) {
     expect reply.status() == 409 and reply.text_at("error") == "leaks"
     expect_leaks(reply.json_at("leaks"), banned, [Step { after: none, lists: @lists }])
   } else {
@@ -113,18 +109,14 @@ fn Network.retire(edit self, edit rng: random.Rng, olga: TestClient, name: Str) 
   }
 
   expect_listed(olga, "required", @needed)
-  expect_listed(olga, "forbidden", @banned.map(it => Needed {
-    name: it.name,
-    route: it.route,
-    traffic: it.traffic,
-  }))
+  expect_listed(olga, "forbidden", @banned)
 }
 
 fn Network.add_needed(edit self, edit rng: random.Rng, caller: TestClient, take route: List<Text>) {
-  new = Needed { name: "c{rng.next()}", route, traffic: Flat(client.random_traffic(edit rng)) }
+  new = client.random_routed(edit rng, route)
 
   reply = caller.post("/required-connections", json.encode(new))
-  if new.blocking_hops(@lists).is_empty() {
+  if blocking_hops(new, @lists).is_empty() {
     expect reply.status() == 201
     @needed.push(new)
   } else {
@@ -137,9 +129,9 @@ fn Network.drop_needed(edit self, olga: TestClient) {
   expect olga.delete("/required-connections/{dropped.name}").status() == 204
 }
 
-fn Network.add_banned(edit self, caller: TestClient, new: Banned) {
+fn Network.add_banned(edit self, caller: TestClient, new: SentRouted) {
   reply = caller.post("/forbidden-connections", json.encode(new))
-  if new.leaks(@lists) {
+  if is_leaking(new, @lists) {
     expect reply.status() == 409 and reply.text_at("error") == "leaks"
     expect_leaks(reply.json_at("leaks"), [new], [Step { after: none, lists: @lists }])
   } else {
@@ -190,7 +182,7 @@ fn Network.review_and_accept(edit self, edit rng: random.Rng, caller: TestClient
   expect checks.required_connections == @needed.sorted_by(it => it.name[..]).map(it => Check {
     name: it.name,
     route: it.route,
-    passes: it.blocking_hops(proposed).is_empty(),
+    passes: blocking_hops(it, proposed).is_empty(),
   })
 
   expect_leaks(looked.json_at("leaks"), @banned, steps_of(@lists, batch.after, batch.order))
@@ -261,7 +253,7 @@ test "the server agrees with the model through any history" (seed: u32) with sce
         14 => network.drop_banned(people[0])
         15..=19 => {
           route = random_firewalls(edit rng)
-          network.add_banned(caller, leak_model.random_ban(edit rng, route))
+          network.add_banned(caller, client.random_routed(edit rng, route))
         }
         20 | 21 => {
           name = random_firewalls(edit rng)[0]
@@ -291,7 +283,7 @@ test "the server agrees with the model as firewalls are retired" (seed: u32) wit
       route = List.filled_by(rng.between(2, 4), _ => names[rng.below(names.size)])
       match rng.below(8) {
         0 => network.retire(edit rng, olga, route[0])
-        1 => network.add_banned(olga, leak_model.random_ban(edit rng, route))
+        1 => network.add_banned(olga, client.random_routed(edit rng, route))
         else => network.add_needed(edit rng, olga, route)
       }
     }

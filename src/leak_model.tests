@@ -1,16 +1,11 @@
 // A slow and obvious search for leaks, written from README.md's words. It tries every connection
 // after every step, and calls none of the program's code.
-import format { Flat }
 import json { Json }
-import random
 import server/scenarios { Reply }
-import ./client { connections, Example, SentList, SentTraffic }
+import ./client { connections, Example, SentList, SentRouted }
 import ./model { allows, deciding_name, matches }
 
 pub type Lists = Map<Text, SentList>
-
-pub data Banned { name: Text, route: List<Text>, traffic: Flat<SentTraffic> }
-pub Banned is Json
 
 // Every firewall's list, once `after` has been installed. That's none for the current lists.
 pub data Step { after: Text?, lists: Lists }
@@ -25,12 +20,8 @@ data ShownLeak is Json {
   allowed_by: List<Allower>,
 }
 
-pub fn random_ban(edit rng: random.Rng, take route: List<Text>) -> Banned {
-  Banned { name: "f{rng.next()}", route, traffic: Flat(client.random_traffic(edit rng)) }
-}
-
-pub fn Banned.leaks(self, lists: Lists) -> Bool {
-  (traffic, route) = (@traffic.value.meaning(), @route.map(hop => lists[hop].meaning()))
+pub fn is_leaking(ban: SentRouted, lists: Lists) -> Bool {
+  (traffic, route) = (ban.traffic.value.meaning(), ban.route.map(hop => lists[hop].meaning()))
   connections.any(c => matches(traffic, c) and route.all(list => allows(list, c)))
 }
 
@@ -45,20 +36,20 @@ pub fn steps_of(current: Lists, batch: Lists, order: [Text]) -> List<Step> {
 }
 
 // The leaks that were shown are just the model's, and each has a real example.
-pub fn expect_leaks(leaks_json: Str, banned: [Banned], steps: [Step]) {
+pub fn expect_leaks(leaks_json: Str, banned: [SentRouted], steps: [Step]) {
   expected =
-    banned.sorted_by(it => it.name[..]).filter(it => steps.any(step => it.leaks(step.lists)))
+    banned.sorted_by(it => it.name[..]).filter(it => steps.any(step => is_leaking(it, step.lists)))
   shown = json.decode<List<ShownLeak>>(leaks_json)
   expect shown.map(leak => leak.forbidden_connection) == expected.map(it => it.name)
   for at, leak in shown {
     (ban, last, example) = (expected[at], steps[steps.size - 1], leak.example.meaning())
-    named = if ban.leaks(last.lists) {
+    named = if is_leaking(ban, last.lists) {
       last
     } else {
-      steps.filter(step => ban.leaks(step.lists))[0]
+      steps.filter(step => is_leaking(ban, step.lists))[0]
     }
 
-    expect leak.temporary == not ban.leaks(last.lists)
+    expect leak.temporary == not is_leaking(ban, last.lists)
     expect leak.after_installing == named.after
     expect matches(ban.traffic.value.meaning(), example)
     expect leak.allowed_by.map(allower => allower.firewall) == ban.route
@@ -73,15 +64,16 @@ pub fn expect_leaks(leaks_json: Str, banned: [Banned], steps: [Step]) {
 // `after`. It has to be refused just if a step opens what was shut before the first.
 pub fn expect_download(
   reply: Reply,
-  banned: [Banned],
+  banned: [SentRouted],
   current: Lists,
   before: Lists,
   after: Lists,
   order: [Text],
 ) {
   at_first = Map.of(current.keys(), name => (name, before.get(name) else current[name]))
-  (shut, steps) = (banned.filter(it => not it.leaks(at_first)), steps_of(at_first, after, order))
-  if shut.any(it => steps.any(step => it.leaks(step.lists))) {
+  (shut, steps) =
+    (banned.filter(it => not is_leaking(it, at_first)), steps_of(at_first, after, order))
+  if shut.any(it => steps.any(step => is_leaking(it, step.lists))) {
     expect reply.status() == 409 and reply.text_at("error") == "leaks"
     expect not reply.contains(`"firewalls"`)
     expect_leaks(reply.json_at("leaks"), shut, steps)

@@ -2,8 +2,8 @@
 import json
 import random
 import server/scenarios { Reply, TestClient }
-import ./client
-import ./leak_model { Banned, Lists }
+import ./client { SentRouted }
+import ./leak_model { is_leaking, Lists }
 import ./scenes { remove, upload }
 
 pub const five_firewalls: List<Text> = ["a", "b", "c", "d", "e"]
@@ -43,12 +43,12 @@ pub fn Trade.send(self, caller: TestClient, order: [Text]) -> Reply {
 }
 
 // Forbids random connections that the current lists shut.
-pub fn forbid_many(edit rng: random.Rng, caller: TestClient, current: Lists) -> List<Banned> {
-  var banned = List<Banned>()
+pub fn forbid_many(edit rng: random.Rng, caller: TestClient, current: Lists) -> List<SentRouted> {
+  var banned = List<SentRouted>()
   for _ in 0..60 {
     route = rng.sample(five_firewalls, rng.between(2, 5))
-    ban = leak_model.random_ban(edit rng, route)
-    if ban.leaks(current) { continue }
+    ban = client.random_routed(edit rng, route)
+    if is_leaking(ban, current) { continue }
     expect caller.post("/forbidden-connections", json.encode(ban)).status() == 201
     banned.push(ban)
   }
