@@ -19,7 +19,8 @@ pub fn add_routes(edit router: http.Router<Text>) {
   })
 
   // Up to 2,000 forbidden connections are searched again, and unlike a batch, that can't be split.
-  // With a `time_limit`, `cpu` isn't a total, so it has all five minutes.
+  // So it may work for all five minutes. With a `time_limit`, `cpu` only limits each stretch in
+  // which it computes without giving other requests a turn, and 60 s is the most that it can be.
   router.with(http.Options { cpu: 60s, time_limit: 5m }, group => {
     group.write("POST /firewalls/:name/retire", retire)
   })
@@ -88,7 +89,7 @@ fn remove(owner: Staff<Text>, request: Request, name: Name) -> Response {
 
 fn retire(owner: Staff<Text>, request: Request, name: Name) -> Response {
   seen = database.state()
-  survey = request.compute(() => retirement.prepare(seen, name))
+  survey = request.compute(() => retirement.make_survey(seen, name))
   database.write(request, owner, (state, _) => match retirement.retire(edit state, name, survey) {
     :retired(shortened) => http.json_of(200, shortened)
     :leaking(found) => wire.refuse_as_leaking(found)

@@ -48,7 +48,7 @@ spec fn would_happen(leak: Leak, state: State, firewall: Name) -> Bool {
 
 // Searches what retiring the firewall would need to. If it would be refused before any search,
 // that's left for `retire` to say, since the request may be the retry of one that succeeded.
-pub fn prepare(take state: Frozen<State>, firewall: Name) -> Survey {
+pub fn make_survey(take state: Frozen<State>, firewall: Name) -> Survey {
   connections = {
     list = error.found(state.firewalls.get(firewall)).policy
     _ = shortened_routes(state.requirements, firewall)
@@ -117,7 +117,7 @@ pub fn retire(edit state: State, firewall: Name, surveyed: Survey) -> Outcome {
   list = error.found(state.firewalls.get(firewall)).policy
   requirements = shortened_routes(state.requirements, firewall)
   forbidden = shortened_routes(state.forbidden, firewall)
-  found = leaks_without(state, list, forbidden, surveyed)
+  found = surveyed.leaks_now(state, at_risk(list, forbidden))
   prove if found.first() is some(leak) {
     would_happen(leak, state, firewall) and not is_sealed_without(state, firewall)
   }
@@ -180,26 +180,6 @@ fn without(route: Route, firewall: Name) -> Route {
 
   Route.of(route.filter(hop => hop != firewall))
     else fail error.conflict("It's the only firewall on a connection's route.", code: "on_route")
-}
-
-fn leaks_without(
-  state: State,
-  retiring: Policy,
-  rerouted: Map<Text, Routed>,
-  surveyed: Survey,
-) -> List<Leak> {
-  claim every leak in result {
-    rerouted.get(leak.name) is some(row)
-      and leak.passage.is_real(row, hop => state.firewalls.row(hop)?.policy)
-  }
-
-  claim if result.is_empty() {
-    every _, row in rerouted {
-      state.shuts(row) or required.is_allowed(row.traffic, retiring)
-    }
-  }
-
-  surveyed.leaks_now(state, at_risk(retiring, rerouted))
 }
 
 // Only the connections that the retiring list may deny are searched. state.stet proves that none
