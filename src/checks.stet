@@ -1,24 +1,21 @@
 // Checks required connections through each firewall on their routes.
 import ./filters { Filter }
-import ./policy { Policy }
+import ./policy { Lists, Policy }
 import ./required { Blockage }
 import ./routed { Routed }
 import ./state { State }
 import ./traffic { Traffic }
 
-// Lists to try in place of the current ones, by the firewall's name.
-pub type Proposed = Map<Text, Policy>
-
-pub spec fn would_pass(state: State, proposed: Proposed, requirement: Routed) -> Bool {
+pub spec fn would_pass(state: State, proposed: Lists, requirement: Routed) -> Bool {
   every hop in requirement.route { would_pass_hop(state, proposed, requirement, hop) }
 }
 
-spec fn would_pass_hop(state: State, proposed: Proposed, requirement: Routed, hop: Text) -> Bool {
+spec fn would_pass_hop(state: State, proposed: Lists, requirement: Routed, hop: Text) -> Bool {
   proposed_or_current(state, proposed, hop) is some(list)
     and required.is_allowed(requirement.traffic, list)
 }
 
-spec fn proposed_or_current(state: State, proposed: Proposed, hop: Text) -> Policy? {
+spec fn proposed_or_current(state: State, proposed: Lists, hop: Text) -> Policy? {
   proposed.get(hop) else state.firewalls.row(hop)?.policy
 }
 
@@ -26,7 +23,7 @@ spec fn proposed_or_current(state: State, proposed: Proposed, hop: Text) -> Poli
 spec fn is_on_route(
   blockage: Blockage,
   state: State,
-  proposed: Proposed,
+  proposed: Lists,
   requirement: Routed,
 ) -> Bool {
   (any hop in requirement.route { hop == blockage.firewall })
@@ -38,7 +35,7 @@ spec fn is_on_route(
 spec fn name_every_hop(
   blockages: [Blockage],
   state: State,
-  proposed: Proposed,
+  proposed: Lists,
   name: Str,
   requirement: Routed,
 ) -> Bool {
@@ -48,7 +45,7 @@ spec fn name_every_hop(
   }
 }
 
-spec fn are_real(blockages: [Blockage], state: State, proposed: Proposed) -> Bool {
+spec fn are_real(blockages: [Blockage], state: State, proposed: Lists) -> Bool {
   every blockage in blockages {
     state.requirements.row(blockage.requirement) is some(requirement)
       and is_on_route(blockage, state, proposed, requirement)
@@ -56,7 +53,7 @@ spec fn are_real(blockages: [Blockage], state: State, proposed: Proposed) -> Boo
 }
 
 // Each blockage is real, and none is missed.
-pub spec fn are_exact(blockages: [Blockage], state: State, proposed: Proposed) -> Bool {
+pub spec fn are_exact(blockages: [Blockage], state: State, proposed: Lists) -> Bool {
   are_real(blockages, state, proposed) and every name: Text {
     if state.requirements.row(name) is some(requirement) {
       name_every_hop(blockages, state, proposed, name, requirement)
@@ -67,9 +64,9 @@ pub spec fn are_exact(blockages: [Blockage], state: State, proposed: Proposed) -
 // Returns a blockage for each firewall on the route that denies any of the traffic now.
 pub fn route_blockages(state: State, name: Str, requirement: Routed) -> List<Blockage> {
   claim result.is_empty() == state.lets_through(requirement)
-  claim name_every_hop(result, state, Proposed(), name, requirement)
+  claim name_every_hop(result, state, Lists(), name, requirement)
   claim every blockage in result {
-    blockage.requirement == name and is_on_route(blockage, state, Proposed(), requirement)
+    blockage.requirement == name and is_on_route(blockage, state, Lists(), requirement)
   }
 
   var found = List<Blockage>()
@@ -87,7 +84,7 @@ pub fn route_blockages(state: State, name: Str, requirement: Routed) -> List<Blo
 // Returns a blockage for each proposed list on the route that denies any of the traffic.
 fn proposed_blockages(
   state: State,
-  proposed: Proposed,
+  proposed: Lists,
   name: Str,
   requirement: Routed,
 ) -> List<Blockage> {
@@ -129,7 +126,7 @@ fn stays_open(state: State, firewall: Text, list: Policy, needed: Traffic) -> Bo
 
 // Only the proposed lists that may deny more are searched, since state.stet proves that the current
 // ones block nothing.
-fn all_blockages(state: State, proposed: Proposed) -> List<Blockage> {
+fn all_blockages(state: State, proposed: Lists) -> List<Blockage> {
   claim are_real(result, state, proposed)
   claim if state.is_connected() { are_exact(result, state, proposed) }
 
@@ -155,7 +152,7 @@ pub spec fn is_stale(state: State, id: Str, name: Str) -> Bool {
 }
 
 // What accepting a batch would do now.
-pub data Review { proposed: Proposed, stale_firewalls: List<Text>, blockages: List<Blockage> }
+pub data Review { proposed: Lists, stale_firewalls: List<Text>, blockages: List<Blockage> }
 
 pub fn review(state: State, id: Str) -> Review {
   claim every name: Text {
@@ -174,7 +171,7 @@ pub fn review(state: State, id: Str) -> Review {
     state.rehearsals.row((id, firewall)) is not none
   }
 
-  var proposed = Proposed(), stale_firewalls = List<Text>()
+  var proposed = Lists(), stale_firewalls = List<Text>()
   rows = state.rehearsals.all().under(id).to_list()
   prove every row in rows {
     row.0.0 == id and state.rehearsals.row((id, row.0.1)) == row.1

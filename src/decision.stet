@@ -2,10 +2,10 @@
 import error
 import server/saved_state { Tx }
 import ./batch { Batch, Signature }
-import ./checks { Proposed }
+import ./checks
 import ./forbidden { Leak }
 import ./leaks
-import ./policy { Policy }
+import ./policy { Lists, Policy }
 import ./required { Blockage }
 import ./state { Firewall, State }
 
@@ -137,7 +137,7 @@ proof fn last_step_is_whole(state: State, id: Str) {
   }
 }
 
-fn install(edit state: State, id: Str, proposed: Proposed) {
+fn install(edit state: State, id: Str, proposed: Lists) {
   claim every name: Text {
     state.firewalls.row(name)
       == if proposed.get(name) is some(policy) {

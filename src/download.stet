@@ -2,9 +2,9 @@
 import error
 import json { Json }
 import server/http
-import ./checks { Proposed }
 import ./forbidden { Leak }
 import ./leaks
+import ./policy { Lists }
 import ./state { State }
 import ./wire { ListJson }
 
@@ -76,7 +76,7 @@ pub fn prepare(state: State, id: Str) -> Outcome {
   }
 
   var lists = Download { batch: id, firewalls: [], superseded: [] }, superseded = List<Text>()
-  var replaced = Proposed()
+  var replaced = Lists()
   for row in state.rehearsals.all().under(id) {
     invariant every sent in lists.firewalls { is_current(sent, state, id) }
     invariant every name in superseded { is_superseded(name, state, id) }

@@ -1,12 +1,9 @@
 // Looks for leaks of forbidden connections, on the current lists or as a batch is installed.
-import ./checks { Proposed }
-import ./filters { Filter }
-import ./forbidden { Allowance, Leak, Passage }
-import ./policy { Policy }
+import ./forbidden { Leak, Passage }
+import ./installation { current_lists, Hop, Installation, may_open_at, may_shut_at }
+import ./policy { Lists }
 import ./routed { Routed }
 import ./state { State }
-import ./traffic { Connection, Traffic }
-import ./route_search
 
 pub fn on_current_lists(state: State, name: Str, forbidden: Routed) -> Leak? {
   claim (result is none) == state.shuts(forbidden)
@@ -17,8 +14,8 @@ pub fn on_current_lists(state: State, name: Str, forbidden: Routed) -> Leak? {
       and leak.passage.is_real(forbidden, hop => state.firewalls.row(hop)?.policy)
   }
 
-  hops = forbidden.route.map(hop => Hop(state, Proposed(), hop, forbidden.traffic))
-  passage = try find_passage(state, Proposed(), [], forbidden, hops)
+  unchanged = Installation { before: current_lists, after: current_lists }
+  passage = try unchanged.find_passage(state, [], forbidden, unchanged.hops(state, forbidden))
   Leak { name, is_temporary: false, after_installing: none, passage }
 }
 
@@ -56,14 +53,14 @@ pub spec fn are_real(found: [Leak], state: State, id: Str, order: [Text]) -> Boo
   }
 }
 
-spec fn are_from_batch(proposed: Proposed, state: State, id: Str) -> Bool {
+spec fn are_from_batch(proposed: Lists, state: State, id: Str) -> Bool {
   every name: Text {
     proposed.get(name) == state.rehearsals.row((id, name))?.after
   }
 }
 
 // Returns a leak for each forbidden connection that has one after any step, in order of name.
-pub fn in_batch(state: State, id: Str, proposed: Proposed, order: [Text]) -> List<Leak> {
+pub fn in_batch(state: State, id: Str, proposed: Lists, order: [Text]) -> List<Leak> {
   proved require are_from_batch(proposed, state, id)
   claim are_real(result, state, id, order)
 
@@ -109,7 +106,7 @@ pub fn in_batch(state: State, id: Str, proposed: Proposed, order: [Text]) -> Lis
 fn while_installing(
   state: State,
   id: Str,
-  proposed: Proposed,
+  proposed: Lists,
   order: [Text],
   name: Str,
   forbidden: Routed,
@@ -124,10 +121,11 @@ fn while_installing(
   }
 
   if not forbidden.route.any(hop => proposed.has(hop)) { return none }
-  hops = forbidden.route.map(hop => Hop(state, proposed, hop, forbidden.traffic))
+  batch = Installation { before: current_lists, after: proposed }
+  hops = batch.hops(state, forbidden)
   if not order.any(firewall => may_open_at(hops, firewall)) { return none }
 
-  if find_passage(state, proposed, order, forbidden, hops) is some(passage) {
+  if batch.find_passage(state, order, forbidden, hops) is some(passage) {
     return Leak { name, is_temporary: false, after_installing: order.last(), passage }
   }
 
@@ -139,7 +137,7 @@ fn while_installing(
     }
 
     if not may_open_at(hops, firewall) { continue }
-    if find_passage(state, proposed, order[..step + 1], forbidden, hops) is some(passage) {
+    if batch.find_passage(state, order[..step + 1], forbidden, hops) is some(passage) {
       leak = Leak { name, is_temporary: true, after_installing: firewall, passage }
       prove happens_at(leak, step, state, id, order, forbidden)
       return leak
@@ -178,7 +176,7 @@ pub spec fn name_all_opened(found: [Leak], state: State, id: Str, order: [Text])
 }
 
 // The batch's lists are all current, and `replaced` has the ones that it was rehearsed on.
-spec fn were_replaced_by_batch(replaced: Proposed, state: State, id: Str) -> Bool {
+spec fn were_replaced_by_batch(replaced: Lists, state: State, id: Str) -> Bool {
   every name: Text {
     replaced.get(name) == state.rehearsals.row((id, name))?.before
       and if state.rehearsals.row((id, name)) is some(rehearsal) {
@@ -189,7 +187,7 @@ spec fn were_replaced_by_batch(replaced: Proposed, state: State, id: Str) -> Boo
 
 // Returns a leak for each forbidden connection that an accepted batch would open partway through
 // its installation, in order of name.
-pub fn in_download(state: State, id: Str, replaced: Proposed, order: [Text]) -> List<Leak> {
+pub fn in_download(state: State, id: Str, replaced: Lists, order: [Text]) -> List<Leak> {
   proved require were_replaced_by_batch(replaced, state, id)
   claim are_opened(result, state, id, order)
   claim if state.is_sealed() { name_all_opened(result, state, id, order) }
@@ -221,7 +219,7 @@ pub fn in_download(state: State, id: Str, replaced: Proposed, order: [Text]) -> 
 fn opened_partway(
   state: State,
   id: Str,
-  replaced: Proposed,
+  replaced: Lists,
   order: [Text],
   name: Str,
   forbidden: Routed,
@@ -249,37 +247,35 @@ fn opened_partway(
     return none
   }
 
-  hops = forbidden.route.map(hop => Hop(state, replaced, hop, forbidden.traffic))
+  batch = Installation { before: replaced, after: current_lists }
+  hops = batch.hops(state, forbidden)
   for step, firewall in order {
     invariant if state.shuts(forbidden) and state.download_shuts(id, [], forbidden) {
       state.download_shuts(id, order[..step], forbidden)
         and every earlier in 0..step { state.download_shuts(id, order[..earlier + 1], forbidden) }
     }
 
-    // A step can only open what undoing it would shut.
-    if not may_shut_at(hops, firewall) { continue }
-    passage = passage_during(state, id, replaced, order[..step + 1], forbidden, hops) else continue
+    if not may_open_at(hops, firewall) { continue }
+    passage = passage_during(state, id, batch, order[..step + 1], forbidden, hops) else continue
 
     // If it leaked all along, the batch is needed to shut it.
-    if passage_during(state, id, replaced, [], forbidden, hops) is not none { return none }
+    if passage_during(state, id, batch, [], forbidden, hops) is not none { return none }
     return Leak { name, is_temporary: true, after_installing: firewall, passage }
   }
 
   none
 }
 
-// The batch's lists are already current, so this puts the replaced ones back on the firewalls that
-// are still waiting.
 fn passage_during(
   state: State,
   id: Str,
-  replaced: Proposed,
+  batch: Installation,
   installed: [Text],
   forbidden: Routed,
   hops: [Hop],
 ) -> Passage? {
-  proved require were_replaced_by_batch(replaced, state, id)
-    and are_true(hops, state, replaced, forbidden)
+  proved require were_replaced_by_batch(batch.before, state, id) and batch.after.is_empty()
+  proved require batch.has_hops(state, forbidden, hops)
   claim if result is some(passage) {
     passage.is_real(forbidden, hop => state.download_list(id, installed, hop))
   }
@@ -288,95 +284,13 @@ fn passage_during(
     state.download_shuts(id, installed, forbidden)
   }
 
-  waiting = replaced.keys().filter(firewall => not installed.has(firewall))
   prove every hop: Text {
-    list_at(state, replaced, hop, waiting.has(hop)) == state.download_list(id, installed, hop)
+    batch.list_of(state, hop, installed.has(hop)) == state.download_list(id, installed, hop)
   }
 
-  // state.stet proves that the current lists leak nothing.
-  if not waiting.any(firewall => may_open_at(hops, firewall)) { return none }
-  find_passage(state, replaced, waiting, forbidden, hops)
-}
-
-// Whether the firewall's proposed list may allow some traffic that its current one denies.
-fn may_open_at(hops: [Hop], firewall: Str) -> Bool {
-  hops.any(hop => hop.firewall == firewall and not hop.current.plainly_keeps(:deny, hop.proposed))
-}
-
-fn may_shut_at(hops: [Hop], firewall: Str) -> Bool {
-  hops.any(hop => hop.firewall == firewall and not hop.current.plainly_keeps(:allow, hop.proposed))
-}
-
-// A firewall's list, before or after the proposed one is installed.
-spec fn list_at(state: State, proposed: Proposed, firewall: Text, is_installed: Bool) -> Policy? {
-  if is_installed and proposed.has(firewall) {
-    proposed.get(firewall)
-  } else {
-    state.firewalls.row(firewall)?.policy
-  }
-}
-
-// The lists are long, so they're read where they are.
-inline fn read_list<T: Owned>(
-  state: State,
-  proposed: Proposed,
-  firewall: Text,
-  is_installed: Bool,
-  look: fn(Policy) -> T,
-) -> T {
-  if is_installed and proposed.get(firewall) is some(list) { return look(list) }
-  state.firewalls.read(firewall, row => look(row.policy))
-    else panic("every firewall on a route is registered")
-}
-
-// What a firewall does with a forbidden connection's traffic, now and with any proposed list.
-data Hop { firewall: Text, current: Filter, proposed: Filter }
-
-spec fn Hop.is_true(self, state: State, proposed: Proposed, part: Traffic) -> Bool {
-  list_at(state, proposed, @firewall, false) is some(current)
-    and list_at(state, proposed, @firewall, true) is some(installed)
-    and @current.agrees_with(current, part)
-    and @proposed.agrees_with(installed, part)
-}
-
-spec fn are_true(hops: [Hop], state: State, proposed: Proposed, forbidden: Routed) -> Bool {
-  hops.size == forbidden.route.size and every i, hop in hops {
-    hop.firewall == forbidden.route[i] and hop.is_true(state, proposed, forbidden.traffic)
-  }
-}
-
-fn Hop.new(state: State, proposed: Proposed, firewall: Text, part: Traffic) -> Hop {
-  claim result.firewall == firewall and result.is_true(state, proposed, part)
-
-  Hop {
-    firewall,
-    current: read_list(state, proposed, firewall, is_installed: false, list => Filter(list, part)),
-    proposed: read_list(state, proposed, firewall, is_installed: true, list => Filter(list, part)),
-  }
-}
-
-// Searches the route as it is once the `installed` firewalls have their proposed lists.
-fn find_passage(
-  state: State,
-  proposed: Proposed,
-  installed: [Text],
-  forbidden: Routed,
-  hops: [Hop],
-) -> Passage? {
-  proved require are_true(hops, state, proposed, forbidden)
-  claim if result is some(passage) {
-    passage.is_real(forbidden, hop => list_at(state, proposed, hop, installed.has(hop)))
-  } else {
-    forbidden.is_shut(hop => list_at(state, proposed, hop, installed.has(hop)))
-  }
-
-  route = hops.map(hop => if installed.has(hop.firewall) { hop.proposed } else { hop.current })
-  example = try route_search.find_allowed(forbidden.traffic, route)
-  allowed_by = forbidden.route.map(
-    hop => read_list(state, proposed, hop, installed.has(hop), list => {
-      Allowance { firewall: hop, rule: list.name_at(list.first_match(example)) }
-    })
-  )
-
-  Passage { example, allowed_by }
+  // The last step leaves the current lists, and state.stet proves that those leak nothing. So
+  // whatever gets through now has to be shut by a step that's still to come.
+  waiting = batch.before.keys().filter(firewall => not installed.has(firewall))
+  if not waiting.any(firewall => may_shut_at(hops, firewall)) { return none }
+  batch.find_passage(state, installed, forbidden, hops)
 }

@@ -29,6 +29,9 @@ pub spec fn is_well_formed(rules: [Rule]) -> Bool {
 // last rule that matches everything.
 pub data Policy { rules: List<Rule>, default_action: Action }
 
+// Some firewalls' lists, by the firewall's name.
+pub type Lists = Map<Text, Policy>
+
 pub fn Policy.traffic_at(self, position: Size) -> Traffic {
   require position <= @rules.size
 
