@@ -124,6 +124,7 @@ pub fn retire(edit state: State, firewall: Name, surveyed: Survey) -> Outcome {
 
   if not found.is_empty() { return :leaking(found) }
 
+  prove every _, row in forbidden { state.shuts(row) or required.is_allowed(row.traffic, list) }
   put_all(edit state.requirements, requirements)
   put_all(edit state.forbidden, forbidden)
   state.firewalls.remove(firewall)
