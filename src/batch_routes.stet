@@ -4,11 +4,11 @@ import json { Json }
 import tasks
 import server/http { Created, Reply, Request, Response, SignedIn }
 import server/verbs { Verbs }
+import ./acceptance_leaks
 import ./batch { Signature }
 import ./checks
 import ./decision
 import ./download
-import ./leaks
 import ./policy { Name }
 import ./report { BatchJson, ChecksJson, RehearsalJson }
 import ./state { database }
@@ -97,7 +97,7 @@ fn show_checks(_: SignedIn<Text>, request: Request, id: Str) -> ChecksJson {
   database.read(request, state => {
     order = decision.open_batch(state, id).install_order()
     review = checks.review(state, id)
-    ChecksJson(review, leaks.in_batch(state, id, review.proposed, order), state)
+    ChecksJson(review, acceptance_leaks.find(state, id, review.proposed, order), state)
   })
 }
 

@@ -1,10 +1,10 @@
 // Accepting a batch, which commits its lists, or rejecting it.
 import error
 import server/saved_state { Tx }
+import ./acceptance_leaks
 import ./batch { Batch, Signature }
 import ./checks
 import ./forbidden { Leak }
-import ./leaks
 import ./policy { Lists, Policy }
 import ./required { Blockage }
 import ./state { Firewall, State }
@@ -70,8 +70,8 @@ pub fn accept(edit state: State, tx: Tx, id: Str) -> Outcome {
       :committed(accepted) => accepted.status is :accepted(signature) and is_signed(signature, tx)
       :blocked(blockages) => not blockages.is_empty()
         and every blockage in blockages { would_happen(blockage, old state, id) }
-      :leaking(found) =>
-        not found.is_empty() and leaks.are_real(found, old state, id, order_of(old state, id))
+      :leaking(found) => not found.is_empty()
+        and acceptance_leaks.are_real(found, old state, id, order_of(old state, id))
     }
   }
 
@@ -104,7 +104,7 @@ pub fn accept(edit state: State, tx: Tx, id: Str) -> Outcome {
   }
 
   if not review.blockages.is_empty() { return :blocked(review.blockages) }
-  found = leaks.in_batch(state, id, review.proposed, pending.install_order())
+  found = acceptance_leaks.find(state, id, review.proposed, pending.install_order())
   if not found.is_empty() { return :leaking(found) }
 
   proof last_step_is_whole(state, id)

@@ -2,8 +2,8 @@
 import error
 import json { Json }
 import server/http
+import ./download_leaks
 import ./forbidden { Leak }
-import ./leaks
 import ./policy { Lists }
 import ./state { State }
 import ./wire { ListJson }
@@ -64,9 +64,9 @@ pub fn prepare(state: State, id: Str) -> Outcome {
   claim if succeeds and result is :leaking(found) and state.batches.row(id) is some(saved) {
     not found.is_empty()
       and (every name: Text { not is_superseded(name, state, id) })
-      and leaks.are_opened(found, state, id, saved.install_order())
+      and download_leaks.are_opened(found, state, id, saved.install_order())
       and if state.is_sealed() {
-        leaks.name_all_opened(found, state, id, saved.install_order())
+        download_leaks.name_all_opened(found, state, id, saved.install_order())
       }
   }
 
@@ -101,7 +101,7 @@ pub fn prepare(state: State, id: Str) -> Outcome {
   }
 
   if not superseded.is_empty() { return :superseded(superseded) }
-  found = leaks.in_download(state, id, replaced, wanted.install_order())
+  found = download_leaks.find(state, id, replaced, wanted.install_order())
   if not found.is_empty() { return :leaking(found) }
   :whole(lists.in_order(wanted.install_order()))
 }

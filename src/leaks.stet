@@ -1,7 +1,7 @@
-// Looks for leaks of forbidden connections, on the current lists or as a batch is installed.
-import ./forbidden { Leak, Passage }
-import ./installation { current_lists, Hop, Installation, may_open_at, may_shut_at }
-import ./policy { Lists }
+// Looks for leaks of forbidden connections. acceptance_leaks.stet and download_leaks.stet do that
+// for the steps of a batch.
+import ./forbidden { Leak }
+import ./installation { current_lists, Installation }
 import ./routed { Routed }
 import ./state { State }
 
@@ -19,278 +19,9 @@ pub fn on_current_lists(state: State, name: Str, forbidden: Routed) -> Leak? {
   Leak { name, is_temporary: false, after_installing: none, passage }
 }
 
-// The leak names this step, and its example gets through after it.
-spec fn happens_at(
-  leak: Leak,
-  step: Int,
-  state: State,
-  id: Str,
-  order: [Text],
-  forbidden: Routed,
-) -> Bool {
-  0 <= step < order.size
-    and leak.after_installing == order[step]
-    and leak.is_temporary == (step < order.size - 1)
-    and leak.passage.is_real(forbidden, hop => state.acceptance_list(id, order[..step + 1], hop))
-}
-
-// It's also true that a temporary leak is shut again in the end, and that no earlier step leaks.
-spec fn is_exact(leak: Leak, state: State, id: Str, order: [Text], forbidden: Routed) -> Bool {
-  any step in 0..order.size {
-    happens_at(leak, step, state, id, order, forbidden)
-      and if leak.is_temporary and state.shuts(forbidden) {
-        state.acceptance_shuts(id, order, forbidden) and every earlier in 0..step {
-          state.acceptance_shuts(id, order[..earlier + 1], forbidden)
-        }
-      }
-  }
-}
-
-pub spec fn are_real(found: [Leak], state: State, id: Str, order: [Text]) -> Bool {
-  every leak in found {
-    state.forbidden.row(leak.name) is some(forbidden)
-      and is_exact(leak, state, id, order, forbidden)
-  }
-}
-
-spec fn are_from_batch(proposed: Lists, state: State, id: Str) -> Bool {
-  every name: Text {
-    proposed.get(name) == state.rehearsals.row((id, name))?.after
-  }
-}
-
-// Returns a leak for each forbidden connection that has one after any step, in order of name.
-pub fn in_batch(state: State, id: Str, proposed: Lists, order: [Text]) -> List<Leak> {
-  proved require are_from_batch(proposed, state, id)
-  claim are_real(result, state, id, order)
-
-  // None is missed.
-  claim if state.is_sealed() {
-    every name: Text {
-      if state.forbidden.row(name) is some(forbidden) {
-        (any leak in result { leak.name == name })
-          or state.acceptance_never_leaks(id, order, forbidden)
-      }
-    }
-  }
-
-  claim if state.is_sealed() {
-    result.is_empty() == state.acceptance_leaks_nothing(id, order)
-  }
-
-  var found = List<Leak>()
-  rows = state.forbidden.all().to_list()
-  for done, (name, forbidden) in rows {
-    invariant if state.is_sealed() {
-      every i in 0..done {
-        state.acceptance_never_leaks(id, order, rows[i].1)
-          or any leak in found { leak.name == rows[i].0 }
-      }
-    }
-
-    if while_installing(state, id, proposed, order, name, forbidden) is some(leak) {
-      found.push(leak)
-    }
-  }
-
-  prove if found.first() is some(leak) {
-    state.forbidden.row(leak.name) is some(forbidden)
-      and not state.acceptance_never_leaks(id, order, forbidden)
-  }
-
-  found
-}
-
-// Only the steps that may allow more of this traffic are searched, since state.stet proves that the
-// current lists leak nothing.
-fn while_installing(
-  state: State,
-  id: Str,
-  proposed: Lists,
-  order: [Text],
-  name: Str,
-  forbidden: Routed,
-) -> Leak? {
-  proved require are_from_batch(proposed, state, id)
-  claim if result is some(leak) {
-    leak.name == name and is_exact(leak, state, id, order, forbidden)
-  }
-
-  claim if result is none and state.shuts(forbidden) {
-    state.acceptance_never_leaks(id, order, forbidden)
-  }
-
-  if not forbidden.route.any(hop => proposed.has(hop)) { return none }
-  batch = Installation { before: current_lists, after: proposed }
-  hops = batch.hops(state, forbidden)
-  if not order.any(firewall => may_open_at(hops, firewall)) { return none }
-
-  if batch.find_passage(state, order, forbidden, hops) is some(passage) {
-    return Leak { name, is_temporary: false, after_installing: order.last(), passage }
-  }
-
-  prove state.acceptance_shuts(id, order, forbidden)
-  for step, firewall in order[..order.size - 1] {
-    invariant if state.shuts(forbidden) {
-      state.acceptance_shuts(id, order[..step], forbidden)
-        and every earlier in 0..step { state.acceptance_shuts(id, order[..earlier + 1], forbidden) }
-    }
-
-    if not may_open_at(hops, firewall) { continue }
-    if batch.find_passage(state, order[..step + 1], forbidden, hops) is some(passage) {
-      leak = Leak { name, is_temporary: true, after_installing: firewall, passage }
-      prove happens_at(leak, step, state, id, order, forbidden)
-      return leak
-    }
-  }
-
-  none
-}
-
-// It's shut before an accepted batch's first step. The leak names the earliest step after which it
-// isn't, and its example gets through then.
-spec fn is_opened(leak: Leak, state: State, id: Str, order: [Text], forbidden: Routed) -> Bool {
-  leak.is_temporary and any step in 0..order.size {
-    leak.after_installing == order[step]
-      and leak.passage.is_real(forbidden, hop => state.download_list(id, order[..step + 1], hop))
-      and if state.shuts(forbidden) {
-        state.download_shuts(id, [], forbidden)
-          and every earlier in 0..step { state.download_shuts(id, order[..earlier + 1], forbidden) }
-      }
-  }
-}
-
-pub spec fn are_opened(found: [Leak], state: State, id: Str, order: [Text]) -> Bool {
-  every leak in found {
-    state.forbidden.row(leak.name) is some(forbidden)
-      and is_opened(leak, state, id, order, forbidden)
-  }
-}
-
-pub spec fn name_all_opened(found: [Leak], state: State, id: Str, order: [Text]) -> Bool {
-  every name: Text {
-    if state.forbidden.row(name) is some(forbidden) {
-      (any leak in found { leak.name == name }) or state.download_never_opens(id, order, forbidden)
-    }
-  }
-}
-
-// The batch's lists are all current, and `replaced` has the ones that it was rehearsed on.
-spec fn were_replaced_by_batch(replaced: Lists, state: State, id: Str) -> Bool {
-  every name: Text {
-    replaced.get(name) == state.rehearsals.row((id, name))?.before
-      and if state.rehearsals.row((id, name)) is some(rehearsal) {
-        state.firewalls.row(name)?.policy == rehearsal.after
-      }
-  }
-}
-
-// Returns a leak for each forbidden connection that an accepted batch would open partway through
-// its installation, in order of name.
-pub fn in_download(state: State, id: Str, replaced: Lists, order: [Text]) -> List<Leak> {
-  proved require were_replaced_by_batch(replaced, state, id)
-  claim are_opened(result, state, id, order)
-  claim if state.is_sealed() { name_all_opened(result, state, id, order) }
-  claim if state.is_sealed() { result.is_empty() == state.download_opens_nothing(id, order) }
-
-  var found = List<Leak>()
-  rows = state.forbidden.all().to_list()
-  for done, (name, forbidden) in rows {
-    invariant if state.is_sealed() {
-      every i in 0..done {
-        state.download_never_opens(id, order, rows[i].1)
-          or any leak in found { leak.name == rows[i].0 }
-      }
-    }
-
-    if opened_partway(state, id, replaced, order, name, forbidden) is some(leak) {
-      found.push(leak)
-    }
-  }
-
-  prove if state.is_sealed() and found.first() is some(leak) {
-    state.forbidden.row(leak.name) is some(forbidden)
-      and not state.download_never_opens(id, order, forbidden)
-  }
-
-  found
-}
-
-fn opened_partway(
-  state: State,
-  id: Str,
-  replaced: Lists,
-  order: [Text],
-  name: Str,
-  forbidden: Routed,
-) -> Leak? {
-  proved require were_replaced_by_batch(replaced, state, id)
-  claim if result is some(leak) {
-    leak.name == name and is_opened(leak, state, id, order, forbidden)
-  }
-
-  claim if result is none and state.shuts(forbidden) {
-    state.download_never_opens(id, order, forbidden)
-  }
-
-  // A route with just one of the batch's firewalls goes straight to its current lists.
-  first = try forbidden.route.first_where(hop => replaced.has(hop))
-  if forbidden.route.all(hop => hop == first or not replaced.has(hop)) {
-    prove every step in 0..order.size {
-      if state.shuts(forbidden) and state.download_shuts(id, [], forbidden) {
-        state.download_shuts(id, order[..step + 1], forbidden)
-      }
-    } by {
-      cases order[..step + 1].has(first)
-    }
-
-    return none
-  }
-
-  batch = Installation { before: replaced, after: current_lists }
-  hops = batch.hops(state, forbidden)
-  for step, firewall in order {
-    invariant if state.shuts(forbidden) and state.download_shuts(id, [], forbidden) {
-      state.download_shuts(id, order[..step], forbidden)
-        and every earlier in 0..step { state.download_shuts(id, order[..earlier + 1], forbidden) }
-    }
-
-    if not may_open_at(hops, firewall) { continue }
-    passage = passage_during(state, id, batch, order[..step + 1], forbidden, hops) else continue
-
-    // If it leaked all along, the batch is needed to shut it.
-    if passage_during(state, id, batch, [], forbidden, hops) is not none { return none }
-    return Leak { name, is_temporary: true, after_installing: firewall, passage }
-  }
-
-  none
-}
-
-fn passage_during(
-  state: State,
-  id: Str,
-  batch: Installation,
-  installed: [Text],
-  forbidden: Routed,
-  hops: [Hop],
-) -> Passage? {
-  proved require were_replaced_by_batch(batch.before, state, id) and batch.after.is_empty()
-  proved require batch.has_hops(state, forbidden, hops)
-  claim if result is some(passage) {
-    passage.is_real(forbidden, hop => state.download_list(id, installed, hop))
-  }
-
-  claim if result is none and state.shuts(forbidden) {
-    state.download_shuts(id, installed, forbidden)
-  }
-
-  prove every hop: Text {
-    batch.list_of(state, hop, installed.has(hop)) == state.download_list(id, installed, hop)
-  }
-
-  // The last step leaves the current lists, and state.stet proves that those leak nothing. So
-  // whatever gets through now has to be shut by a step that's still to come.
-  waiting = batch.before.keys().filter(firewall => not installed.has(firewall))
-  if not waiting.any(firewall => may_shut_at(hops, firewall)) { return none }
-  batch.find_passage(state, installed, forbidden, hops)
+// Searches each forbidden connection, and returns the leaks in order of name.
+pub inline fn collect(state: State, search: fn(Text, Routed) -> Leak?) -> List<Leak> {
+  // With a single `filter_map`, callers couldn't prove that no leak is missed.
+  answers = state.forbidden.all().to_list().map(((name, forbidden)) => search(name, forbidden))
+  answers.filter_map(answer => answer)
 }
