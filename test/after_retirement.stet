@@ -1,18 +1,17 @@
 // A batch of one edit is decided in time, once a retirement has left 2,000 forbidden connections
 // to three long lists that only stop them together.
-import ./support/team { append, Axis, call, Example, remove, Rule, Team }
+import ./support/networks { every_other, forbid_behind_old }
+import ./support/team { append, call, Example, remove, Rule, Team }
 
-fn every_other(axis: Axis, first: Int) -> List<Rule> {
-  List.filled_by(4_999, i => axis.limit(Rule { name: "r{i}" }, first + 2 * i))
-}
+const rule_count = 4_999
 
 fn main() {
   staff = Team()
-  staff.register("ward", every_other(:source, 0))
-  staff.register("core", every_other(:port, 0))
-  staff.register("edge", every_other(:port, 1))
-  staff.forbid_behind_old(["ward", "core", "edge"])
-  _ = staff.retire_old()
+  staff.register("ward", every_other(:source, 0, rule_count))
+  staff.register("core", every_other(:port, 0, rule_count))
+  staff.register("edge", every_other(:port, 1, rule_count))
+  forbid_behind_old(staff, ["ward", "core", "edge"])
+  _ = staff.retire("old")
 
   staff.accept(staff.upload("ward", remove("r0")))
   staff.accept(staff.upload("ward", append(Rule { name: "one", source: "10.50.0.1" })))

@@ -1,6 +1,7 @@
 // A slow retirement holds up no other write, and no other write makes it fail.
 import json
 import tasks
+import ./support/networks { forbid_behind_old, register_interlocked }
 import ./support/team { append, call, Routed, Rule, Team }
 
 // Searching this many takes well over the ten seconds that the store lets one write hold up others.
@@ -28,8 +29,11 @@ fn keep_writing(staff: Team) {
 fn main() {
   staff = Team()
   staff.register("annex", [])
-  staff.forbid_behind_old(staff.register_interlocked(), forbidden_count)
-  (shortened, _) = tasks.all(() => staff.retire_old(), () => keep_writing(staff))
-  if shortened.size != forbidden_count { panic("every connection should be named") }
+  forbid_behind_old(staff, register_interlocked(staff), forbidden_count)
+  (shortened, _) = tasks.all(() => staff.retire("old"), () => keep_writing(staff))
+  if shortened.forbidden_connections.size != forbidden_count {
+    panic("every connection should be named")
+  }
+
   staff.stop()
 }

@@ -1,7 +1,8 @@
 // Hosts that cover some traffic one by one are found to cover it, whatever other rules cross them.
 import json { Json }
 import ./support/harness { host }
-import ./support/team { append, call, dns, Effect, Example, remove, Routed, Rule, Team }
+import ./support/networks { dns }
+import ./support/team { append, call, Effect, Example, remove, Routed, Rule, Team }
 
 data Hidden { rule: Text }
 data HiddenRules is Json { hidden_rules: List<Hidden>, next: Int? }

@@ -2,7 +2,8 @@
 // share out between them, however they say so, and in whatever order.
 import random
 import web
-import ./support/team { append, Axis, call, remove, Routed, Rule, Team }
+import ./support/networks { Axis }
+import ./support/team { append, call, remove, Routed, Rule, Team }
 
 const rule_count = 4_096
 const forbidden_count = 2_000

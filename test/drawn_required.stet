@@ -1,7 +1,8 @@
 // Any small batch is decided in time with 2,000 required connections, whichever field its list
 // allows and denies a value at a time, and in whatever order.
 import random
-import ./support/team { append, dns, remove, Routed, Rule, Axis, Team }
+import ./support/networks { Axis, dns }
+import ./support/team { append, remove, Routed, Rule, Team }
 
 const value_count = 2_048
 

@@ -1,6 +1,7 @@
 // A batch that plainly can't harm a connection is accepted, however slow its list is to search.
 import ./support/harness { host }
-import ./support/team { append, dns, remove, Routed, Rule, Team }
+import ./support/networks { dns }
+import ./support/team { append, remove, Routed, Rule, Team }
 
 const host_count = 1_600
 

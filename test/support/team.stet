@@ -16,19 +16,6 @@ pub data Rule {
 
 pub Rule is Json
 
-pub const dns = Rule { name: "dns", protocol: "udp", destination_port: "53" }
-
-// A field that a list may go through a value at a time.
-pub type Axis = source | destination | port
-
-pub fn Axis.limit(self, rule: Rule, value: Int) -> Rule {
-  match self {
-    :source => Rule { ..rule, source: harness.host("10.50", value) }
-    :destination => Rule { ..rule, destination: harness.host("10.9", value) }
-    :port => Rule { ..rule, destination_port: "{value}" }
-  }
-}
-
 // A required or a forbidden connection.
 pub data Routed {
   name: Text,
@@ -131,45 +118,11 @@ pub fn leak_examples(reply: [u8]) -> List<Example> {
   json.decode<Leaks>(reply).leaks.map(leak => leak.example)
 }
 
-// Registers "old", which denies everything, and forbids `count` connections from the guests through
-// it and then the rest of the route. So they're quick to add, and slow to search once it's retired.
-pub fn Team.forbid_behind_old(self, rest: [Text], count: Int = 2_000) {
-  @register("old", [])
-  for i in 0..count {
-    @forbid(Routed {
-      name: "guests-{i}",
-      route: List.filled<Text>(1, "old") + rest,
-      source: "10.50.0.0/16",
-      destination: "10.9.0.0-{harness.host("10.9", 65_535 - i)}",
-    })
-  }
-}
+pub data Shortened { required_connections: List<Text>, forbidden_connections: List<Text> }
+pub Shortened is Json
 
-data Shortened is Json { forbidden_connections: List<Text> }
-
-// Returns the forbidden connections whose routes were shortened.
-pub fn Team.retire_old(self) -> List<Text> {
-  reply = call(@olga, "/firewalls/old/retire", "\{}", 200, limit: 5m)
-  _ = call(@olga, "/firewalls/old", none, 404)
-  json.decode<Shortened>(reply).forbidden_connections
-}
-
-// Registers three lists that no single field tells apart, and returns their names. Each allows two
-// fields to have the same value, and they take the values in turn, so nothing gets through any two.
-pub fn Team.register_interlocked(self) -> List<Text> {
-  names: List<Text> = ["ward", "core", "edge"]
-  for k, name in names {
-    var rules = List<Rule>()
-    for i in 0..1_600 {
-      n = 3 * i + k
-      (source, destination) = (harness.host("10.50", n), harness.host("10.9", n))
-      rules.push(Rule { name: "a{i}", source, destination })
-      rules.push(Rule { name: "b{i}", source, destination_port: "{n}" })
-      rules.push(Rule { name: "c{i}", destination, destination_port: "{n}" })
-    }
-
-    @register(name, rules)
-  }
-
-  names
+pub fn Team.retire(self, firewall: Str) -> Shortened {
+  reply = call(@olga, "/firewalls/{firewall}/retire", "\{}", 200, limit: 5m)
+  _ = call(@olga, "/firewalls/{firewall}", none, 404)
+  json.decode<Shortened>(reply)
 }
