@@ -1,7 +1,8 @@
 // A batch of one edit is decided in time, once a retirement has left 2,000 forbidden connections
 // to three long lists that only stop them together.
+import ./support/api { append, Checks, remove, Rule }
 import ./support/networks { every_other, forbid_behind_old }
-import ./support/team { append, call, Example, remove, Rule, Team }
+import ./support/team { Team }
 
 const rule_count = 4_999
 
@@ -17,9 +18,8 @@ fn main() {
   staff.accept(staff.upload("ward", append(Rule { name: "one", source: "10.50.0.1" })))
 
   leaking = staff.upload("core", append(Rule { name: "one", destination_port: "1" }))
-  checks = call(staff.bo, "/batches/{leaking.id}/checks", none, 200, limit: 30s)
-  examples = team.leak_examples(checks)
-  if examples.size != 2_000 or examples.any(example => example.destination_port != 1) {
+  leaks = staff.bo.with_limit(30s).get<Checks>("/batches/{leaking.id}/checks").leaks
+  if leaks.size != 2_000 or leaks.any(leak => leak.example.destination_port != 1) {
     panic("every connection should leak on port 1")
   }
 

@@ -1,14 +1,15 @@
 // A slow retirement holds up no other write, and no other write makes it fail.
 import json
 import tasks
+import ./support/api { append, Routed, Rule }
 import ./support/networks { forbid_behind_old, register_interlocked }
-import ./support/team { append, call, Routed, Rule, Team }
+import ./support/team { Team }
 
 // Searching this many takes well over the ten seconds that the store lets one write hold up others.
 const forbidden_count = 500
 
 fn is_registered(staff: Team, name: Str) -> Bool {
-  call(staff.ann, "/firewalls", none, 200).contains(json.quote(name))
+  staff.ann.call("/firewalls", none, 200).contains(json.quote(name))
 }
 
 // Makes each kind of write about once a second, until "old" is gone.

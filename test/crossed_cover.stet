@@ -1,13 +1,8 @@
 // Hosts that cover some traffic one by one are found to cover it, whatever other rules cross them.
-import json { Json }
+import ./support/api { append, Effect, HiddenRules, remove, Report, Routed, Rule }
 import ./support/harness { host }
 import ./support/networks { dns }
-import ./support/team { append, call, Effect, Example, remove, Routed, Rule, Team }
-
-data Hidden { rule: Text }
-data HiddenRules is Json { hidden_rules: List<Hidden>, next: Int? }
-data Change { effect: Text, example: Example }
-data Page is Json { changes: List<Change> }
+import ./support/team { Team }
 
 const old_lab = Rule {
   name: "old-lab",
@@ -26,7 +21,7 @@ fn crossed_hosts(count: Size) -> List<Rule> {
 }
 
 fn hidden_rules(staff: Team, firewall: Str) -> List<Text> {
-  page = json.decode<HiddenRules>(call(staff.ann, "/firewalls/{firewall}/hidden-rules", none, 200))
+  page = staff.ann.get<HiddenRules>("/firewalls/{firewall}/hidden-rules")
   if page.next is not none { panic("the hidden rules should fit on one page") }
   page.hidden_rules.map(hidden => hidden.rule)
 }
@@ -48,7 +43,7 @@ fn check_missing_host(staff: Team) {
   if not hidden_rules(staff, "annex").is_empty() { panic("no rule should be hidden") }
 
   batch = staff.upload("annex", remove("old-lab"))
-  page = json.decode<Page>(call(staff.bo, "/batches/{batch.id}/firewalls/annex", none, 200))
+  page = staff.bo.get<Report>("/batches/{batch.id}/firewalls/annex")
   [change] = page.changes else panic("there should be one change")
   if change.effect != "closes" or change.example.source != "10.1.0.77" {
     panic("the missing host should be closed off")

@@ -1,16 +1,16 @@
 // Any small batch is decided in time with 2,000 forbidden connections, whichever field two lists
 // share out between them, however they say so, and in whatever order.
 import random
-import web
+import ./support/api { append, Edit, remove, Routed, Rule }
 import ./support/networks { Axis }
-import ./support/team { append, call, remove, Routed, Rule, Team }
+import ./support/team { Team }
 
 const rule_count = 4_096
 const forbidden_count = 2_000
 
 // Allows the even values or the odd ones, by naming either those or the rest. Returns an edit that
 // would allow one more.
-fn register_half(staff: Team, edit rng: random.Rng, name: Str, axis: Axis, parity: Int) -> Text {
+fn register_half(staff: Team, edit rng: random.Rng, name: Str, axis: Axis, parity: Int) -> Edit {
   (action, default_action, first) = if rng.below(2) == 0 {
     ("allow", "deny", parity)
   } else {
@@ -48,13 +48,11 @@ fn main() {
     staff.accept(staff.upload(across, harmless))
 
     // The server itself holds this to 10 s of CPU time, and other scripts share the machine.
-    batch = staff.upload(even, leaking)
-    refusal = call(staff.bo, "/batches/{batch.id}/accept", "\{}", 409, limit: 30s)
-    if team.leak_examples(refusal).size != forbidden_count { panic("every connection should leak") }
+    (bo, batch) = (staff.bo.with_limit(30s), staff.upload(even, leaking))
+    refusal = bo.expect_refusal("/batches/{batch.id}/accept", "\{}", 409, "leaks")
+    if refusal.leaks.size != forbidden_count { panic("every connection should leak") }
 
-    for i in 0..forbidden_count {
-      _ = staff.olga.request("/forbidden-connections/guests-{i}", web.Request { method: "DELETE" })
-    }
+    for i in 0..forbidden_count { staff.olga.delete("/forbidden-connections/guests-{i}") }
   }
 
   staff.stop()

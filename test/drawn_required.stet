@@ -1,8 +1,9 @@
 // Any small batch is decided in time with 2,000 required connections, whichever field its list
 // allows and denies a value at a time, and in whatever order.
 import random
+import ./support/api { append, remove, Routed, Rule }
 import ./support/networks { Axis, dns }
-import ./support/team { append, remove, Routed, Rule, Team }
+import ./support/team { Team }
 
 const value_count = 2_048
 

@@ -1,8 +1,9 @@
 // A batch of one edit is decided in time, with 2,000 required connections that each depend on every
 // rule of a long list.
+import ./support/api { append, remove, Routed, Rule }
 import ./support/harness { host }
 import ./support/networks { dns }
-import ./support/team { append, Batch, call, Example, remove, Routed, Rule, Team }
+import ./support/team { Team }
 
 const host_count = 2_048
 const requirement_count = 2_000

@@ -1,6 +1,7 @@
 // The lists and networks that several scripts use.
+import ./api { Routed, Rule }
 import ./harness { host }
-import ./team { Routed, Rule, Team }
+import ./team { Team }
 
 pub const dns = Rule { name: "dns", protocol: "udp", destination_port: "53" }
 
