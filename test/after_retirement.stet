@@ -1,17 +1,12 @@
 // A batch of one edit is decided in time, once a retirement has left 2,000 forbidden connections
 // to three long lists that only stop them together.
 import ./support/api { append, Checks, remove, Rule }
-import ./support/networks { every_other, forbid_behind_old }
+import ./support/networks { forbid_behind_old, register_alternating }
 import ./support/team { Team }
-
-const rule_count = 4_999
 
 fn main() {
   staff = Team()
-  staff.register("ward", every_other(:source, 0, rule_count))
-  staff.register("core", every_other(:port, 0, rule_count))
-  staff.register("edge", every_other(:port, 1, rule_count))
-  forbid_behind_old(staff, ["ward", "core", "edge"])
+  forbid_behind_old(staff, register_alternating(staff, rule_count: 4_999))
   _ = staff.retire("old")
 
   staff.accept(staff.upload("ward", remove("r0")))

@@ -1,7 +1,6 @@
 // Hosts that cover some traffic one by one are found to cover it, whatever other rules cross them.
 import ./support/api { append, Effect, HiddenRules, remove, Report, Routed, Rule }
-import ./support/harness { host }
-import ./support/networks { dns }
+import ./support/networks { dns, host }
 import ./support/team { Team }
 
 const old_lab = Rule {

@@ -1,7 +1,6 @@
 // A batch that plainly can't harm a connection is accepted, however slow its list is to search.
 import ./support/api { append, remove, Routed, Rule }
-import ./support/harness { host }
-import ./support/networks { dns }
+import ./support/networks { dns, host }
 import ./support/team { Team }
 
 const host_count = 1_600

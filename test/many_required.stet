@@ -1,8 +1,7 @@
 // A batch of one edit is decided in time, with 2,000 required connections that each depend on every
 // rule of a long list.
 import ./support/api { append, remove, Routed, Rule }
-import ./support/harness { host }
-import ./support/networks { dns }
+import ./support/networks { dns, host }
 import ./support/team { Team }
 
 const host_count = 2_048

@@ -2,15 +2,32 @@
 // Bo accepts.
 import exec
 import json
+import settings
 import ./api { Batch, Edit, Example, Firewall, Routed, Rule, Shortened, Upload }
 import ./caller { Caller }
-import ./harness
+
+// Starts the server, and waits until it says that it's ready.
+fn start_server() -> exec.Child {
+  program = settings.program("PROGRAM") else panic("PROGRAM isn't set")
+  options = exec.Start {
+    output: :pipe,
+    env: [
+      exec.Variable { name: "OWNER_NAME", value: "olga" },
+      exec.Variable { name: "OWNER_PASSWORD", value: caller.password },
+    ],
+    overrides: exec.any_environment(),
+  }
+
+  :started(server) = exec.start(program, options) else panic("the server didn't start")
+  if Exec.stream(server, :output)?.next() is none { panic("the server didn't start") }
+  server
+}
 
 pub data Team { server: exec.Child, olga: Caller, ann: Caller, bo: Caller }
 
 // `limit` is how long each of their calls may take.
 pub fn Team.new(limit: Duration = 10s) -> Team {
-  server = harness.start()
+  server = start_server()
   olga = caller.log_in("olga")
   Team {
     server,
@@ -18,6 +35,11 @@ pub fn Team.new(limit: Duration = 10s) -> Team {
     ann: olga.invite("ann").with_limit(limit),
     bo: olga.invite("bo").with_limit(limit),
   }
+}
+
+pub fn Team.crash_and_restart(edit self) {
+  _ = exec.stop(@server, :kill, 0s)
+  @server = start_server()
 }
 
 pub fn Team.stop(take self) {
