@@ -13,7 +13,13 @@ fn set_up_network(staff: Team, route: List<Text>) {
   rules = longest_list()
   for name in route { staff.register(name, rules) }
   for i in 0..connection_count {
-    lab = Routed { name: name_of(i), route, source: "10.1.0.0/16", destination: "10.9.0.5" }
+    lab = Routed {
+      name: name_of(i),
+      route: copy route,
+      source: "10.1.0.0/16",
+      destination: "10.9.0.5",
+    }
+
     staff.need(lab)
     staff.forbid(Routed { ..lab, destination: host("10.0", max_rules - 2 - i) })
   }

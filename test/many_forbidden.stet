@@ -13,7 +13,7 @@ fn main() {
   for i in 0..200 {
     staff.forbid(Routed {
       name: "guests-{i}",
-      route,
+      route: copy route,
       source: "10.50.0.0/16",
       destination: "10.9.{i}.0/24",
     })

@@ -22,7 +22,7 @@ fn main() {
     if Clock.monotonic() > deadline { break }
     staff.need(Routed {
       name: name_of(i),
-      route,
+      route: copy route,
       source: "10.1.0.0/20",
       destination: host("10.9", i),
     })
